@@ -1,0 +1,15 @@
+# Notes
+
+## Open questions
+- **Which of an author's stories is their one observation?** For each pair, it's their first story in the fandom that has either tag. Pooling all of an author's tags would make a prolific author's unrelated tags seem to go together.
+- **Does a rejection cover the pair, or just that relation?** The pair: it isn't proposed in either direction, or as a synonym. Nor is it proposed under an approved synonym of either tag.
+- **What about crossovers?** The spec gives a story one fandom, so a story that's listed twice is refused. Give a crossover a fandom of its own.
+- **Should an author of many fandoms be discounted further?** They count once in each, as the spec says. A suggestion also needs several different authors.
+
+## Rules that must always hold
+1. However much an author writes in a fandom, they count at most once for any pair of tags there.
+2. Two tags aren't suggested just because both are common in the same fandom.
+3. The more pairs there are to test, the stronger the evidence that a suggestion needs.
+4. We can approve everything in the queue, and no tag ends up as its own ancestor, even through synonyms or the links that we approved before.
+5. A pair that we've rejected is never proposed again.
+6. A story that's shown as support has both tags, and a counterexample has one and lacks the other.
