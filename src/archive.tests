@@ -1,0 +1,42 @@
+const header = "story,fandom,author,tags\n"
+
+test "stories are read in order of their ids, with each tag once" {
+  archive = read(header + "10,Trek,007,\"fluff, Angst,FLUFF,,\"\n9, trek ,7,Fluff\n11,Wars,8,\n")
+  expect archive.tags.spellings == ["Fluff", "Angst"]
+  expect archive.stories == [
+    Story { id: "9", fandom: 0, author: 7, tags: [0] },
+    Story { id: "10", fandom: 0, author: 7, tags: [0, 1] },
+    Story { id: "11", fandom: 1, author: 8, tags: [] },
+  ]
+}
+
+test "a spreadsheet's export is read, whatever its columns' order and case" {
+  archive = read("\u{feff}Tags,Title,Author,Fandom,Story\r\n\"Oh, No|Fluff\",Hi,1,Trek,a\r\n", "|")
+  expect archive.tags.spellings == ["Oh, No", "Fluff"]
+}
+
+fn mistake_in(text: Str) -> Text {
+  _ = read(text) catch e { return "{e.line}: {e.message}" }
+  "none"
+}
+
+expect mistake_in(header) == "none"
+expect mistake_in("") == "1: there's no column named story"
+expect mistake_in("story,fandom,tags\n") == "1: there's no column named author"
+expect mistake_in(header + "1,Trek,1,a\n2,Trek,1,a\n1,Wars,1,a") == "4: story 1 is listed twice"
+expect mistake_in(header + " ,Trek,1,a") == "2: story: can't be blank"
+expect mistake_in(header + "1,,1,a") == "2: fandom: can't be blank"
+expect mistake_in(header + "1,Trek,Ann,a") == "2: author: must be a whole number, 0 or more"
+
+expect mistake_in(header + "1,Trek,,a")
+  == "2: author: is empty, but must be a whole number, 0 or more"
+
+expect mistake_in(header + "1,Trek,1,a,b")
+  == "2: a row has a different number of cells than the header"
+
+test "a damaged file is either read or refused" (position: u16, new_byte: u8?) {
+  var bytes = concat([header, "1,Trek,7,\"a, b\"\n2,Wars,8,c\n"])
+  at = Int(position) % bytes.size
+  if new_byte is some(byte) { bytes[at] = byte } else { bytes.truncate(at) }
+  _ = mistake_in(bytes.utf8_lossy())
+}

@@ -1,0 +1,37 @@
+// Reads the CSV files that volunteers supply.
+import csv
+
+pub data Mistake { line: Int, message: Text }
+
+// Passes each row to `handle`, with its line number. The header has to name each of Row's fields,
+// in any case and any order, and may have other columns too.
+pub fn each_row<Row: csv.Csv + Owned>(text: Str, handle: fn(Row, Int) fails Mistake) {
+  read_rows<Row>(text, handle) catch e {
+    fail match e {
+      Mistake(mistake) => mistake
+      csv.ParseError(error) => Mistake { line: error.line, message: "{error.kind.message()}" }
+      csv.RecordError(error) => Mistake {
+        line: error.line,
+        message: "{error.column}: {error.message}",
+      }
+    }
+  }
+}
+
+fn read_rows<Row: csv.Csv + Owned>(text: Str, handle: fn(Row, Int) fails Mistake) {
+  var reader = csv.named_reader(text, ',')
+  reader.rename_columns(name => name.trim().lower_ascii())
+  for column in csv.column_names<Row>() {
+    if not reader.names.has(column) {
+      fail Mistake { line: 1, message: "there's no column named {column}" }
+    }
+  }
+
+  while reader.next() {
+    handle(reader.decode<Row>(csv.RecordOptions { trim_cells: true }), reader.line)
+  }
+}
+
+pub fn blank(line: Int, column: Str) -> Mistake {
+  Mistake { line, message: "{column}: can't be blank" }
+}
