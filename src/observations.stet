@@ -12,6 +12,10 @@ pub data Overlap { both: Size, only_first: Size, only_second: Size }
 pub fn Overlap.with_first(self) -> Int { @both + @only_first }
 pub fn Overlap.with_second(self) -> Int { @both + @only_second }
 
+pub fn Overlap.swapped(self) -> Overlap {
+  Overlap { both: @both, only_first: @only_second, only_second: @only_first }
+}
+
 // The overlap that two tags would have if no author had used both.
 fn Overlap.apart(first: [FirstUse], second: [FirstUse]) -> Overlap {
   Overlap { both: 0, only_first: first.size, only_second: second.size }

@@ -1,0 +1,87 @@
+import random
+import ./samples { Batch, batch, stories_csv }
+
+const usual = Thresholds { min_authors: 3, min_overlap: 80, false_discovery_rate: 0.05 }
+
+fn found(batches: [Batch], thresholds: Thresholds = usual) -> Text {
+  stories = archive.read(stories_csv(batches))
+  names = stories.tags.spellings
+  find(stories, thresholds)
+    .map(f => "{names[f.link.tag]} {f.link.relation.name} {names[f.link.other]}")
+    .join("; ")
+}
+
+fn found_among_100(both: Size, only_a: Size, only_b: Size) -> Text {
+  found([
+    batch(both, "F", "a,b"),
+    batch(only_a, "F", "a"),
+    batch(only_b, "F", "b"),
+    batch(100 - both - only_a - only_b, "F", ""),
+  ])
+}
+
+expect found([]) == ""
+expect found_among_100(8, 2, 2) == "a synonym b"
+expect found_among_100(8, 2, 3) == "a narrower b"
+expect found_among_100(8, 3, 2) == "b narrower a"
+expect found_among_100(8, 3, 3) == ""
+expect found_among_100(3, 0, 0) == "a synonym b"
+expect found_among_100(2, 0, 0) == ""
+
+test "two tags that are common in one fandom aren't related, however rare they are elsewhere" {
+  independent: List<Batch> = [batch(81, "F", "a,b"), batch(9, "F", "a"), batch(9, "F", "b")]
+  expect found(independent + [batch(1, "F", ""), batch(900, "G", "")]) == ""
+  expect found(independent + [batch(901, "F", "")]) == "a synonym b"
+}
+
+test "evidence that's too weak in each fandom adds up across them" {
+  fandoms = ["F", "G", "H"].map(name => [batch(2, name, "a,b"), batch(1, name, "")])
+  expect found(fandoms[..2].flat_map(pair => copy pair[..])) == ""
+  expect found(fandoms.flat_map(pair => copy pair[..])) == "a synonym b"
+}
+
+test "one author's habit isn't evidence, even in several fandoms" {
+  var batches = List<Batch>()
+  for fandom in ["F", "G", "H", "I"] {
+    batches.extend([batch(50, fandom, "a,b", author: 1), batch(50, fandom, "")])
+  }
+
+  expect found(batches) == ""
+}
+
+test "evidence that's enough for one pair isn't enough among many" {
+  evidence: List<Batch> = [batch(3, "F", "a,b"), batch(8, "F", "")]  // Its chance is 1 in 165.
+  expect found(evidence + [batch(3, "G", "c,d")]) == "a synonym b"
+  expect found(evidence + [batch(3, "G", "c,d,e")]) == ""
+  expect found(evidence + [batch(2, "G", "c,d,e")]) == "a synonym b"
+}
+
+test "random tags seldom give a finding, with uneven fandoms and prolific authors" {
+  var rng = random.new(1), archives_with_findings = 0
+  for _ in 0..60 {
+    var text = "story,fandom,author,tags\n"
+    for id in 0..400 {
+      fandom = rng.below(3)
+      author = rng.below(if rng.chance(0.5) { 8 } else { 500 })
+      tags = [0, 1, 2, 3, 4, 5].filter(tag => rng.chance(if tag % 3 == fandom { 0.5 } else { 0.1 }))
+      text.add("{id},{fandom},{author},{tags.map(tag => "{tag}").join(" ")}\n")
+    }
+
+    findings = find(archive.read(text, " "), Thresholds { ..usual, min_overlap: 1 })
+    if not findings.is_empty() { archives_with_findings += 1 }
+  }
+
+  expect archives_with_findings <= 3
+}
+
+test "the correction matches one worked by hand" {
+  candidates = [0.012, 0.001, 0.9, 0.01].map(chance => Finding {
+    link: Link { tag: 0, relation: :synonym, other: 1 },
+    overlap: Overlap { both: 3, only_first: 0, only_second: 0 },
+    supporters: 3,
+    log_chance: chance.ln(),
+  })
+
+  expect corrected(candidates, 10).map(finding => finding.log_chance.exp().to_fixed(4))
+    == ["0.0100", "0.0400", "0.0400", "1.0000"]
+}
