@@ -8,3 +8,7 @@ pub table Relation | phrase: Str {
 
 // In a narrower link, `other` is the broader tag, or parent.
 pub data Link { tag: Tag, relation: Relation, other: Tag }
+
+pub spec fn Link.joins(self, a: Tag, b: Tag) -> Bool {
+  @tag == a and @other == b or @tag == b and @other == a
+}
