@@ -1,0 +1,36 @@
+fn read_rows(rows: [Str]) -> Decisions {
+  var decisions = Decisions {}, tags = Names()
+  decisions.read("decision,tag,relation,other\n" + rows.join("\n"), edit tags)
+  decisions
+}
+
+test "decisions are read, and rows that have none are skipped" {
+  decisions = read_rows([
+    "approved,a,narrower,b",
+    " Approved ,c,Broader,B",
+    ",x,synonym,y",
+    "approved,d,synonym,a",
+    "REJECTED,e,,A",
+  ])
+
+  expect decisions.rejected == [(4, 0)]
+  expect decisions.approved.links == [
+    Link { tag: 0, relation: :narrower, other: 1 },
+    Link { tag: 1, relation: :narrower, other: 2 },
+    Link { tag: 3, relation: :synonym, other: 0 },
+  ]
+}
+
+fn mistake_in(rows: [Str]) -> Text {
+  _ = read_rows(rows) catch e { return "{e.line}: {e.message}" }
+  "none"
+}
+
+expect mistake_in(["no,a,synonym,b"]) == "2: decision: must be approved, rejected or blank"
+expect mistake_in(["approved,a,,b"]) == "2: relation: must be synonym, narrower or broader"
+expect mistake_in(["rejected,,,b"]) == "2: tag: can't be blank"
+expect mistake_in(["rejected,a,,"]) == "2: other: can't be blank"
+expect mistake_in(["approved,a,narrower,b", "approved,a,narrower,b", "rejected,a,,b"]) == "none"
+
+expect mistake_in(["approved,a,narrower,b", "approved,a,broader,b"])
+  == "3: this link makes a loop with those approved before it"
