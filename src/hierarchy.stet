@@ -49,6 +49,9 @@ pub fn Hierarchy.new() -> Hierarchy {
   Hierarchy {}
 }
 
+// Whether `to` is `from`, or one of its synonyms or ancestors.
+pub fn Hierarchy.leads(self, from: Tag, to: Tag) -> Bool { reach(@steps, from, @levels).has(to) }
+
 // Adds the link and returns true, unless it would close a loop.
 pub fn Hierarchy.add(edit self, link: Link) -> Bool {
   claim @links == if result { old @links + [link] } else { old @links }

@@ -1,0 +1,41 @@
+import ./observations { Overlap }
+
+// Tags are letters here. In "a<b", a is narrower than b, and in "a=b" they're synonyms.
+fn parse(text: Str) -> List<Link> {
+  text.words().map(word => Link {
+    tag: word[0],
+    relation: if word[1] == '=' { :synonym } else { :narrower },
+    other: word[2],
+  })
+}
+
+fn queued(found: Str, approved: Str = "", rejected: Str = "") -> List<Link> {
+  var decided = Decisions { rejected: parse(rejected).map(link => (link.tag, link.other)) }
+  for link in parse(approved) { expect decided.approved.add(link) }
+  overlap = Overlap { both: 3, only_first: 0, only_second: 0 }
+  findings = parse(found).map(link => Finding { link, overlap, supporters: 3, log_chance: -9.0 })
+  queue(findings, decided, 128).map(finding => finding.link)
+}
+
+test "the weakest link of a loop is left out" {
+  expect queued("a<b b<c c<a a<c") == parse("a<b b<c a<c")
+  expect queued("a=b b<c c<a") == parse("a=b b<c")
+  expect queued("a<b b<c c=a") == parse("a<b b<c")
+}
+
+test "a loop can run through approved links" {
+  expect queued("c<a d<a", approved: "a<x x=y y<c") == parse("d<a")
+}
+
+test "what approved links already imply isn't asked again" {
+  expect queued("a<b a=b a<c c=b a<d", approved: "a<b b=c") == parse("a<d")
+}
+
+test "a rejected pair stays out, in any form and under any approved synonym" {
+  expect queued(each("a<b", "b<a", "a=b", "b=a", "c<b"), "a=c", rejected: "a<b").is_empty()
+  expect queued("c<b", approved: "a<c", rejected: "a<b") == parse("c<b")
+}
+
+test "a rejected link doesn't block the rest of its loop" {
+  expect queued("a<b b<c c<a", rejected: "a<b") == parse("b<c c<a")
+}
