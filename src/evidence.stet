@@ -24,7 +24,7 @@ pub fn Catalog.new(stories: [Story], tag_count: Size) -> Catalog {
 }
 
 // Returns up to `limit` stories of each kind.
-pub fn Catalog.evidence(self, link: Link, limit: Size) -> Evidence {
+pub fn Catalog.evidence(self, link: Link, limit: Int) -> Evidence {
   claim every story in result.supporting { story.tags.has(link.tag) and story.tags.has(link.other) }
   claim every story in result.only_tag {
     story.tags.has(link.tag) and not story.tags.has(link.other)
@@ -45,12 +45,12 @@ pub fn Catalog.evidence(self, link: Link, limit: Size) -> Evidence {
 }
 
 // Returns the first stories that have the tag and are wanted, each by a different author.
-fn Catalog.examples(self, tag: Tag, limit: Size, is_wanted: pure fn(Story) -> Bool) -> List<Story> {
+fn Catalog.examples(self, tag: Tag, limit: Int, is_wanted: pure fn(Story) -> Bool) -> List<Story> {
   claim every story in result { story.tags.has(tag) and is_wanted(story) }
 
   var chosen = List<Story>(), authors = Set<u64>()
   for at in @positions_by_tag[tag] {
-    if chosen.size == limit { break }
+    if chosen.size >= limit { break }
     story = @stories[at]
     if is_wanted(story) and authors.add(story.author) { chosen.push(story) }
   }

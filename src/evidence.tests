@@ -1,7 +1,7 @@
 import ./links { Relation }
 import ./samples { batch, stories_csv }
 
-fn shown(relation: Relation, limit: Size) -> Text {
+fn shown(relation: Relation, limit: Int) -> Text {
   stories = archive.read(stories_csv([
     batch(2, "F", "a,b", author: 1),
     batch(2, "F", "a,b"),
