@@ -19,6 +19,7 @@ type Separator = Text where not it.is_empty(), "can't be empty"
 data Options {
   stories: cli.FileOrDash,  // CSV with the columns story, fandom, author and tags
   decisions: List<cli.File>,  // CSV with the columns decision, tag, relation and other
+  csv: Bool,  // print a sheet that can be filled in and passed to --decisions
   min_authors: findings.AuthorCount = 3,  // how many different authors must use a pair
   min_overlap: findings.Percent = 80,  // how often a tag must come with its parent or synonym
   false_discovery_rate: findings.Rate = 0.05,  // the highest corrected chance to accept
@@ -76,7 +77,8 @@ fn main() -> u8 {
     return io.report(1, "story-tags: {system.unquoted_line(e.message)}")
   }
 
-  io.with_stdout(add => add(report.as_text(entries))) catch e {
+  output = if options.csv { report.as_csv(entries) } else { report.as_text(entries) }
+  io.with_stdout(add => add(output)) catch e {
     return io.report(3, "story-tags: the output is incomplete: {e}")
   }
 

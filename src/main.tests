@@ -1,5 +1,6 @@
 // These tests run the real main on a simulated machine.
 import server/scenarios { CommandResult, run_command, write_file }
+import ./samples { batch, stories_csv }
 
 const sample: Str = embed "../sample/stories.csv"
 
@@ -53,6 +54,46 @@ test "decisions from several files all apply" with scenarios {
     expect headlines("stories -d two") == [synonym]
     expect run_command("stories -d one -d two")
       == CommandResult { stdout: "There's nothing to review.\n" }
+  })
+}
+
+test "the sample's queue as a sheet, which decides nothing until it's filled in" with scenarios {
+  with_tool(() => {
+    printed = run_command("stories --csv").stdout
+    expect printed.starts_with("\u{feff}")
+    expect printed.lines() == [
+      "decision,tag,relation,other,together,tag_uses,other_uses,authors,corrected_chance,"
+        + "stories_with_both,only_tag,only_other",
+      `"","H/C","synonym","Hurt/Comfort","5","5","6","5","6.4e-4","101; 113; 137","none","140"`,
+      `"","Coffee Shop AU","narrower","Alternate Universe","6","7","10","6","8.4e-3",`
+        + `"103; 119; 121","112",""`,
+    ]
+
+    write_file("sheet", printed)
+    expect run_command("stories -d sheet").stdout == sample_queue
+  })
+}
+
+// The pieces of a tag that CSV or a spreadsheet treats specially.
+const awkward: List<Text> = ["'", "=", "+", "-", "@", ",", ";", "\"", " ", "\n", "007", "É", "true"]
+
+test "a pair that's rejected on the sheet stays out, however it's spelled" (pieces: List<u8>)
+    with scenarios {
+  tag = pieces.map(piece => awkward[Int(piece) % awkward.size]).join("") + "1"
+  stories = stories_csv([batch(5, "F", "plain|{tag.replace("\"", "\"\"")}"), batch(9, "F", "")])
+  with_tool(() => {
+    printed = run_command("- --tag-separator '|' --csv", input: stories).stdout
+    expect printed.lines().size == 2
+    write_file("sheet", printed.replace("\n\"\",", "\nrejected,"))
+    expect run_command("- --tag-separator '|' -d sheet", input: stories)
+      == CommandResult { stdout: "There's nothing to review.\n" }
+  })
+}
+
+test "a tag can't run as a formula" with scenarios {
+  stories = stories_csv([batch(5, "F", "=1+1,b"), batch(9, "F", "")])
+  with_tool(() => {
+    expect run_command("- --csv", input: stories).stdout.contains("'=1+1")
   })
 }
 

@@ -1,4 +1,5 @@
 // Writes the review queue.
+import csv
 import ./archive { Story }
 import ./evidence { Evidence }
 import ./findings { Finding }
@@ -32,8 +33,57 @@ fn Entry.paragraph(self) -> Text {
   lines.join("\n   ") + "\n"
 }
 
+// The first four columns are those of a file of decisions, so the sheet can be filled in and
+// passed back.
+data Row {
+  decision: Text = "",
+  tag: Text,
+  relation: Text,
+  other: Text,
+  together: Int,
+  tag_uses: Int,
+  other_uses: Int,
+  authors: Int,
+  corrected_chance: Text,
+  stories_with_both: Text,
+  only_tag: Text,
+  only_other: Text,
+}
+
+Row is csv.Csv
+
+pub fn as_csv(entries: [Entry]) -> Text {
+  // Chances are left for the spreadsheet to read as numbers.
+  formats: List<csv.ColumnFormat> =
+    csv.column_names<Row>().map(name => if name == "corrected_chance" { :general } else { :words })
+  var writer = csv.Writer.for_people(',', formats)
+  writer.write_header<Row>()
+  for entry in entries {
+    writer.write_record(entry.row()) catch _ { panic("a Row fits its own header") }
+  }
+
+  "\u{feff}{writer.take_text()}"  // Excel needs the byte-order mark to recognize UTF-8.
+}
+
+fn Entry.row(self) -> Row {
+  Row {
+    tag: @tag,
+    relation: @finding.link.relation.name,
+    other: @other,
+    together: @finding.overlap.both,
+    tag_uses: @finding.overlap.with_first(),
+    other_uses: @finding.overlap.with_second(),
+    authors: @finding.supporters,
+    corrected_chance: scientific(@finding.log_chance),
+    stories_with_both: ids(@evidence.supporting),
+    only_tag: ids(@evidence.only_tag),
+    only_other: if @finding.link.relation is :synonym { ids(@evidence.only_other) } else { "" },
+  }
+}
+
+// With commas between them, a spreadsheet could take the ids for one number.
 fn ids(stories: [Story]) -> Text {
-  if stories.is_empty() { "none" } else { stories.map(story => story.id).join(", ") }
+  if stories.is_empty() { "none" } else { stories.map(story => story.id).join("; ") }
 }
 
 // Writes a number, given its log, since the number itself may be too small for an F64.
