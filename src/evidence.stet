@@ -4,9 +4,9 @@ import ./archive { Story, Tag }
 import ./links { Link }
 
 pub data Evidence {
-  supporting: List<Story>,
-  only_tag: List<Story>,
-  only_other: List<Story>,  // A story with just the other tag only counts against a synonym.
+  supporting: List<read Story>,
+  only_tag: List<read Story>,
+  only_other: List<read Story>,  // A story with just the other tag only counts against a synonym.
 }
 
 pub type Catalog { stories: [Story], positions_by_tag: List<List<Size>> }
@@ -45,10 +45,15 @@ pub fn Catalog.evidence(self, link: Link, limit: Int) -> Evidence {
 }
 
 // Returns the first stories that have the tag and are wanted, each by a different author.
-fn Catalog.examples(self, tag: Tag, limit: Int, is_wanted: pure fn(Story) -> Bool) -> List<Story> {
+fn Catalog.examples(
+  self,
+  tag: Tag,
+  limit: Int,
+  is_wanted: pure fn(Story) -> Bool,
+) -> List<read Story> {
   claim every story in result { story.tags.has(tag) and is_wanted(story) }
 
-  var chosen = List<Story>(), authors = Set<u64>()
+  var chosen = List<read Story>(), authors = Set<u64>()
   for at in @positions_by_tag[tag] {
     if chosen.size >= limit { break }
     story = @stories[at]

@@ -45,7 +45,7 @@ fn parse_file<T: Owned>(name: Str, path: Path?, parse: fn(Str) -> T fails Mistak
   }
 }
 
-fn build_queue(options: Options) -> List<Entry> {
+fn build_report(options: Options) -> Text {
   var supplied = parse_file(options.stories.text(), options.stories.path(), text => {
     archive.read(text, options.tag_separator)
   })
@@ -63,21 +63,22 @@ fn build_queue(options: Options) -> List<Entry> {
 
   names = supplied.tags.spellings
   catalog = Catalog(supplied.stories, names.size)
-  review.queue(found, decided, names.size).map(finding => Entry {
+  entries = review.queue(found, decided, names.size).map(finding => Entry {
     tag: names[finding.link.tag],
     other: names[finding.link.other],
     finding,
     evidence: catalog.evidence(finding.link, options.examples),
   })
+
+  if options.csv { report.as_csv(entries) } else { report.as_text(entries) }
 }
 
 fn main() -> u8 {
   options = cli.read<Options>("story-tags") catch e { return cli.report(e) }
-  entries = build_queue(options) catch e {
+  output = build_report(options) catch e {
     return io.report(1, "story-tags: {system.unquoted_line(e.message)}")
   }
 
-  output = if options.csv { report.as_csv(entries) } else { report.as_text(entries) }
   io.with_stdout(add => add(output)) catch e {
     return io.report(3, "story-tags: the output is incomplete: {e}")
   }

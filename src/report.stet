@@ -5,7 +5,7 @@ import ./evidence { Evidence }
 import ./findings { Finding }
 
 // `tag` and `other` are the names of the finding's tags.
-pub data Entry { tag: Text, other: Text, finding: Finding, evidence: Evidence }
+pub data Entry { tag: Str, other: Str, finding: Finding, evidence: Evidence }
 
 pub fn as_text(entries: [Entry]) -> Text {
   if entries.is_empty() { return "There's nothing to review.\n" }
@@ -82,7 +82,7 @@ fn Entry.row(self) -> Row {
 }
 
 // With commas between them, a spreadsheet could take the ids for one number.
-fn ids(stories: [Story]) -> Text {
+fn ids(stories: [read Story]) -> Text {
   if stories.is_empty() { "none" } else { stories.map(story => story.id).join("; ") }
 }
 
