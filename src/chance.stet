@@ -57,10 +57,9 @@ fn log_upper_tail(log_distributions: [List<F64>], target: Int) -> F64 {
   tilt = find_tilt(log_distributions, target)
   var sum = Distribution { start: 0, chances: [1.0] }, log_scale = 0.0
   for logs in log_distributions {
-    weights = tilted(logs, tilt)
-    log_total = log_sum(weights)
-    sum = sum.plus(weights.map(weight => (weight - log_total).exp()))
-    log_scale += log_total
+    draw = Tilted(logs, tilt)
+    sum = sum.plus(draw.chances)
+    log_scale += draw.log_scale
   }
 
   var tail = List<F64>()
@@ -83,27 +82,29 @@ fn find_tilt(log_distributions: [List<F64>], target: Int) -> F64 {
   var low = 0.0, high = max_tilt
   for _ in 0..bisections {
     middle = (low + high) / 2.0
-    mean_of_sum = log_distributions.sum(logs => mean(tilted(logs, middle)))
+    mean_of_sum = log_distributions.sum(logs => Tilted(logs, middle).mean())
     if mean_of_sum < F64(target) - 0.5 { low = middle } else { high = middle }
   }
 
   low
 }
 
-fn tilted(logs: [F64], tilt: F64) -> List<F64> {
-  List.filled_by(logs.size, value => logs[value] + tilt * F64(value))
+// A tilted distribution. Its chances have been divided by e^log_scale, so that they add up to 1.
+type Tilted { chances: List<F64>, log_scale: F64 }
+
+fn Tilted.new(logs: [F64], tilt: F64) -> Tilted {
+  var weights = List.filled_by(logs.size, value => logs[value] + tilt * F64(value))
+  peak = weights.max() else panic("some overlap is possible")
+  for edit weight in weights { weight = (weight - peak).exp() }
+  total = weights.sum()
+  for edit weight in weights { weight /= total }
+  Tilted { chances: weights, log_scale: peak + total.ln() }
 }
 
-fn mean(log_weights: [F64]) -> F64 {
-  peak = log_weights.max() else panic("some overlap is possible")
-  var total = 0.0, moment = 0.0
-  for value, log_weight in log_weights {
-    weight = (log_weight - peak).exp()
-    total += weight
-    moment += weight * F64(value)
-  }
-
-  moment / total
+fn Tilted.mean(self) -> F64 {
+  var mean = 0.0
+  for value, chance in @chances { mean += chance * F64(value) }
+  mean
 }
 
 // Returns the log of a sum, given the logs of its terms.
