@@ -96,7 +96,6 @@ fn reach(steps: Steps, start: Tag, levels: ProofOnly<Levels>) -> Set<Tag> {
   var reached = Set<Tag>(), pending: List<Tag> = [start]
   reached.add(start)
   while pending.pop() is some(from) {
-    invariant reached.has(start)
     invariant every tag in pending { reached.has(tag) }
     invariant every a: Tag, b: Tag {
       if reached.has(a) and has_step(steps, a, b) { reached.has(b) or pending.has(a) }
