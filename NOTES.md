@@ -13,3 +13,14 @@
 4. We can approve everything in the queue, and no tag ends up as its own ancestor, even through synonyms or the links that we approved before.
 5. A pair that we've rejected is never proposed again.
 6. A story that's shown as support has both tags, and a counterexample has one and lacks the other.
+
+## Other rules
+- Stories are in order of their ids, shorter ones first, so numbers are in numeric order. The order of the rows makes no difference.
+- Tags, and fandoms, are the same if they differ only in case, spacing, Unicode composition or leading apostrophes. Control characters count as spaces. A tag is shown as its first story spells it.
+- A story with no tags still makes its author part of the fandom.
+- Columns can be in any order and case, and extra ones are ignored.
+- Example stories come from all of the stories, and not just the counted ones. Each list has the first few by different authors.
+- Approved links that make a loop by themselves are refused, with the line that closes it.
+- Decisions may name tags that no story has, and loops through those still count.
+- If a pair is both approved and rejected, perhaps in different relations, the approved link stands and the pair isn't proposed.
+- The first mistake that's found in any file stops the run, and no queue is printed.
