@@ -17,6 +17,10 @@ pub data Finding {
   log_chance: F64,   // In what `find` returns, this has been corrected for testing many pairs.
 }
 
+// Without this, a chance that's exactly at the limit, such as 1 in 20, could come out just above
+// it.
+const rounding_error = 1e-9
+
 // Returns the findings, strongest first.
 pub fn find(archive: Archive, thresholds: Thresholds) -> List<Finding> {
   tag_count = archive.tags.spellings.size
@@ -46,7 +50,7 @@ pub fn find(archive: Archive, thresholds: Thresholds) -> List<Finding> {
   }
 
   corrected(candidates, pair_count: testable * (testable - 1) / 2)
-    .filter(finding => finding.log_chance <= thresholds.false_discovery_rate.ln())
+    .filter(finding => finding.log_chance <= thresholds.false_discovery_rate.ln() + rounding_error)
 }
 
 // A tag is narrower than one that nearly always comes with it. If that's mutual, they're synonyms.

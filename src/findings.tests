@@ -56,6 +56,15 @@ test "evidence that's enough for one pair isn't enough among many" {
   expect found(evidence + [batch(2, "G", "c,d,e")]) == "a synonym b"
 }
 
+test "a chance that's exactly at the limit is accepted, however it's rounded" {
+  authors = each(2, 4, 10, 20, 100, 1000)
+  batches: List<Batch> = [batch(1, "F", "a,b"), batch(authors - 1, "F", "")]
+  at_limit = Thresholds { ..usual, min_authors: 1, false_discovery_rate: 1.0 / F64(authors) }
+  expect found(batches, at_limit) == "a synonym b"
+  expect found(batches, Thresholds { ..at_limit, false_discovery_rate: 0.99999 / F64(authors) })
+    == ""
+}
+
 test "random tags seldom give a finding, with uneven fandoms and prolific authors" {
   var rng = random.new(1), archives_with_findings = 0
   for _ in 0..60 {
