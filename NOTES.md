@@ -16,7 +16,7 @@
 
 ## Other rules
 - Stories are in order of their ids, shorter ones first, so numbers are in numeric order. The order of the rows makes no difference.
-- Tags, and fandoms, are the same if they differ only in case, spacing, Unicode composition or leading apostrophes. Control characters count as spaces. A tag is shown as its first story spells it.
+- Tags, and fandoms, are the same if they differ only in case, spacing, Unicode composition or apostrophes at the start or straight after a comma, semicolon or double quote, which is where a sheet has them to stop formulas. Control characters count as spaces. A tag is shown as its first story spells it.
 - A story with no tags still makes its author part of the fandom.
 - Columns can be in any order and case, and extra ones are ignored.
 - Example stories come from all of the stories, and not just the counted ones. Each list has the first few by different authors.

@@ -17,8 +17,8 @@ pub fn Decisions.read(edit self, text: Str, edit tags: Names) {
   sheet.each_row<Row>(text, (row, line) => {
     if row.decision.is_empty() { return }
 
-    tag = tags.number(csv.unescape_formula(row.tag)) else fail sheet.blank(line, "tag")
-    other = tags.number(csv.unescape_formula(row.other)) else fail sheet.blank(line, "other")
+    tag = tags.number(row.tag) else fail sheet.blank(line, "tag")
+    other = tags.number(row.other) else fail sheet.blank(line, "other")
     match row.decision.lower_ascii() {
       "rejected" => @rejected.push((tag, other))
       "approved" => {

@@ -90,6 +90,18 @@ test "a pair that's rejected on the sheet stays out, however it's spelled" (piec
   })
 }
 
+test "a rejection that's written by hand holds for a tag that looks marked for a spreadsheet"
+    with scenarios {
+  tag = each("a;'=b", "a,'-b", `a,""'@b`, "a\t'+b")
+  stories = stories_csv([batch(5, "F", "plain|{tag}"), batch(9, "F", "")])
+  with_tool(() => {
+    write_file("sheet", "decision,tag,relation,other\nrejected,plain,,\"{tag}\"\n")
+    expect run_command("- --tag-separator '|'", input: stories).stdout.starts_with("1. ")
+    expect run_command("- --tag-separator '|' -d sheet", input: stories)
+      == CommandResult { stdout: "There's nothing to review.\n" }
+  })
+}
+
 test "a tag can't run as a formula" with scenarios {
   stories = stories_csv([batch(5, "F", "=1+1,b"), batch(9, "F", "")])
   with_tool(() => {

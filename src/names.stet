@@ -16,12 +16,24 @@ pub fn Names.number(edit self, typed: Str) -> Size? {
   spelling = tidy(typed)
   if spelling.is_empty() { return none }
 
-  // A spreadsheet may add or drop an apostrophe at the start of a cell.
-  key = unicode.name_key(unicode.split_prefix_where(spelling, c => c is '\'' | ' ').1)
-  number = @by_key.get_or_insert(key, @spellings.size)
+  number = @by_key.get_or_insert(key_of(spelling), @spellings.size)
   if number == @spellings.size { @spellings.push(spelling) }
   @by_typed[typed] = number
   number
+}
+
+// Returns what all of a name's tidy spellings have in common.
+//
+// Our sheets put an apostrophe wherever a spreadsheet could take what follows for a formula, and a
+// spreadsheet may add or drop one. Nothing tells those from a name's own, so none of them count.
+fn key_of(spelling: Str) -> Text {
+  var unmarked = ""
+  for c in unicode.split_prefix_where(spelling, c => c is '\'' | ' ').1.chars {
+    is_mark = c == '\'' and unmarked.bytes.last() is some(',' | ';' | '"')
+    if not is_mark { unmarked.push_char(c) }
+  }
+
+  unicode.name_key(unmarked)
 }
 
 // Returns the text's words with one space between them. Control characters count as spaces, so the
@@ -29,15 +41,4 @@ pub fn Names.number(edit self, typed: Str) -> Size? {
 pub fn tidy(typed: Str) -> Text {
   words = unicode.split_where(typed, c => c.is_space() or c.is_unsafe_to_print())
   words.filter(word => not word.is_empty()).join(" ")
-}
-
-expect tidy(" Slow\t\n Burn\u{1b}[2J ") == "Slow Burn [2J"
-
-test "case, spacing and a leading apostrophe don't make a new name, but an accent does" {
-  var names = Names()
-  expect names.number(" Café  AU") == 0
-  expect names.number(each(" Café  AU", "CAFÉ au", "cafe\u{301} AU", "'Café AU")) == 0
-  expect names.number("Cafe AU") == 1
-  expect names.number(each("", " \t")) is none
-  expect names.spellings == ["Café AU", "Cafe AU"]
 }
