@@ -1,15 +1,24 @@
 #!/usr/bin/env python3
-"""Compares the built program's queue with a slow version that uses exact fractions."""
+"""Compares all that the built program prints with a slow version that uses exact fractions."""
 import csv
 import os
 import random
 import subprocess
-from collections import Counter
+from collections import Counter, namedtuple
 from fractions import Fraction
 from itertools import combinations
 from math import comb
 
 TAGS = "abcdefgh"
+ALL_TAGS = TAGS + "xy"  # Only decisions name the last two.
+DEFAULTS = {"min-authors": 3, "min-overlap": 80, "false-discovery-rate": "0.05", "examples": 3}
+
+# `starts` has those of the pair's tags that lead to the other: both, for synonyms.
+Link = namedtuple("Link", "pair starts")
+Finding = namedtuple("Finding", "link uses together authors chance")
+
+# How often each case came up, to make sure that the random ones try them all.
+seen = Counter()
 
 
 def make_stories(rng):
@@ -47,55 +56,202 @@ def observe(stories, a, b):
     return chosen, sum(chance for total, chance in totals.items() if total >= together)
 
 
+def paths(links):
+    """Returns each (a, b) for which b is a, or one of its synonyms or ancestors."""
+    leads = {(tag, tag) for tag in ALL_TAGS}
+    leads |= {(a, b) for pair, starts in links for a, b in (pair, pair[::-1]) if a in starts}
+    for via in ALL_TAGS:
+        leads |= {(a, d) for a, b in leads if b == via for c, d in leads if c == via}
+    return leads
+
+
 def has_loop(links):
-    """Each link is a pair, and those of its tags that lead to the other: both, for synonyms."""
-    steps = {(a, b) for pair, starts in links for a, b in (pair, pair[::-1]) if a in starts}
-    leads = set(steps)
-    for via in TAGS:
-        leads |= {(a, b) for a in TAGS for b in TAGS if (a, via) in leads and (via, b) in leads}
-    return any((b, a) in leads and (b, a) not in steps for a, b in steps)
+    leads = paths(links)
+    return any(len(starts) == 1 and {pair, pair[::-1]} <= leads for pair, starts in links)
 
 
-def expected_queue(stories):
-    """Maps each suggested pair to its narrower tags, its counts and its corrected chance."""
-    testable = [t for t in TAGS if len({author for _, author, tags in stories if t in tags}) >= 3]
+def find(stories, options, printed_pairs):
+    """Returns the findings, strongest first. Exact ties may be printed in any order."""
+    least, share = options["min-authors"], Fraction(options["min-overlap"], 100)
+    testable = [t for t in TAGS if len({author for _, author, tags in stories if t in tags}) >= least]
     candidates = []
     for pair in combinations(testable, 2):
         chosen, chance = observe(stories, *pair)
         supporters = [author for (_, author), tags in chosen.items() if len(tags) == 2]
         uses = {tag: sum(tag in tags for tags in chosen.values()) for tag in pair}
-        narrower = {tag for tag in pair if len(supporters) >= Fraction(4, 5) * uses[tag]}
-        if narrower and len(set(supporters)) >= 3:
-            candidates.append((chance, pair, (narrower, uses, len(supporters), len(set(supporters)))))
+        link = Link(pair, {tag for tag in pair if len(supporters) >= share * uses[tag]})
+        if link.starts and len(set(supporters)) >= least:
+            candidates.append(Finding(link, uses, len(supporters), len(set(supporters)), chance))
 
-    candidates.sort(key=lambda candidate: candidate[0])
-    scaled = [c[0] * comb(len(testable), 2) / rank for rank, c in enumerate(candidates, 1)]
-    queue, links = {}, []
-    for at, (_, pair, facts) in enumerate(candidates):
-        chance, link = min(scaled[at:]), (pair, facts[0])
-        if chance <= Fraction(1, 20) and not has_loop(links + [link]):
-            queue[pair] = (facts, chance)
-            links.append(link)
+    candidates.sort(key=lambda c: (c.chance, (printed_pairs + [c.link.pair]).index(c.link.pair)))
+    scaled = [c.chance * comb(len(testable), 2) / rank for rank, c in enumerate(candidates, 1)]
+    corrected = [c._replace(chance=min(scaled[at:] + [1])) for at, c in enumerate(candidates)]
+    return [c for c in corrected if c.chance <= Fraction(options["false-discovery-rate"])]
+
+
+def expected_queue(found, approved, rejected):
+    implied, same = paths(approved), paths([link for link in approved if len(link.starts) == 2])
+    queue = []
+    for finding in found:
+        pair, starts = finding.link
+        directions = [pair, pair[::-1]]
+        if any(direction in rejected for direction in directions):
+            seen["rejected"] += 1
+        elif any({(a, c), (b, d)} <= same for a, b in directions for c, d in rejected):
+            seen["rejected as a synonym"] += 1
+        elif all((a, b) in implied for a, b in directions if a in starts):
+            seen["implied"] += 1
+        elif has_loop(approved + [finding.link]):
+            seen["loop with approvals"] += 1
+        elif has_loop(approved + [earlier.link for earlier in queue] + [finding.link]):
+            seen["loop with suggestions"] += 1
+        else:
+            queue.append(finding)
     return queue
 
 
-relations = Counter()
-for seed in range(60):
-    stories = make_stories(random.Random(seed))
-    text = "story,fandom,author,tags\n" + "".join(
-        f'{at},{fandom},{author},"{",".join(sorted(tags))}"\n'
-        for at, (fandom, author, tags) in enumerate(stories)
-    )
-    printed = subprocess.check_output([os.environ["PROGRAM"], "-", "--csv"], input=text.encode())
-    expected = expected_queue(stories)
-    for row in csv.DictReader(printed.decode("utf-8-sig").splitlines()):
-        tag, other = row["tag"], row["other"]
-        facts, chance = expected.pop(tuple(sorted([tag, other])))
-        narrower = {tag, other} if row["relation"] == "synonym" else {tag}
-        uses = {tag: int(row["tag_uses"]), other: int(row["other_uses"])}
-        assert facts == (narrower, uses, int(row["together"]), int(row["authors"])), (seed, row)
-        assert float(row["corrected_chance"]) == float(f"{float(chance):.1e}"), (seed, row)
-        relations[row["relation"]] += 1
-    assert not expected, (seed, expected)
+def examples(stories, limit, present, absent=None):
+    first_by_author = {}
+    for at, (_, author, tags) in enumerate(stories):
+        if present <= tags and absent not in tags:
+            first_by_author.setdefault(author, str(at))
+    return "; ".join(list(first_by_author.values())[:limit]) or "none"
 
-assert relations["synonym"] >= 10 and relations["narrower"] >= 10, relations
+
+def check_row(row, finding, stories, limit):
+    tag, other = row["tag"], row["other"]
+    is_synonym = len(finding.link.starts) == 2
+    assert tag in finding.link.starts, row
+
+    # A chance such as 0.125, which is halfway between two that can be printed, may go either way.
+    roundings = {float(f"{float(finding.chance) * nudge:.1e}") for nudge in (1 - 1e-12, 1 + 1e-12)}
+    assert float(row["corrected_chance"]) in roundings, (row, finding)
+    assert row == {
+        "decision": "",
+        "tag": tag,
+        "relation": "synonym" if is_synonym else "narrower",
+        "other": other,
+        "together": str(finding.together),
+        "tag_uses": str(finding.uses[tag]),
+        "other_uses": str(finding.uses[other]),
+        "authors": str(finding.authors),
+        "corrected_chance": row["corrected_chance"],
+        "stories_with_both": examples(stories, limit, {tag, other}),
+        "only_tag": examples(stories, limit, {tag}, other),
+        "only_other": examples(stories, limit, {other}, tag) if is_synonym else "",
+    }, (row, finding)
+    seen[row["relation"]] += 1
+
+
+def as_text(rows):
+    paragraphs = []
+    for number, row in enumerate(rows, 1):
+        lines = [
+            '{number}. "{tag}" may be {phrase} "{other}"',
+            'together: {together} of {tag_uses} uses of "{tag}", '
+            'and {together} of {other_uses} of "{other}"',
+            "different authors: {authors}",
+            "corrected chance: {corrected_chance}",
+            "stories with both: {stories_with_both}",
+            'counterexamples with only "{tag}": {only_tag}',
+        ]
+        phrase = "narrower than"
+        if row["relation"] == "synonym":
+            phrase = "a synonym of"
+            lines.append('counterexamples with only "{other}": {only_other}')
+        paragraphs.append("\n   ".join(lines).format(number=number, phrase=phrase, **row) + "\n")
+    return "\n".join(paragraphs) or "There's nothing to review.\n"
+
+
+class Review:
+    """The sheets that volunteers have filled in so far, and what they say."""
+
+    def __init__(self):
+        self.sheets, self.approved, self.rejected, self.refusal = [], [], [], None
+
+    def add_sheet(self, rng, rows):
+        name = f"sheet{len(self.sheets)}.csv"
+        self.sheets.append(name)
+        with open(name, "w", newline="") as file:
+            writer = csv.writer(file)
+            writer.writerow(["decision", "tag", "relation", "other"])
+            for line, (decision, tag, relation, other) in enumerate(rows, 2):
+                spell = rng.choice([str, str.upper, " {} ".format, "'{}".format])
+                writer.writerow([decision, spell(tag), relation, spell(other)])
+                starts = {"synonym": {tag, other}, "narrower": {tag}, "broader": {other}}[relation]
+                if decision == "rejected":
+                    self.rejected.append((tag, other))
+                elif decision == "approved":
+                    self.approved.append(Link((tag, other), starts))
+                    if not self.refusal and has_loop(self.approved):
+                        self.refusal = f"story-tags: {name}: line {line}: this link makes a loop"
+
+
+def check_run(rng, stories, chosen_options, review):
+    """Runs the program for a sheet and for text, and returns the sheet's rows."""
+    separator = rng.choice([",", "|", " // "])
+    lines = [
+        f'{at},{fandom},{author},"{separator.join(sorted(tags))}"\n'
+        for at, (fandom, author, tags) in enumerate(stories)
+    ]
+    rng.shuffle(lines)
+    command = [os.environ["PROGRAM"], "-", "--tag-separator", separator]
+    command += [f"--{name}={value}" for name, value in chosen_options.items()]
+    command += [f"--decisions={name}" for name in review.sheets]
+
+    def run(*flags):
+        text = "story,fandom,author,tags\n" + "".join(lines)
+        ran = subprocess.run(command + list(flags), input=text.encode(), capture_output=True)
+        return ran.returncode, ran.stdout.decode("utf-8-sig"), ran.stderr.decode()
+
+    if review.refusal:
+        assert run() == (1, "", review.refusal + " with those approved before it\n")
+        seen["refused"] += 1
+        return []
+
+    code, printed, errors = run("--csv")
+    assert (code, errors) == (0, "")
+    rows = list(csv.DictReader(printed.splitlines()))
+    pairs = [tuple(sorted([row["tag"], row["other"]])) for row in rows]
+    options = DEFAULTS | chosen_options
+    expected = expected_queue(find(stories, options, pairs), review.approved, review.rejected)
+    assert pairs == [finding.link.pair for finding in expected], (pairs, expected)
+    for row, finding in zip(rows, expected):
+        check_row(row, finding, stories, options["examples"])
+    assert run() == (0, as_text(rows), "")
+    return rows
+
+
+def make_options(rng):
+    choices = {
+        "min-authors": [1, 2, 5],
+        "min-overlap": [1, 20, 30, 50, 100],
+        "false-discovery-rate": ["0.001", "0.5", "1", "1"],
+        "examples": [1, 2, 1000],
+    }
+    return {name: rng.choice(values) for name, values in choices.items() if rng.random() < 0.8}
+
+
+def make_decision(rng):
+    tag, other = rng.sample(ALL_TAGS, 2)
+    decision = rng.choice(["approved", "approved", "rejected", ""])
+    return decision, tag, rng.choice(["synonym", "narrower", "broader"]), other
+
+
+for seed in range(60):
+    print("seed", seed)
+    rng = random.Random(seed)
+    stories, review = make_stories(rng), Review()
+    check_run(rng, stories, {}, review)
+
+    # Each round adds a handwritten sheet, and then decides some of what's proposed.
+    options = make_options(rng)
+    for _ in range(2):
+        review.add_sheet(rng, [make_decision(rng) for _ in range(rng.randrange(8))])
+        queue = check_run(rng, stories, options, review)
+        review.add_sheet(rng, [
+            (rng.choice(["approved", "rejected", "", ""]), row["tag"], row["relation"], row["other"])
+            for row in queue
+        ])
+
+assert len(seen) == 8 and min(seen.values()) >= 10, seen
