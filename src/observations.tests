@@ -1,3 +1,5 @@
+import random
+
 fn story(fandom: Size, author: u64, tags: [Tag]) -> Story { Story { id: "", fandom, author, tags } }
 
 fn all_pairs(observations: Observations) -> List<(Tag, Tag, Overlap)> {
@@ -18,51 +20,97 @@ test "tags on different stories by one author aren't together" {
   expect all_pairs(Observations([story(0, 7, [0]), story(0, 7, [1])], 2)).is_empty()
 }
 
-// With so few fandoms, authors and tags, generated stories often share them.
-type Few = Int where 0 <= it < 3
-data Drawn { fandom: Few, author: Few, has: [Bool; 3] }
-
 // The model: each author's first story in the fandom that has either tag.
-fn observed(drawn: [Drawn], fandom: Int, a: Tag, b: Tag) -> List<Drawn> {
-  relevant = drawn.filter(d => d.fandom == fandom and (d.has[a] or d.has[b]))
-  [0, 1, 2].filter_map(author => relevant.first_where(d => d.author == author))
+fn observed(stories: [Story], a: Tag, b: Tag) -> List<Story> {
+  var chosen = List<Story>()
+  for next in stories {
+    if not (next.tags.has(a) or next.tags.has(b)) { continue }
+    if not chosen.any(s => s.fandom == next.fandom and s.author == next.author) {
+      chosen.push(next)
+    }
+  }
+
+  chosen
 }
 
-test "matches a model that picks one story for each author" (drawn: List<Drawn>) {
-  tags: List<Tag> = [0, 1, 2]
-  stories = drawn.map(d => story(d.fandom, u64(d.author), tags.filter(tag => d.has[tag])))
-  observations = Observations(stories, 3)
-  pairs = all_pairs(observations)
-  for a in tags {
-    expect observations.authors_of(a)
-      == [0, 1, 2].count(author => drawn.any(d => d.author == author and d.has[a]))
-    for b in tags.filter(tag => tag != a) {
-      var seen = List<Drawn>(), fandoms = List<Margins>()
-      for fandom in 0..3 {
-        here = observed(drawn, fandom, a, b)
-        seen.extend(here)
-        written = drawn.filter(d => d.fandom == fandom)
-        if not (written.any(d => d.has[a]) and written.any(d => d.has[b])) { continue }
-        fandoms.push(Margins {
-          authors: Set.of(written.map(d => d.author)).size,
-          with_first: here.count(d => d.has[a]),
-          with_second: here.count(d => d.has[b]),
-        })
-      }
+fn author_count(stories: [Story]) -> Size { Set.of(stories.map(s => s.author)).size }
 
-      together = seen.filter(d => d.has[a] and d.has[b])
-      supporters = Set.of(together.map(d => d.author)).size
-      expect observations.compare(a, b) == Comparison { fandoms, supporters }
+fn modeled_margins(stories: [Story], a: Tag, b: Tag) -> List<Margins> {
+  Set.of(stories.map(s => s.fandom)).keys().sorted().filter_map(fandom => {
+    written = stories.filter(s => s.fandom == fandom)
+    if not (written.any(s => s.tags.has(a)) and written.any(s => s.tags.has(b))) { return none }
+    here = observed(written, a, b)
+    Margins {
+      authors: author_count(written),
+      with_first: here.count(s => s.tags.has(a)),
+      with_second: here.count(s => s.tags.has(b)),
+    }
+  })
+}
+
+fn expect_to_match_model(stories: [Story], tag_count: Size) {
+  observations = Observations(stories, tag_count)
+  pairs = all_pairs(observations)
+  expect pairs.all(((first, second, _)) => first != second)
+  for a in 0..tag_count {
+    expect observations.authors_of(a) == author_count(stories.filter(s => s.tags.has(a)))
+    for b in 0..tag_count {
+      if a == b { continue }
+      seen = observed(stories, a, b)
+      together = seen.filter(s => s.tags.has(a) and s.tags.has(b))
+      expect observations.compare(a, b) == Comparison {
+        fandoms: modeled_margins(stories, a, b),
+        supporters: author_count(together),
+      }
 
       visits = pairs.filter(((x, y, _)) => (x, y) == (a, b) or (x, y) == (b, a))
       expect visits.size == min(together.size, 1)
       for (first, second, overlap) in visits {
         expect overlap == Overlap {
           both: together.size,
-          only_first: seen.count(d => not d.has[second]),
-          only_second: seen.count(d => not d.has[first]),
+          only_first: seen.count(s => not s.tags.has(second)),
+          only_second: seen.count(s => not s.tags.has(first)),
         }
       }
     }
+  }
+}
+
+// With so few fandoms, authors and tags, generated stories often share them.
+type Few = Int where 0 <= it < 3
+data Drawn { fandom: Few, author: Few, has: [Bool; 3] }
+
+test "matches a model that picks one story for each author" (drawn: List<Drawn>) {
+  tags: List<Tag> = [0, 1, 2]
+  stories = drawn.map(d => story(d.fandom, u64(d.author), tags.filter(tag => d.has[tag])))
+  expect_to_match_model(stories, 3)
+}
+
+// A few fandoms, authors and tags are far more common than the rest. The authors' numbers only
+// differ in their lowest and highest bits.
+fn uneven_stories(seed: u64, count: Size, tag_count: Size) -> List<Story> {
+  var rng = random.new(seed)
+  tags = List.filled_by(tag_count, tag => Tag(tag))
+  List.filled_by(count, _ => {
+    author = u64(rng.below(rng.below(80) + 1))
+    story(
+      rng.below(rng.below(12) + 1),
+      (author / 16) | ((author % 16) << 60),
+      tags.filter(tag => rng.below(tag * 7 % tag_count + 2) == 0),
+    )
+  })
+}
+
+test "matches the model with hundreds of stories, and a dozen fandoms and tags" {
+  expect_to_match_model(uneven_stories(u64(each(0..4)), 600, 12), 12)
+}
+
+test "an author who writes all of their stories again changes nothing" (seed: u64) {
+  stories = uneven_stories(seed, 60, 5)
+  once = Observations(stories, 5)
+  twice = Observations(stories + stories.reversed(), 5)
+  expect all_pairs(twice) == all_pairs(once)
+  for (first, second, _) in all_pairs(once) {
+    expect twice.compare(first, second) == once.compare(first, second)
   }
 }
