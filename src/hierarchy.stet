@@ -1,30 +1,7 @@
 // A set of links in which no tag is its own ancestor.
 import ./archive { Tag }
 import ./links { Link }
-
-// Whether the walk goes from tag to tag along these links and ends where it began, with at least
-// one step up to a parent. It may cross a synonym in either direction.
-pub spec fn is_loop(links: [Link], walk: [Tag]) -> Bool {
-  walk.first() == walk.last()
-    and follows(links, walk)
-    and any at in 1..walk.size { is_step_up(links, walk[at - 1], walk[at]) }
-}
-
-spec fn follows(links: [Link], walk: [Tag]) -> Bool {
-  every at in 1..walk.size {
-    is_step_up(links, walk[at - 1], walk[at]) or is_step_across(links, walk[at - 1], walk[at])
-  }
-}
-
-spec fn is_step_up(links: [Link], from: Tag, to: Tag) -> Bool {
-  any link in links {
-    link.relation is :narrower and link.tag == from and link.other == to
-  }
-}
-
-spec fn is_step_across(links: [Link], from: Tag, to: Tag) -> Bool {
-  any link in links { link.relation is :synonym and link.joins(from, to) }
-}
+import ./walks { Walk, follows, has_loop, is_loop, is_route, is_step_across, is_step_up }
 
 // From each tag, the steps lead to some of its parents and synonyms: enough to reach the rest.
 type Steps = Map<Tag, List<Tag>>
@@ -34,9 +11,11 @@ pub type Hierarchy {
   pub readonly links: List<Link> = [],
   levels: ProofOnly<Levels> = proof_only(Levels { raises: [] }),
 }
+  claim not has_loop(@links)
   claim never_descends(@steps, @levels)
   claim every link in @links { fits(@levels, link) }
-  // The steps lead wherever the links do.
+  // The steps only follow links, and lead wherever the links do.
+  claim are_along(@steps, @links)
   claim every tags: Set<Tag> {
     if is_closed(@steps, tags) {
       every link in @links { stays_within(tags, link) }
@@ -50,14 +29,19 @@ pub fn Hierarchy.new() -> Hierarchy {
 }
 
 // Whether `to` is `from`, or one of its synonyms or ancestors.
-pub fn Hierarchy.leads(self, from: Tag, to: Tag) -> Bool { reach(@steps, from, @levels).has(to) }
+pub fn Hierarchy.leads(self, from: Tag, to: Tag) -> Bool {
+  claim result == walks.leads(@links, from, to)
+
+  @reach(from).has(to)
+}
 
 // Adds the link and returns true, unless it would close a loop.
 pub fn Hierarchy.add(edit self, link: Link) -> Bool {
   claim @links == if result { old @links + [link] } else { old @links }
+  claim result == not has_loop(old @links + [link])
 
-  from_tag = reach(@steps, link.tag, @levels)
-  from_other = reach(@steps, link.other, @levels)
+  from_tag = @reach(link.tag)
+  from_other = @reach(link.other)
   leads_forward = from_tag.has(link.other)
   leads_back = from_other.has(link.tag)
   closes_loop = match link.relation {
@@ -65,12 +49,16 @@ pub fn Hierarchy.add(edit self, link: Link) -> Bool {
     :synonym => leads_forward != leads_back
   }
 
-  if closes_loop { return false }
+  if closes_loop {
+    proof walks.closes(@links, link)
+    return false
+  }
 
   if not leads_forward { add_step(edit @steps, link.tag, link.other) }
   if link.relation is :synonym and not leads_back { add_step(edit @steps, link.other, link.tag) }
   @levels = proof_only(making_room(@levels, link, from_tag, from_other))
   @links.push(link)
+  proof has_no_loop(@links, @levels)
   true
 }
 
@@ -83,42 +71,53 @@ fn add_step(edit steps: Steps, from: Tag, to: Tag) {
 }
 
 // Returns the tag, its synonyms and its ancestors.
-fn reach(steps: Steps, start: Tag, levels: ProofOnly<Levels>) -> Set<Tag> {
-  proved require never_descends(steps, levels)
-  claim result.has(start) and is_closed(steps, result)
-  claim every tag in result { level(levels, start) <= level(levels, tag) }
+fn Hierarchy.reach(self, start: Tag) -> Set<Tag> {
+  claim every tag: Tag { result.has(tag) == walks.leads(@links, start, tag) }
+  claim result.has(start) and is_closed(@steps, result)
+  claim every tag in result { level(@levels, start) <= level(@levels, tag) }
   claim every tags: Set<Tag> {
-    if is_closed(steps, tags) and tags.has(start) {
+    if is_closed(@steps, tags) and tags.has(start) {
       every tag in result { tags.has(tag) }
     }
   }
 
   var reached = Set<Tag>(), pending: List<Tag> = [start]
   reached.add(start)
+  proof walks.leads_to_itself(@links, start)
   while pending.pop() is some(from) {
+    invariant every tag in reached { walks.leads(@links, start, tag) }
     invariant every tag in pending { reached.has(tag) }
     invariant every a: Tag, b: Tag {
-      if reached.has(a) and has_step(steps, a, b) { reached.has(b) or pending.has(a) }
+      if reached.has(a) and has_step(@steps, a, b) { reached.has(b) or pending.has(a) }
     }
 
-    invariant every tag in reached { level(levels, start) <= level(levels, tag) }
+    invariant every tag in reached { level(@levels, start) <= level(@levels, tag) }
     invariant every tags: Set<Tag> {
-      if is_closed(steps, tags) and tags.has(start) {
+      if is_closed(@steps, tags) and tags.has(start) {
         every tag in reached { tags.has(tag) }
       }
     }
 
-    targets = steps.get(from) else continue
+    targets = @steps.get(from) else continue
     for at, to in targets {
+      invariant every tag in reached { walks.leads(@links, start, tag) }
       invariant every done in targets[..at] { reached.has(done) }
       invariant every a: Tag, b: Tag {
-        if reached.has(a) and has_step(steps, a, b) {
+        if reached.has(a) and has_step(@steps, a, b) {
           reached.has(b) or pending.has(a) or a == from
         }
       }
 
+      prove has_step(@steps, from, to)
+      proof walks.leads_onward(@links, start, from, to)
       if reached.add(to) { pending.push(to) }
     }
+  }
+
+  prove every tag: Tag {
+    if walks.leads(@links, start, tag) { reached.has(tag) }
+  } by {
+    never_leaves(@links, reached, start, tag)
   }
 
   reached
@@ -126,6 +125,12 @@ fn reach(steps: Steps, start: Tag, levels: ProofOnly<Levels>) -> Set<Tag> {
 
 spec fn has_step(steps: Steps, from: Tag, to: Tag) -> Bool {
   steps.get(from) is some(targets) and targets.has(to)
+}
+
+spec fn are_along(steps: Steps, links: [Link]) -> Bool {
+  every a: Tag, b: Tag {
+    if has_step(steps, a, b) { is_step_up(links, a, b) or is_step_across(links, a, b) }
+  }
 }
 
 spec fn is_closed(steps: Steps, tags: Set<Tag>) -> Bool {
@@ -189,18 +194,36 @@ spec fn never_descends(steps: Steps, levels: Levels) -> Bool {
   }
 }
 
-pub proof fn has_no_loop(hierarchy: Hierarchy, walk: [Tag]) {
-  claim not is_loop(hierarchy.links, walk)
+proof fn has_no_loop(links: [Link], levels: Levels) {
+  require every link in links { fits(levels, link) }
+  claim not has_loop(links)
 
-  if walk.size > 0 and follows(hierarchy.links, walk) { climbs(hierarchy, walk, walk.size - 1) }
+  prove every walk: Walk { not is_loop(links, walk.tags) } by {
+    if walk.tags.size > 0 and follows(links, walk.tags) {
+      climbs(links, levels, walk.tags, walk.tags.size - 1)
+    }
+  }
 }
 
-proof fn climbs(hierarchy: Hierarchy, walk: [Tag], end: Int) {
-  require follows(hierarchy.links, walk), 0 <= end < walk.size
-  claim level(hierarchy.levels, walk[0]) <= level(hierarchy.levels, walk[end])
-  claim if any at in 1..end + 1 { is_step_up(hierarchy.links, walk[at - 1], walk[at]) } {
-    level(hierarchy.levels, walk[0]) < level(hierarchy.levels, walk[end])
+proof fn climbs(links: [Link], levels: Levels, walk: [Tag], end: Int) {
+  require every link in links { fits(levels, link) }
+  require follows(links, walk), 0 <= end < walk.size
+  claim level(levels, walk[0]) <= level(levels, walk[end])
+  claim if any at in 1..end + 1 { is_step_up(links, walk[at - 1], walk[at]) } {
+    level(levels, walk[0]) < level(levels, walk[end])
   }
 
-  if end > 0 { climbs(hierarchy, walk, end - 1) }
+  if end > 0 { climbs(links, levels, walk, end - 1) }
+}
+
+proof fn never_leaves(links: [Link], tags: Set<Tag>, from: Tag, to: Tag) {
+  require every link in links { stays_within(tags, link) }
+  require tags.has(from), walks.leads(links, from, to)
+  claim tags.has(to)
+
+  prove every walk: Walk {
+    if is_route(links, walk.tags, from, to) { tags.has(to) }
+  } by {
+    prove every at in 0..walk.tags.size { tags.has(walk.tags[at]) }
+  }
 }

@@ -16,7 +16,7 @@ expect accepted([same(0, 1), same(1, 2), same(2, 0), below(0, 2)]) == [true, tru
 type Few = Int where 0 <= it < 6
 
 // The model works out every path, by Warshall's algorithm.
-fn has_loop(links: [Link]) -> Bool {
+fn model_has_loop(links: [Link]) -> Bool {
   var leads = List.filled_by(6, from => List.filled_by(6, to => from == to))
   for link in links {
     leads[link.tag][link.other] = true
@@ -38,7 +38,7 @@ test "a link is refused exactly when it would close a loop" (offered: List<(Few,
   var hierarchy = Hierarchy(), kept = List<Link>()
   for (tag, relation, other) in offered {
     link = Link { tag, relation, other }
-    is_safe = not has_loop(kept + [link])
+    is_safe = not model_has_loop(kept + [link])
     if is_safe { kept.push(link) }
     expect hierarchy.add(link) == is_safe
   }

@@ -3,8 +3,8 @@ import graph
 import ./archive { Tag }
 import ./decisions { Decisions }
 import ./findings { Finding }
-import ./hierarchy { is_loop }
 import ./links { Link }
+import ./walks { is_loop }
 
 // Returns the findings that are still open, in the same order. Where some would form a loop, the
 // last of them is left out, so pass the strongest first.
@@ -32,7 +32,7 @@ pub fn queue(found: [Finding], decided: Decisions, tag_count: Size) -> List<Find
   }
 
   prove every walk: List<Tag> { not is_loop(proposed.links, walk) } by {
-    hierarchy.has_no_loop(proposed, walk)
+    walks.loop_is_found(proposed.links, walks.Walk { tags: walk })
   }
 
   queued

@@ -1,0 +1,24 @@
+import csv
+
+expect tidy(" Slow\t\n Burn\u{1b}[2J ") == "Slow Burn [2J"
+
+test "case, spacing and a leading apostrophe don't make a new name, but an accent does" {
+  var names = Names()
+  expect names.number(" Café  AU") == 0
+  expect names.number(each(" Café  AU", "CAFÉ au", "cafe\u{301} AU", "'Café AU")) == 0
+  expect names.number("Cafe AU") == 1
+  expect names.number(each("", " \t")) is none
+  expect names.spellings == ["Café AU", "Cafe AU"]
+}
+
+test "a name is the same when it's marked for a spreadsheet" {
+  pieces = ["'", "=", "-", ",", ";", "\"", " ", "7"]
+  for at in 0..pieces.size.pow(4) {
+    spelling = tidy(List.filled_by(4, n => pieces[at / pieces.size.pow(n) % pieces.size]).join(""))
+    var writer = csv.Writer.for_people(',', [:words])
+    writer.write_row([spelling])
+    expect key_of(tidy(csv.rows(writer.take_text(), ',')[0][0])) == key_of(spelling)
+  }
+}
+
+expect key_of("We're") != key_of("Were")
