@@ -4,7 +4,29 @@ import ./archive { Tag }
 import ./decisions { Decisions }
 import ./findings { Finding }
 import ./links { Link }
-import ./walks { is_loop }
+import ./walks { Walk, are_synonyms, has_loop, is_loop, leads }
+
+// Whether the link's tags are a rejected pair, or approved synonyms of one.
+pub spec fn is_rejected(link: Link, decided: Decisions) -> Bool {
+  approved = decided.approved.links
+  any (a, b) in decided.rejected {
+    are_synonyms(approved, a, link.tag) and are_synonyms(approved, b, link.other)
+      or are_synonyms(approved, a, link.other) and are_synonyms(approved, b, link.tag)
+  }
+}
+
+// The findings that aren't rejected or implied by approved links, and don't close a loop.
+pub spec fn still_open(found: [Finding], decided: Decisions) -> List<Finding> {
+  claim every finding in result { not is_rejected(finding.link, decided) }
+
+  last = found.last() else return []
+  stronger = still_open(found[..found.size - 1], decided)
+  approved = decided.approved.links
+  is_left_out = is_rejected(last.link, decided)
+    or leads(approved, last.link.tag, last.link.other)
+    or has_loop(approved + stronger.map(finding => finding.link) + [last.link])
+  if is_left_out { stronger } else { stronger + [last] }
+}
 
 // Returns the findings that are still open, in the same order. Where some would form a loop, the
 // last of them is left out, so pass the strongest first.
@@ -19,20 +41,33 @@ pub fn queue(found: [Finding], decided: Decisions, tag_count: Size) -> List<Find
     every (a, b) in decided.rejected { not finding.link.joins(a, b) }
   }
 
+  // Nor does it come back under an approved synonym of either tag.
+  claim every finding in result { not is_rejected(finding.link, decided) }
+
+  // Nothing else is left out, and nothing is added or changed.
+  claim identical(result, still_open(found, decided))
+
   meanings = synonym_groups(decided.approved.links, tag_count)
   rejected = Set.of(decided.rejected.map(((a, b)) => unordered(meanings[a], meanings[b])))
   var queued = List<Finding>(), proposed = copy decided.approved
-  for finding in found {
+  for at, finding in found {
+    invariant identical(queued, still_open(found[..at], decided))
     invariant proposed.links == decided.approved.links + queued.map(each => each.link)
 
     link = finding.link
+    prove every (a, b) in decided.rejected { a < tag_count and b < tag_count }
+    prove if link.tag < tag_count and link.other < tag_count {
+      rejected.has(unordered(meanings[link.tag], meanings[link.other]))
+        == is_rejected(link, decided)
+    }
+
     if rejected.has(unordered(meanings[link.tag], meanings[link.other])) { continue }
     if decided.approved.leads(link.tag, link.other) { continue }
     if proposed.add(link) { queued.push(finding) }
   }
 
   prove every walk: List<Tag> { not is_loop(proposed.links, walk) } by {
-    walks.loop_is_found(proposed.links, walks.Walk { tags: walk })
+    walks.loop_is_found(proposed.links, Walk { tags: walk })
   }
 
   queued
@@ -40,12 +75,73 @@ pub fn queue(found: [Finding], decided: Decisions, tag_count: Size) -> List<Find
 
 // Returns a number for each tag, which it shares with just its synonyms.
 fn synonym_groups(approved: [Link], tag_count: Size) -> List<Size> {
+  claim result.size == tag_count
+  claim every a in 0..tag_count {
+    every b in 0..tag_count { (result[a] == result[b]) == are_synonyms(approved, a, b) }
+  }
+
+  spec synonyms = approved.filter(link => link.relation is :synonym)
   var groups = graph.UnionFind()
-  for link in approved {
-    if link.relation is :synonym { _ = groups.union(link.tag, link.other) }
+  prove every tag: Tag { leads(synonyms, tag, tag) } by { walks.leads_to_itself(synonyms, tag) }
+  for at, link in approved {
+    invariant every done in approved[..at] {
+      if done.relation is :synonym {
+        groups.smallest_in_set(done.tag) == groups.smallest_in_set(done.other)
+      }
+    }
+
+    invariant every a: Tag, b: Tag {
+      if groups.smallest_in_set(a) == groups.smallest_in_set(b) { leads(synonyms, a, b) }
+    }
+
+    if link.relation is :synonym {
+      _ = groups.union(link.tag, link.other)
+      prove every a: Tag, b: Tag {
+        if groups.smallest_in_set(a) == groups.smallest_in_set(b) { leads(synonyms, a, b) }
+      } by {
+        prove synonyms.has(link)
+        leads_across(synonyms, link, a, b)
+      }
+    }
+  }
+
+  prove every a: Tag, b: Tag {
+    if leads(synonyms, a, b) { groups.smallest_in_set(a) == groups.smallest_in_set(b) }
+  } by {
+    stays_in_group(synonyms, groups, a, b)
   }
 
   groups.labels(tag_count)
 }
 
 fn unordered(a: Size, b: Size) -> (Size, Size) { (min(a, b), max(a, b)) }
+
+proof fn leads_across(links: [Link], link: Link, from: Tag, to: Tag) {
+  require links.has(link), link.relation is :synonym
+  claim if leads(links, from, link.tag) and leads(links, link.other, to) { leads(links, from, to) }
+  claim if leads(links, from, link.other) and leads(links, link.tag, to) { leads(links, from, to) }
+
+  if leads(links, from, link.tag) { walks.leads_onward(links, from, link.tag, link.other) }
+  if leads(links, from, link.other) { walks.leads_onward(links, from, link.other, link.tag) }
+  walks.leads_through(links, from, link.other, to)
+  walks.leads_through(links, from, link.tag, to)
+}
+
+proof fn stays_in_group(links: [Link], groups: graph.UnionFind, from: Tag, to: Tag) {
+  require every link in links {
+    groups.smallest_in_set(link.tag) == groups.smallest_in_set(link.other)
+  }
+
+  require leads(links, from, to)
+  claim groups.smallest_in_set(from) == groups.smallest_in_set(to)
+
+  prove every walk: Walk {
+    if walks.is_route(links, walk.tags, from, to) {
+      groups.smallest_in_set(from) == groups.smallest_in_set(to)
+    }
+  } by {
+    prove every at in 0..walk.tags.size {
+      groups.smallest_in_set(walk.tags[at]) == groups.smallest_in_set(from)
+    }
+  }
+}

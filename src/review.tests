@@ -36,6 +36,16 @@ test "a rejected pair stays out, in any form and under any approved synonym" {
   expect queued("c<b", approved: "a<c", rejected: "a<b") == parse("c<b")
 }
 
+test "a rejection covers chains of synonyms at both ends, in any order of approval" {
+  approved = each("a=c c=d b=e f=e", "e=f d=c e=b c=a", "x=a y=d x=y f=b")
+  expect queued(each("d<f", "f<d", "d=f", "a<f", "d=b"), approved, rejected: "a<b").is_empty()
+  expect queued("d<g g<f", approved, rejected: "a<b") == parse("d<g g<f")
+}
+
+test "a rejection doesn't cover a synonym that's only proposed" {
+  expect queued("a=c c<b", rejected: "a<b") == parse("a=c c<b")
+}
+
 test "a rejected link doesn't block the rest of its loop" {
   expect queued("a<b b<c c<a", rejected: "a<b") == parse("b<c c<a")
 }

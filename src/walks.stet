@@ -39,6 +39,11 @@ pub spec fn leads(links: [Link], from: Tag, to: Tag) -> Bool {
   any walk: Walk { is_route(links, walk.tags, from, to) }
 }
 
+// Whether these are the same tag, or a chain of synonyms joins them.
+pub spec fn are_synonyms(links: [Link], a: Tag, b: Tag) -> Bool {
+  leads(links.filter(link => link.relation is :synonym), a, b)
+}
+
 pub spec fn is_route(links: [Link], walk: [Tag], from: Tag, to: Tag) -> Bool {
   walk.size > 0 and walk[0] == from and walk[walk.size - 1] == to and follows(links, walk)
 }
@@ -62,6 +67,26 @@ pub proof fn leads_onward(links: [Link], start: Tag, from: Tag, to: Tag) {
     if is_route(links, walk.tags, start, from) { leads(links, start, to) }
   } by {
     route_leads(links, Walk { tags: walk.tags + [to] }, start, to)
+  }
+}
+
+pub proof fn leads_through(links: [Link], from: Tag, via: Tag, to: Tag) {
+  claim if leads(links, from, via) and leads(links, via, to) { leads(links, from, to) }
+
+  prove every walk: Walk {
+    if leads(links, from, via) and is_route(links, walk.tags, via, to) { leads(links, from, to) }
+  } by {
+    leads_along(links, from, walk.tags, walk.tags.size - 1)
+  }
+}
+
+proof fn leads_along(links: [Link], from: Tag, walk: [Tag], end: Int) {
+  require 0 <= end < walk.size, follows(links, walk), leads(links, from, walk[0])
+  claim leads(links, from, walk[end])
+
+  if end > 0 {
+    leads_along(links, from, walk, end - 1)
+    leads_onward(links, from, walk[end - 1], walk[end])
   }
 }
 
