@@ -6,11 +6,34 @@ pub type Names {
   by_key: Map<Text, Size> = Map(),
   by_typed: Map<Text, Size> = Map(),  // This saves working out a key for every use of a name.
 }
+  // No two numbers have the same name.
+  claim every number, spelling in @spellings { @by_key.get(key_of(spelling)) == number }
+  claim every key, number in @by_key {
+    number < @spellings.size and key_of(@spellings[number]) == key
+  }
+  claim every typed, number in @by_typed { @means(typed, number) }
 
 pub fn Names.new() -> Names { Names {} }
 
+// Whether what someone typed is a way to write the name that has this tidy spelling.
+pub spec fn is_spelling_of(typed: Str, spelling: Str) -> Bool {
+  key_of(tidy(typed)) == key_of(spelling)
+}
+
+pub spec fn Names.means(self, typed: Str, number: Size) -> Bool {
+  number < @spellings.size and is_spelling_of(typed, @spellings[number])
+}
+
+// What someone types can only mean one name.
+pub proof fn has_one_meaning(names: Names, typed: Str, a: Size, b: Size) {
+  claim if names.means(typed, a) and names.means(typed, b) { a == b }
+}
+
 // Returns the name's number, adding it if it's new, or none if it's blank.
 pub fn Names.number(edit self, typed: Str) -> Size? {
+  claim if result is some(number) { @means(typed, number) } else { tidy(typed).is_empty() }
+  claim (old @spellings).is_prefix_of(@spellings)
+
   if @by_typed.get(typed) is some(known) { return known }
 
   spelling = tidy(typed)
