@@ -8,29 +8,97 @@ import ./sheet { Mistake }
 
 pub data Decisions { approved: Hierarchy = Hierarchy(), rejected: List<(Tag, Tag)> = [] }
 
-data Row { decision: Text, tag: Text, relation: Text, other: Text }
-Row is csv.Csv
+pub data Cells { decision: Text, tag: Text, relation: Text, other: Text }
+Cells is csv.Csv
 
-// Adds a file's decisions. Its tags are added to `tags` even if no story has them, since a loop
-// could still run through them.
-pub fn Decisions.read(edit self, text: Str, edit tags: Names) {
-  sheet.each_row<Row>(text, (row, line) => {
-    if row.decision.is_empty() { return }
+// A row of a sheet, and where to find it.
+pub data Row { cells: Cells, file: Text, line: Int }
 
-    tag = tags.number(row.tag) else fail sheet.blank(line, "tag")
-    other = tags.number(row.other) else fail sheet.blank(line, "other")
-    match row.decision.lower_ascii() {
-      "rejected" => @rejected.push((tag, other))
-      "approved" => {
-        link = parse_link(tag, row.relation, other)
-          else fail Mistake { line, message: "relation: must be synonym, narrower or broader" }
-        if not @approved.add(link) {
-          fail Mistake { line, message: "this link makes a loop with those approved before it" }
-        }
-      }
-      else => fail Mistake { line, message: "decision: must be approved, rejected or blank" }
+pub spec fn approvals(rows: [Row]) -> List<Row> {
+  rows.filter(row => row.cells.decision.lower_ascii() == "approved")
+}
+
+pub spec fn rejections(rows: [Row]) -> List<Row> {
+  rows.filter(row => row.cells.decision.lower_ascii() == "rejected")
+}
+
+spec fn Cells.name(self, tag: Tag, other: Tag, tags: Names) -> Bool {
+  tags.means(@tag, tag) and tags.means(@other, other)
+}
+
+spec fn Cells.describe(self, link: Link, tags: Names) -> Bool {
+  relation = @relation.lower_ascii()
+  match link.relation {
+    :synonym => relation == "synonym" and @name(link.tag, link.other, tags)
+    :narrower => relation == "narrower" and @name(link.tag, link.other, tags)
+      or relation == "broader" and @name(link.other, link.tag, tags)
+  }
+}
+
+// Whether there's a link for each approved row, a pair for each rejected one, and nothing else.
+pub spec fn Decisions.are_from(self, rows: [Row], tags: Names) -> Bool {
+  @approved.links.size == approvals(rows).size
+    and @rejected.size == rejections(rows).size
+    and (every at, row in approvals(rows) { row.cells.describe(@approved.links[at], tags) })
+    and (every at, row in rejections(rows) {
+      row.cells.name(@rejected[at].0, @rejected[at].1, tags)
+    })
+}
+
+pub fn read_rows(file: Str, text: Str) -> List<Row> {
+  // The reader gets to the end, and every row that it decodes is kept.
+  claim if succeeds { last csv.Reader.next returned false }
+  claim if succeeds {
+    every csv.Reader.decode<Cells>(_, _) returned cells {
+      any row in result { row.cells == cells }
     }
-  })
+  }
+
+  var rows = List<Row>()
+  sheet.each_row<Cells>(text, (cells, line) => rows.push(Row { cells, file, line }))
+  rows
+}
+
+// The rows' tags are added to `tags` even if no story has them, since a loop could still run
+// through them.
+pub fn Decisions.new(rows: [Row], edit tags: Names) -> Decisions {
+  claim if succeeds { result.are_from(rows, tags) }
+
+  // A row whose decision is misspelled is never passed over.
+  claim if succeeds {
+    every row in rows {
+      row.cells.decision.lower_ascii() is "" | "approved" | "rejected"
+    }
+  }
+
+  claim (old tags).spellings.is_prefix_of(tags.spellings)
+
+  var decided = Decisions {}
+  for at, row in rows {
+    invariant decided.are_from(rows[..at], tags)
+
+    decided.add(row.cells, row.line, edit tags) catch e { fail e.in_file(row.file) }
+  }
+
+  decided
+}
+
+fn Decisions.add(edit self, row: Cells, line: Int, edit tags: Names) {
+  if row.decision.is_empty() { return }
+
+  tag = tags.number(row.tag) else fail sheet.blank(line, "tag")
+  other = tags.number(row.other) else fail sheet.blank(line, "other")
+  match row.decision.lower_ascii() {
+    "rejected" => @rejected.push((tag, other))
+    "approved" => {
+      link = parse_link(tag, row.relation, other)
+        else fail Mistake { line, message: "relation: must be synonym, narrower or broader" }
+      if not @approved.add(link) {
+        fail Mistake { line, message: "this link makes a loop with those approved before it" }
+      }
+    }
+    else => fail Mistake { line, message: "decision: must be approved, rejected or blank" }
+  }
 }
 
 fn parse_link(tag: Tag, relation: Str, other: Tag) -> Link? {

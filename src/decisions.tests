@@ -1,11 +1,11 @@
-fn read_rows(rows: [Str]) -> Decisions {
-  var decisions = Decisions {}, tags = Names()
-  decisions.read("decision,tag,relation,other\n" + rows.join("\n"), edit tags)
-  decisions
+fn decide(rows: [Str]) -> Decisions {
+  var tags = Names()
+  text = "decision,tag,relation,other\n" + rows.join("\n")
+  Decisions(read_rows("sheet", text) catch e { fail e.in_file("sheet") }, edit tags)
 }
 
 test "decisions are read, and rows that have none are skipped" {
-  decisions = read_rows([
+  decisions = decide([
     "approved,a,narrower,b",
     " Approved ,c,Broader,B",
     ",x,synonym,y",
@@ -22,7 +22,7 @@ test "decisions are read, and rows that have none are skipped" {
 }
 
 fn mistake_in(rows: [Str]) -> Text {
-  _ = read_rows(rows) catch e { return "{e.line}: {e.message}" }
+  _ = decide(rows) catch e { return e.message.trim_prefix("sheet: line ") }
   "none"
 }
 

@@ -4,13 +4,13 @@
 import cli
 import io
 import system
-import ./archive
-import ./decisions { Decisions }
+import ./archive { Archive }
+import ./decisions { Decisions, Row }
 import ./evidence { Catalog }
 import ./findings { Thresholds }
 import ./report { Entry }
 import ./review
-import ./sheet { Mistake }
+import ./sheet { BadInput }
 
 type ExampleCount = Int where it >= 1
 type Separator = Text where not it.is_empty(), "can't be empty"
@@ -34,27 +34,46 @@ Options is cli.Cli {
   false_discovery_rate as "--false-discovery-rate RATE"
 }
 
-type BadInput { message: Text }
-
-// Passes a file's text to `parse`, and puts the file's name in any complaint.
-fn parse_file<T: Owned>(name: Str, path: Path?, parse: fn(Str) -> T fails Mistake) -> T {
+fn read_text(name: Str, path: Path?) -> Text {
   bytes = io.reader_or_stdin(path).read_all() catch e { fail BadInput { message: e.unquoted() } }
-  text = bytes.utf8() else fail BadInput { message: "{name}: the file isn't UTF-8" }
-  parse(text) catch e {
-    fail BadInput { message: "{name}: line {e.line}: {e.message}" }
+  bytes.into_text() else fail BadInput { message: "{name}: the file isn't UTF-8" }
+}
+
+fn read_stories(file: cli.FileOrDash, tag_separator: Str) -> Archive {
+  text = read_text(file.text(), file.path())
+  archive.read(text, tag_separator) catch e { fail e.in_file(file.text()) }
+}
+
+fn read_sheet(file: cli.File) -> List<Row> {
+  claim if succeeds {
+    any read_text(name, _) returned text {
+      name == file.text()
+        and any decisions.read_rows(_, parsed) returned rows { parsed == text and result == rows }
+    }
   }
+
+  text = read_text(file.text(), file.path())
+  decisions.read_rows(file.text(), text) catch e { fail e.in_file(file.text()) }
+}
+
+// Returns all the rows of all the sheets.
+fn read_sheets(files: [cli.File]) -> List<Row> {
+  claim if succeeds {
+    every file in files {
+      any read_sheet(named) returned rows {
+        named.text() == file.text() and every row in rows { result.has(row) }
+      }
+    }
+  }
+
+  var rows = List<Row>()
+  for file in files { rows.append(read_sheet(file)) }
+  rows
 }
 
 fn build_report(options: Options) -> Text {
-  var supplied = parse_file(options.stories.text(), options.stories.path(), text => {
-    archive.read(text, options.tag_separator)
-  })
-
-  var decided = Decisions {}
-  for file in options.decisions {
-    parse_file(file.text(), file.path(), text => decided.read(text, edit supplied.tags))
-  }
-
+  var supplied = read_stories(options.stories, options.tag_separator)
+  decided = Decisions(read_sheets(options.decisions), edit supplied.tags)
   found = findings.find(supplied, Thresholds {
     min_authors: options.min_authors,
     min_overlap: options.min_overlap,

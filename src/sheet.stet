@@ -2,6 +2,11 @@
 import csv
 
 pub data Mistake { line: Int, message: Text }
+pub data BadInput { message: Text }
+
+pub fn Mistake.in_file(self, name: Str) -> BadInput {
+  BadInput { message: "{name}: line {@line}: {@message}" }
+}
 
 // Passes each row to `handle`, with its line number. The header has to name each of Row's fields,
 // in any case and any order, and may have other columns too.
@@ -27,7 +32,18 @@ fn read_rows<Row: csv.Csv + Owned>(text: Str, handle: fn(Row, Int) fails Mistake
     }
   }
 
+  decode_rest<Row>(edit reader, handle)
+}
+
+fn decode_rest<Row: csv.Csv + Owned>(edit reader: csv.Reader, handle: fn(Row, Int) fails Mistake) {
+  // Each row that the reader finds is decoded.
+  claim if succeeds {
+    csv.Reader.decode.calls.size == csv.Reader.next.calls.size - 1
+  }
+
   while reader.next() {
+    invariant csv.Reader.decode.calls.size == csv.Reader.next.calls.size
+
     handle(reader.decode<Row>(csv.RecordOptions { trim_cells: true }), reader.line)
   }
 }
