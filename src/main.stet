@@ -6,10 +6,10 @@ import io
 import system
 import ./archive { Archive }
 import ./decisions { Decisions, Row }
+import ./entries
 import ./evidence { Catalog }
 import ./findings { Thresholds }
-import ./report { Entry }
-import ./review
+import ./report
 import ./sheet { BadInput }
 
 type ExampleCount = Int where it >= 1
@@ -72,6 +72,28 @@ fn read_sheets(files: [cli.File]) -> List<Row> {
 }
 
 fn build_report(options: Options) -> Text {
+  // The queue is checked against the rows of all the sheets that were passed.
+  claim before entries.build(_, decided, tags, _, _) {
+    any read_sheets(files) returned rows {
+      identical(files, options.decisions) and decided.are_from(rows, tags)
+    }
+  }
+
+  // Its names and examples come from the stories that were read.
+  claim before entries.build(_, _, tags, examples, _) {
+    any read_stories returned given {
+      examples.stories == given.stories and given.tags.spellings.is_prefix_of(tags.spellings)
+    }
+  }
+
+  // The report is written from that queue.
+  claim if succeeds {
+    any entries.build returned queue {
+      (any report.as_csv(shown) returned text { identical(shown, queue) and text == result })
+        or (any report.as_text(shown) returned text { identical(shown, queue) and text == result })
+    }
+  }
+
   var supplied = read_stories(options.stories, options.tag_separator)
   decided = Decisions(read_sheets(options.decisions), edit supplied.tags)
   found = findings.find(supplied, Thresholds {
@@ -80,19 +102,16 @@ fn build_report(options: Options) -> Text {
     false_discovery_rate: options.false_discovery_rate,
   })
 
-  names = supplied.tags.spellings
-  catalog = Catalog(supplied.stories, names.size)
-  entries = review.queue(found, decided, names.size).map(finding => Entry {
-    tag: names[finding.link.tag],
-    other: names[finding.link.other],
-    finding,
-    evidence: catalog.evidence(finding.link, options.examples),
-  })
-
-  if options.csv { report.as_csv(entries) } else { report.as_text(entries) }
+  catalog = Catalog(supplied.stories, supplied.tags.spellings.size)
+  queue = entries.build(found, decided, supplied.tags, catalog, options.examples)
+  if options.csv { report.as_csv(queue) } else { report.as_text(queue) }
 }
 
 fn main() -> u8 {
+  claim every build_report returned output {
+    if result == 0 { io.printed() == output }
+  }
+
   options = cli.read<Options>("story-tags") catch e { return cli.report(e) }
   output = build_report(options) catch e {
     return io.report(1, "story-tags: {system.unquoted_line(e.message)}")

@@ -36,6 +36,8 @@ pub fn queue(found: [Finding], decided: Decisions, tag_count: Size) -> List<Find
     not is_loop(decided.approved.links + result.map(finding => finding.link), walk)
   }
 
+  claim not has_loop(decided.approved.links + result.map(finding => finding.link))
+
   // No rejected pair comes back, in any relation or direction.
   claim every finding in result {
     every (a, b) in decided.rejected { not finding.link.joins(a, b) }
