@@ -8,16 +8,34 @@ import ./findings { Finding }
 pub data Entry { tag: Str, other: Str, finding: Finding, evidence: Evidence }
 
 pub fn as_text(entries: [Entry]) -> Text {
+  // There's a numbered paragraph for each entry, and nothing else.
+  claim entries.is_empty()
+    or result == range_list(0, entries.size).map(at => entries[at].paragraph(at + 1)).join("\n")
+
   if entries.is_empty() { return "There's nothing to review.\n" }
-  List.filled_by(entries.size, at => "{at + 1}. {entries[at].paragraph()}").join("\n")
+  List.filled_by(entries.size, at => entries[at].paragraph(at + 1)).join("\n")
 }
 
-fn Entry.paragraph(self) -> Text {
+fn Entry.paragraph(self, number: Int) -> Text {
+  claim result.starts_with("{number}. {@headline()}\n")
+
+  "{number}. {@headline()}\n   {@details().join("\n   ")}\n"
+}
+
+fn Entry.headline(self) -> Text {
+  claim result == match @finding.link.relation {
+    :synonym => "\"{@tag}\" may be a synonym of \"{@other}\""
+    :narrower => "\"{@tag}\" may be narrower than \"{@other}\""
+  }
+
+  "\"{@tag}\" may be {@finding.link.relation.phrase} \"{@other}\""
+}
+
+fn Entry.details(self) -> List<Text> {
   overlap = @finding.overlap
   tag = "\"{@tag}\""
   other = "\"{@other}\""
   var lines: List<Text> = [
-    "{tag} may be {@finding.link.relation.phrase} {other}",
     "together: {overlap.both} of {overlap.with_first()} uses of {tag}, "
       + "and {overlap.both} of {overlap.with_second()} of {other}",
     "different authors: {@finding.supporters}",
@@ -30,7 +48,7 @@ fn Entry.paragraph(self) -> Text {
     lines.push("counterexamples with only {other}: {ids(@evidence.only_other)}")
   }
 
-  lines.join("\n   ") + "\n"
+  lines
 }
 
 // The first four columns are those of a file of decisions, so the sheet can be filled in and
@@ -53,6 +71,16 @@ data Row {
 Row is csv.Csv
 
 pub fn as_csv(entries: [Entry]) -> Text {
+  // There's an undecided row for each entry, with its names and relation.
+  claim csv.Writer.write_record.calls.size == entries.size
+  claim before csv.Writer.write_record<Row>(_, row) {
+    entries.get(csv.Writer.write_record.calls.size) is some(entry)
+      and row.decision == ""
+      and row.tag == entry.tag
+      and row.relation == entry.finding.link.relation.name
+      and row.other == entry.other
+  }
+
   // Chances are left for the spreadsheet to read as numbers.
   formats: List<csv.ColumnFormat> =
     csv.column_names<Row>().map(name => if name == "corrected_chance" { :general } else { :words })
