@@ -3,8 +3,11 @@
 // An author's observation of a pair is their first story in the fandom that has either tag. Taking
 // their best story, or pooling their tags, would give a prolific author many tries at a
 // coincidence.
+part proofs/observations
+
 import ./archive { Story, Tag }
 import ./chance { Margins }
+import ./counting { Member, members, members_in }
 
 // How many observations have both tags, or just one. The rest have neither.
 pub data Overlap { both: Size, only_first: Size, only_second: Size }
@@ -29,45 +32,121 @@ fn Overlap.count_once(edit self, first: FirstUse, second: FirstUse) {
 }
 
 // One author in one fandom, with an entry for each tag that they've used there.
-type Voice { fandom: Size, author: u64, uses: List<FirstUse> }
+type Voice { member: Member, uses: List<FirstUse> }
 
 // The first story on which a voice used a tag.
 type FirstUse { voice: Size, tag: Tag, story: Size }
 
+// Who wrote a story, and its position.
+type Work { member: Member, story: Size }
+Work is Ordered
+
 pub type Observations {
-  voices: List<Voice>,                // These are in order of fandom.
-  uses_by_tag: List<List<FirstUse>>,  // Each list is in order of voice.
+  voices: List<Voice>,
+  uses_by_tag: List<List<FirstUse>>,
   pub readonly authors_by_fandom: Map<Size, Int>,
+  pub readonly stories: ProofOnly<List<Story>>,
 }
+  claim are_voices_of(@voices, @stories)
+  claim every number, voice in @voices { voice.has_its_uses(number, @stories) }
+  claim every tag, uses in @uses_by_tag { are_uses_of(uses, tag, @voices, @stories) }
+  claim every fandom: Size {
+    (@authors_by_fandom.get(fandom) else 0) == members_in(@stories, fandom).size
+  }
 
 pub fn Observations.new(stories: [Story], tag_count: Size) -> Observations {
-  var order = List.filled_by(stories.size, at => (stories[at].fandom, stories[at].author, at))
+  claim result.stories == stories
+
+  var order = List.filled_by(stories.size, at => Work {
+    member: Member { fandom: stories[at].fandom, author: stories[at].author },
+    story: at,
+  })
+
   order.sort()
+  groups = order.chunks_by(work => work.member)
+  prove is_sorted_index(order, stories)
+  proof one_group_each(order, stories)
 
   var voices = List<Voice>(), authors_by_fandom = Map<Size, Int>()
   var uses_by_tag = List.filled(tag_count, List<FirstUse>())
-  for voice, works in order.chunks_by(((fandom, author, _)) => (fandom, author)) {
-    var uses = List<FirstUse>()
-    for (_, _, story) in works {
-      for tag in stories[story].tags {
-        if uses_by_tag[tag].last()?.voice == voice { continue }
-        use = FirstUse { voice, tag, story }
-        uses_by_tag[tag].push(use)
-        uses.push(use)
-      }
+  for number, works in groups {
+    invariant voices.size == number
+    invariant every n, voice in voices { voice.member == groups[n][0].member }
+    invariant every n, voice in voices { voice.has_its_uses(n, stories) }
+    invariant every tag, uses in uses_by_tag { are_uses_of(uses, tag, voices, stories) }
+    invariant every fandom: Size {
+      (authors_by_fandom.get(fandom) else 0) == voices.count(voice => voice.member.fandom == fandom)
     }
 
-    (fandom, author, _) = works[0]
-    voices.push(Voice { fandom, author, uses })
-    authors_by_fandom.increment(fandom)
+    member = works[0].member
+    spec before = uses_by_tag
+    voice = Voice(member, number, works, stories, edit uses_by_tag)
+    prove every tag, uses in uses_by_tag { are_uses_of(uses, tag, voices + [voice], stories) } by {
+      one_more_voice(before, uses_by_tag, tag, voices, voice, stories)
+    }
+
+    voices.push(voice)
+    authors_by_fandom.increment(member.fandom)
   }
 
-  Observations { voices, uses_by_tag, authors_by_fandom }
+  prove are_voices_of(voices, stories)
+  prove every fandom: Size {
+    voices.count(voice => voice.member.fandom == fandom) == members_in(stories, fandom).size
+  } by {
+    voices_count_members(voices, stories, fandom)
+  }
+
+  Observations { voices, uses_by_tag, authors_by_fandom, stories: proof_only(stories) }
+}
+
+// Also adds the voice's uses to `uses_by_tag`.
+fn Voice.new(
+  member: Member,
+  number: Size,
+  works: [Work],
+  stories: [Story],
+  edit uses_by_tag: List<List<FirstUse>>,
+) -> Voice {
+  proved require are_works_of(works, member, stories)
+  proved require every uses in uses_by_tag {
+    every use in uses { use.voice < number }
+  }
+
+  claim result.member == member and result.has_its_uses(number, stories)
+  claim are_added(result.uses, old uses_by_tag, uses_by_tag)
+
+  var uses = List<FirstUse>()
+  for at, Work { story, .. } in works {
+    invariant are_first_uses(uses, member, number, stories)
+    invariant are_added(uses, old uses_by_tag, uses_by_tag)
+    invariant every work in works[..at] {
+      every tag in stories[work.story].tags { has_tag(uses, tag) }
+    }
+
+    for done, tag in stories[story].tags {
+      invariant are_first_uses(uses, member, number, stories)
+      invariant are_added(uses, old uses_by_tag, uses_by_tag)
+      invariant every work in works[..at] {
+        every each in stories[work.story].tags { has_tag(uses, each) }
+      }
+
+      invariant every each in stories[story].tags[..done] { has_tag(uses, each) }
+
+      if uses_by_tag[tag].last()?.voice == number { continue }
+      prove not has_tag(uses, tag)
+      prove member.first_use(stories, tag) == story
+      use = FirstUse { voice: number, tag, story }
+      uses_by_tag[tag].push(use)
+      uses.push(use)
+    }
+  }
+
+  Voice { member, uses }
 }
 
 // Returns how many different authors have used the tag, in any fandom.
 pub fn Observations.authors_of(self, tag: Tag) -> Size {
-  Set.of(@uses_by_tag[tag].map(use => @voices[use.voice].author)).size
+  Set.of(@uses_by_tag[tag].map(use => @voices[use.voice].member.author)).size
 }
 
 // Visits each pair that's observed together, with its overlap across all fandoms. The rarer tag
@@ -111,7 +190,7 @@ pub fn Observations.compare(self, first: Tag, second: Tag) -> Comparison {
     for use in first_uses {
       other = find_voice(second_uses, use.voice) else continue
       overlap.count_once(use, other)
-      if use.story == other.story { supporters.add(@voices[use.voice].author) }
+      if use.story == other.story { supporters.add(@voices[use.voice].member.author) }
     }
 
     fandoms.push(Margins {
@@ -124,7 +203,7 @@ pub fn Observations.compare(self, first: Tag, second: Tag) -> Comparison {
   Comparison { fandoms, supporters: supporters.size }
 }
 
-fn Observations.fandom_of(self, use: FirstUse) -> Size { @voices[use.voice].fandom }
+fn Observations.fandom_of(self, use: FirstUse) -> Size { @voices[use.voice].member.fandom }
 
 fn Observations.uses_in(self, fandom: Size, tag: Tag) -> [FirstUse] {
   uses = @uses_by_tag[tag]

@@ -1,0 +1,42 @@
+// What it means to count each author once in a fandom. Only claims use these functions.
+import ./archive { Story, Tag }
+
+// One author in one fandom.
+pub data Member { fandom: Size, author: u64 }
+Member is Ordered
+
+pub spec fn Member.wrote(self, story: Story) -> Bool {
+  story.fandom == @fandom and story.author == @author
+}
+
+// Each author of each fandom, once, however much they've written there.
+pub spec fn members(stories: [Story]) -> List<Member> {
+  claim result.all_distinct(member => member)
+  claim every member: Member {
+    result.has(member) == any story in stories { member.wrote(story) }
+  }
+
+  last = stories.last() else return []
+  before = members(stories[..stories.size - 1])
+  member = Member { fandom: last.fandom, author: last.author }
+  if before.has(member) { before } else { before + [member] }
+}
+
+pub spec fn members_in(stories: [Story], fandom: Size) -> List<Member> {
+  members(stories).filter(member => member.fandom == fandom)
+}
+
+// The position of their first story that has the tag.
+pub spec fn Member.first_use(self, stories: [Story], tag: Tag) -> Int? {
+  opaque
+
+  claim if result is some(at) {
+    0 <= at < stories.size and @wrote(stories[at]) and stories[at].tags.has(tag)
+  }
+
+  claim every at, story in stories {
+    if @wrote(story) and story.tags.has(tag) { result is some(first) and first <= at }
+  }
+
+  stories.find_where(story => @wrote(story) and story.tags.has(tag))
+}
