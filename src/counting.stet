@@ -40,3 +40,23 @@ pub spec fn Member.first_use(self, stories: [Story], tag: Tag) -> Int? {
 
   stories.find_where(story => @wrote(story) and story.tags.has(tag))
 }
+
+// Their one observation of a pair is their first story that has either tag.
+pub spec fn Member.observation(self, stories: [Story], a: Tag, b: Tag) -> Story? {
+  stories.first_where(story => @wrote(story) and (story.tags.has(a) or story.tags.has(b)))
+}
+
+// Whether their observation of the pair has `tag`.
+pub spec fn Member.counts_for(self, stories: [Story], tag: Tag, other: Tag) -> Bool {
+  opaque
+
+  claim result
+    == (@first_use(stories, tag) is some(at) and at <= (@first_use(stories, other) else at))
+
+  @observation(stories, tag, other) is some(story) and story.tags.has(tag)
+}
+
+// Whether their observation of the pair has both tags.
+pub spec fn Member.supports(self, stories: [Story], a: Tag, b: Tag) -> Bool {
+  @counts_for(stories, a, b) and @counts_for(stories, b, a)
+}

@@ -15,6 +15,19 @@ pub data Overlap { both: Size, only_first: Size, only_second: Size }
 pub fn Overlap.with_first(self) -> Int { @both + @only_first }
 pub fn Overlap.with_second(self) -> Int { @both + @only_second }
 
+// Whether this is the overlap in these members' observations, of which each has at most one.
+pub spec fn Overlap.is_of(
+  self,
+  among: [Member],
+  stories: [Story],
+  first: Tag,
+  second: Tag,
+) -> Bool {
+  @both == among.count(member => member.supports(stories, first, second))
+    and @both + @only_first == among.count(member => member.counts_for(stories, first, second))
+    and @both + @only_second == among.count(member => member.counts_for(stories, second, first))
+}
+
 pub fn Overlap.swapped(self) -> Overlap {
   Overlap { both: @both, only_first: @only_second, only_second: @only_first }
 }
@@ -153,24 +166,140 @@ pub fn Observations.authors_of(self, tag: Tag) -> Size {
 // comes first.
 pub fn Observations.each_pair(self, visit: fn(Tag, Tag, Overlap)) {
   var overlaps: List<Overlap?> = List.filled(@uses_by_tag.size, none)
-  for first, first_uses in @uses_by_tag {
-    var partners = List<Tag>()
-    for use in first_uses {
-      for other in @voices[use.voice].uses {
-        second_uses = @uses_by_tag[other.tag]
-        if (second_uses.size, other.tag) <= (first_uses.size, first) { continue }
-        if overlaps[other.tag] is none { partners.push(other.tag) }
-        var overlap = overlaps[other.tag] else Overlap.apart(first_uses, second_uses)
-        overlap.count_once(use, other)
-        overlaps[other.tag] = overlap
+  for first in 0..@uses_by_tag.size {
+    invariant every overlap in overlaps { overlap is none }
+
+    for (second, overlap) in @pairs_from(first, edit overlaps) { visit(first, second, overlap) }
+  }
+}
+
+// Ties go to the tag with the lower number.
+fn Observations.is_rarer(self, tag: Tag, other: Tag) -> Bool {
+  (@uses_by_tag[tag].size, tag) < (@uses_by_tag[other].size, other)
+}
+
+// Returns each commoner tag that's observed with `first`. `overlaps` is just room to work in.
+fn Observations.pairs_from(
+  self,
+  first: Tag,
+  edit overlaps: List<Overlap?>,
+) -> List<(Tag, Overlap)> {
+  proved require overlaps.size == @uses_by_tag.size, first < overlaps.size
+  proved require every overlap in overlaps { overlap is none }
+  claim overlaps == old overlaps
+  claim every (second, overlap) in result {
+    overlap.both > 0 and overlap.is_of(members(@stories), @stories, first, second)
+  }
+
+  // No pair is repeated or left out.
+  claim result.all_distinct(pair => pair.0)
+  claim every second in 0..overlaps.size {
+    if @is_rarer(first, second)
+        and any member in members(@stories) { member.supports(@stories, first, second) } {
+      any pair in result { pair.0 == second }
+    }
+  }
+
+  first_uses = @uses_by_tag[first]
+  var partners = List<Tag>()
+  for at, use in first_uses {
+    invariant overlaps.size == @uses_by_tag.size and are_partners(partners, overlaps)
+    invariant every second, overlap in overlaps { @has_counted(overlap, at, first, second) }
+
+    spec before = overlaps
+    @count_voice(first, use, edit overlaps, edit partners)
+    prove every second, overlap in overlaps { @has_counted(overlap, at + 1, first, second) } by {
+      one_more_use(self, before[second], overlap, at, first, second)
+    }
+  }
+
+  spec counted = overlaps
+  prove every second, overlap in counted { @is_final(overlap, first, second) } by {
+    all_are_counted(self, overlap, first, second)
+  }
+
+  take_pairs(partners, edit overlaps)
+}
+
+// Counts the voice that made this use of `first` once with each commoner tag that it has used.
+fn Observations.count_voice(
+  self,
+  first: Tag,
+  use: FirstUse,
+  edit overlaps: List<Overlap?>,
+  edit partners: List<Tag>,
+) {
+  proved require overlaps.size == @uses_by_tag.size,
+    first < overlaps.size,
+    are_partners(partners, overlaps)
+  claim overlaps.size == @uses_by_tag.size and are_partners(partners, overlaps)
+  claim every second, overlap in overlaps {
+    @is_step((old overlaps)[second], overlap, use, first, second)
+  }
+
+  others = @voices[use.voice].uses
+  for at, other in others {
+    invariant overlaps.size == @uses_by_tag.size and are_partners(partners, overlaps)
+    invariant every second, overlap in overlaps {
+      if has_tag(others[..at], second) {
+        @is_step((old overlaps)[second], overlap, use, first, second)
+      } else {
+        overlap == (old overlaps)[second]
       }
     }
 
-    for second in partners {
-      overlap = overlaps[second].take() else panic("a partner has an overlap")
-      if overlap.both > 0 { visit(first, second, overlap) }
+    prove not has_tag(others[..at], other.tag)
+    prove @also_used(use, other.tag) == other.story
+    if not @is_rarer(first, other.tag) { continue }
+    if overlaps[other.tag] is none { partners.push(other.tag) }
+    var overlap =
+      overlaps[other.tag] else Overlap.apart(@uses_by_tag[first], @uses_by_tag[other.tag])
+    overlap.count_once(use, other)
+    overlaps[other.tag] = overlap
+  }
+}
+
+// Empties `overlaps`, and returns those in which some observation has both tags.
+fn take_pairs(partners: [Tag], edit overlaps: List<Overlap?>) -> List<(Tag, Overlap)> {
+  proved require are_partners(partners, overlaps)
+  claim overlaps.size == (old overlaps).size and every overlap in overlaps { overlap is none }
+  claim result.all_distinct(pair => pair.0)
+  claim every (tag, overlap) in result {
+    tag < overlaps.size and (old overlaps)[tag] == overlap and overlap.both > 0
+  }
+
+  claim every tag, slot in old overlaps {
+    if slot is some(overlap) and overlap.both > 0 {
+      any pair in result { pair.0 == tag }
     }
   }
+
+  var pairs = List<(Tag, Overlap)>()
+  for at, partner in partners {
+    invariant overlaps.size == (old overlaps).size
+    invariant every tag, slot in overlaps {
+      slot == if partners[..at].has(tag) { none } else { (old overlaps)[tag] }
+    }
+
+    invariant pairs.all_distinct(pair => pair.0)
+    invariant every (tag, taken) in pairs {
+      partners[..at].has(tag)
+        and tag < overlaps.size
+        and (old overlaps)[tag] == taken
+        and taken.both > 0
+    }
+
+    invariant every tag in partners[..at] {
+      if (old overlaps)[tag] is some(taken) and taken.both > 0 {
+        any pair in pairs { pair.0 == tag }
+      }
+    }
+
+    overlap = overlaps[partner].take() else panic("a partner has an overlap")
+    if overlap.both > 0 { pairs.push((partner, overlap)) }
+  }
+
+  pairs
 }
 
 pub data Comparison {
