@@ -23,6 +23,13 @@ pub spec fn members(stories: [Story]) -> List<Member> {
 }
 
 pub spec fn members_in(stories: [Story], fandom: Size) -> List<Member> {
+  opaque
+
+  claim result.all_distinct(member => member)
+  claim every member: Member {
+    result.has(member) == (member.fandom == fandom and members(stories).has(member))
+  }
+
   members(stories).filter(member => member.fandom == fandom)
 }
 
@@ -59,4 +66,20 @@ pub spec fn Member.counts_for(self, stories: [Story], tag: Tag, other: Tag) -> B
 // Whether their observation of the pair has both tags.
 pub spec fn Member.supports(self, stories: [Story], a: Tag, b: Tag) -> Bool {
   @counts_for(stories, a, b) and @counts_for(stories, b, a)
+}
+
+// How many different authors have an observation with both tags, in any fandom.
+pub spec fn supporters(stories: [Story], a: Tag, b: Tag) -> Int {
+  authors(members(stories).filter(member => member.supports(stories, a, b))).size
+}
+
+pub spec fn authors(among: [Member]) -> List<u64> {
+  claim result.all_distinct(author => author)
+  claim every author: u64 {
+    result.has(author) == any member in among { member.author == author }
+  }
+
+  last = among.last() else return []
+  before = authors(among[..among.size - 1])
+  if before.has(last.author) { before } else { before + [last.author] }
 }

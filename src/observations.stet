@@ -159,7 +159,15 @@ fn Voice.new(
 
 // Returns how many different authors have used the tag, in any fandom.
 pub fn Observations.authors_of(self, tag: Tag) -> Size {
-  Set.of(@uses_by_tag[tag].map(use => @voices[use.voice].member.author)).size
+  spec users = members(@stories).filter(member => member.first_use(@stories, tag) is not none)
+  claim result == counting.authors(users).size
+
+  authors = Set.of(@uses_by_tag[tag].map(use => @voices[use.voice].member.author))
+  proof lists_its_users(self, tag)
+  prove every member in users { authors.has(member.author) }
+  prove every use in @uses_by_tag[tag] { users.has(@member_of(use)) }
+  proof lists.pair_off(authors.keys(), author => author, counting.authors(users))
+  authors.size
 }
 
 // Visits each pair that's observed together, with its overlap across all fandoms. The rarer tag
@@ -307,41 +315,174 @@ pub data Comparison {
   supporters: Size,        // How many different authors have an observation with both tags.
 }
 
+// Whether these are the margins of the pair's observations in the fandom.
+spec fn are_margins_of(
+  margins: Margins,
+  fandom: Size,
+  stories: [Story],
+  first: Tag,
+  second: Tag,
+) -> Bool {
+  among = members_in(stories, fandom)
+  margins.authors == among.size
+    and margins.with_first == among.count(member => member.counts_for(stories, first, second))
+    and margins.with_second == among.count(member => member.counts_for(stories, second, first))
+}
+
+spec fn is_used_in(stories: [Story], fandom: Size, tag: Tag) -> Bool {
+  any member in members_in(stories, fandom) { member.first_use(stories, tag) is not none }
+}
+
+// Whether these are the numbers and margins of the fandoms in which both tags are used.
+spec fn are_all_margins(
+  all: [Margins],
+  numbers: [Size],
+  stories: [Story],
+  first: Tag,
+  second: Tag,
+) -> Bool {
+  all.size == numbers.size
+    and numbers.all_distinct(fandom => fandom)
+    and (every at, margins in all { are_margins_of(margins, numbers[at], stories, first, second) })
+    and (every fandom: Size {
+      numbers.has(fandom)
+        == (is_used_in(stories, fandom, first) and is_used_in(stories, fandom, second))
+    })
+}
+
+spec data Fandoms { numbers: List<Size> }
+
+pub spec fn is_breakdown(all: [Margins], stories: [Story], first: Tag, second: Tag) -> Bool {
+  any fandoms: Fandoms {
+    are_all_margins(all, fandoms.numbers, stories, first, second)
+  }
+}
+
 // Breaks a pair's observations down by fandom. It's quickest if the first tag is the rarer.
 pub fn Observations.compare(self, first: Tag, second: Tag) -> Comparison {
-  var fandoms = List<Margins>(), supporters = Set<u64>()
-  for first_uses in @uses_by_tag[first].chunks_by(use => @fandom_of(use)) {
-    fandom = @fandom_of(first_uses[0])
-    second_uses = @uses_in(fandom, second)
-    if second_uses.is_empty() { continue }
+  claim is_breakdown(result.fandoms, @stories, first, second)
+  claim result.supporters == counting.supporters(@stories, first, second)
 
-    var overlap = Overlap.apart(first_uses, second_uses)
-    for use in first_uses {
-      other = find_voice(second_uses, use.voice) else continue
-      overlap.count_once(use, other)
-      if use.story == other.story { supporters.add(@voices[use.voice].member.author) }
+  groups = @uses_by_fandom(first)
+  spec var numbers = List<Size>()
+  var fandoms = List<Margins>(), supporters = Set<u64>()
+  for at, first_uses in groups {
+    invariant fandoms.size == numbers.size and numbers.all_distinct(number => number)
+    invariant every n, margins in fandoms {
+      are_margins_of(margins, numbers[n], @stories, first, second)
     }
 
-    fandoms.push(Margins {
-      authors: @authors_by_fandom[fandom],
-      with_first: overlap.with_first(),
-      with_second: overlap.with_second(),
-    })
+    invariant every number: Size {
+      numbers.has(number)
+        == (@has_group(groups[..at], number) and is_used_in(@stories, number, second))
+    }
+
+    invariant every author: u64 {
+      supporters.has(author)
+        == any number in numbers { is_supporter(@stories, number, author, first, second) }
+    }
+
+    fandom = @fandom_of(first_uses[0])
+    second_uses = @uses_in(fandom, second)
+    proof empty_if_unused(self, second_uses, fandom, second)
+    if second_uses.is_empty() { continue }
+
+    fandoms.push(@margins_in(fandom, first, first_uses, second, second_uses, edit supporters))
+    spec numbers = numbers + [fandom]
   }
 
+  proof margins_are_breakdown(fandoms, Fandoms { numbers }, @stories, first, second)
+  proof supporters_are_counted(supporters, numbers, @stories, first, second)
   Comparison { fandoms, supporters: supporters.size }
+}
+
+fn Observations.uses_by_fandom(self, tag: Tag) -> List<[FirstUse]> {
+  claim every uses in result {
+    uses.size > 0 and @are_uses_by(uses, members_in(@stories, @member_of(uses[0]).fandom), tag)
+  }
+
+  claim result.all_distinct(uses => @member_of(uses[0]).fandom)
+  claim every fandom: Size {
+    @has_group(result, fandom) == is_used_in(@stories, fandom, tag)
+  }
+
+  uses = @uses_by_tag[tag]
+  proof one_run_each(self, tag)
+  proof map_same(uses, use => @fandom_of(use), use => @member_of(use).fandom)
+  uses.chunks_by(use => @fandom_of(use))
+}
+
+// Also adds the authors who support the pair in this fandom to `supporters`.
+fn Observations.margins_in(
+  self,
+  fandom: Size,
+  first: Tag,
+  first_uses: [FirstUse],
+  second: Tag,
+  second_uses: [FirstUse],
+  edit supporters: Set<u64>,
+) -> Margins {
+  proved require @are_uses_by(first_uses, members_in(@stories, fandom), first)
+  proved require @are_uses_by(second_uses, members_in(@stories, fandom), second)
+  claim are_margins_of(result, fandom, @stories, first, second)
+  claim every author: u64 {
+    supporters.has(author)
+      == ((old supporters).has(author) or is_supporter(@stories, fandom, author, first, second))
+  }
+
+  var overlap = Overlap.apart(first_uses, second_uses)
+  for at, use in first_uses {
+    invariant @is_corrected(overlap, (first_uses.size, second_uses.size), first_uses[..at], second)
+    invariant every author: u64 {
+      supporters.has(author)
+        == ((old supporters).has(author) or any done in first_uses[..at] {
+          @member_of(done).author == author and @member_of(done).supports(@stories, first, second)
+        })
+    }
+
+    prove find_voice(second_uses, use.voice)?.story == @also_used(use, second)
+    other = find_voice(second_uses, use.voice) else continue
+    overlap.count_once(use, other)
+    if use.story == other.story { supporters.add(@voices[use.voice].member.author) }
+  }
+
+  proof corrections_add_up(
+    self,
+    overlap,
+    members_in(@stories, fandom),
+    first,
+    first_uses,
+    second,
+    second_uses,
+  )
+  Margins {
+    authors: @authors_by_fandom[fandom],
+    with_first: overlap.with_first(),
+    with_second: overlap.with_second(),
+  }
 }
 
 fn Observations.fandom_of(self, use: FirstUse) -> Size { @voices[use.voice].member.fandom }
 
 fn Observations.uses_in(self, fandom: Size, tag: Tag) -> [FirstUse] {
+  claim @are_uses_by(result, members_in(@stories, fandom), tag)
+
   uses = @uses_by_tag[tag]
+  proof lists_its_users(self, tag)
+  prove uses.is_partitioned(use => @fandom_of(use) < fandom)
+  prove uses.is_partitioned(use => @fandom_of(use) <= fandom)
   start = uses.partition_point(use => @fandom_of(use) < fandom)
   end = uses.partition_point(use => @fandom_of(use) <= fandom)
+  prove every at, use in uses { (start <= at < end) == (@member_of(use).fandom == fandom) }
   uses[start..end]
 }
 
 fn find_voice(uses: [FirstUse], voice: Size) -> FirstUse? {
+  claim if result is some(use) { use.voice == voice and uses.has(use) }
+  claim if result is none and are_in_voice_order(uses) {
+    every use in uses { use.voice != voice }
+  }
+
   found = try uses.get(uses.partition_point(use => use.voice < voice))
   if found.voice == voice { found } else { none }
 }

@@ -2,6 +2,7 @@
 part of observations
 
 import ../archive { Story, Tag }
+import ../chance { Margins }
 import ../counting { Member, members, members_in }
 import ../lists
 
@@ -33,11 +34,15 @@ spec fn Voice.has_its_uses(self, number: Int, stories: [Story]) -> Bool {
   }
 }
 
+spec fn are_in_voice_order(uses: [FirstUse]) -> Bool {
+  every at, use in uses {
+    every earlier in 0..at { uses[earlier].voice < use.voice }
+  }
+}
+
 // Whether there's one for each voice that has used the tag, in order of voice.
 spec fn are_uses_of(uses: [FirstUse], tag: Tag, voices: [Voice], stories: [Story]) -> Bool {
-  (every at, use in uses {
-    every earlier in 0..at { uses[earlier].voice < use.voice }
-  })
+  are_in_voice_order(uses)
     and (every use in uses {
       use.voice < voices.size and voices[use.voice].member.first_use(stories, tag) == use.story
     })
@@ -146,6 +151,8 @@ spec fn Observations.member_of(self, use: FirstUse) -> Member {
 // Whether there's one use for each of these members who has used the tag.
 spec fn Observations.are_uses_by(self, uses: [FirstUse], among: [Member], tag: Tag) -> Bool {
   among.all_distinct(member => member)
+    and are_in_voice_order(uses)
+    and (every use in uses { use.voice < @voices.size })
     and uses.all_distinct(use => @member_of(use))
     and (every use in uses {
       among.has(@member_of(use)) and @also_used(use, tag) == use.story
@@ -364,4 +371,96 @@ proof fn all_are_counted(index: Observations, slot: Overlap?, first: Tag, second
 proof fn lists_its_users(index: Observations, tag: Tag) {
   require tag < index.uses_by_tag.size
   claim index.are_uses_by(index.uses_by_tag[tag], members(index.stories), tag)
+}
+
+spec fn Observations.has_group(self, groups: [[FirstUse]], fandom: Size) -> Bool {
+  any uses in groups { uses.size > 0 and @member_of(uses[0]).fandom == fandom }
+}
+
+proof fn one_run_each(index: Observations, tag: Tag) {
+  require tag < index.uses_by_tag.size
+
+  spec groups = index.uses_by_tag[tag].chunks_by(use => index.member_of(use).fandom)
+  claim every run in groups {
+    index.are_uses_by(run, members_in(index.stories, index.member_of(run[0]).fandom), tag)
+  }
+
+  claim groups.all_distinct(run => index.member_of(run[0]).fandom)
+  claim every fandom: Size {
+    index.has_group(groups, fandom) == is_used_in(index.stories, fandom, tag)
+  }
+
+  uses = index.uses_by_tag[tag]
+  lists_its_users(index, tag)
+  lists.runs_are_groups(uses, use => index.member_of(use).fandom)
+  lists.runs_keep_order(uses, use => index.member_of(use).fandom, (a, b) => a.voice < b.voice)
+  prove every run in groups {
+    fandom = index.member_of(run[0]).fandom
+    index.are_uses_by(run, members_in(index.stories, fandom), tag)
+      and is_used_in(index.stories, fandom, tag)
+  } by {
+    uses_of_one_fandom(index, uses, run, index.member_of(run[0]).fandom, tag)
+    empty_if_unused(index, run, index.member_of(run[0]).fandom, tag)
+  }
+}
+
+proof fn uses_of_one_fandom(
+  index: Observations,
+  uses: [FirstUse],
+  run: [FirstUse],
+  fandom: Size,
+  tag: Tag,
+) {
+  require index.are_uses_by(uses, members(index.stories), tag), are_in_voice_order(run)
+  require run == uses.filter(use => index.member_of(use).fandom == fandom)
+  claim index.are_uses_by(run, members_in(index.stories, fandom), tag)
+
+  filter_is(uses, use => index.member_of(use).fandom == fandom)
+}
+
+spec fn is_supporter(stories: [Story], fandom: Size, author: u64, a: Tag, b: Tag) -> Bool {
+  any member in members_in(stories, fandom) {
+    member.author == author and member.supports(stories, a, b)
+  }
+}
+
+proof fn supporters_are_counted(
+  found: Set<u64>,
+  fandoms: [Size],
+  stories: [Story],
+  a: Tag,
+  b: Tag,
+) {
+  require every fandom: Size {
+    fandoms.has(fandom) == (is_used_in(stories, fandom, a) and is_used_in(stories, fandom, b))
+  }
+
+  require every author: u64 {
+    found.has(author) == any fandom in fandoms { is_supporter(stories, fandom, author, a, b) }
+  }
+
+  claim found.size == counting.supporters(stories, a, b)
+
+  supporting = members(stories).filter(member => member.supports(stories, a, b))
+  prove every member in supporting {
+    members_in(stories, member.fandom).has(member)
+      and fandoms.has(member.fandom)
+      and found.has(member.author)
+  }
+
+  lists.pair_off(found.keys(), author => author, counting.authors(supporting))
+}
+
+proof fn margins_are_breakdown(all: [Margins], fandoms: Fandoms, stories: [Story], a: Tag, b: Tag) {
+  require are_all_margins(all, fandoms.numbers, stories, a, b)
+  claim is_breakdown(all, stories, a, b)
+}
+
+proof fn empty_if_unused(index: Observations, uses: [FirstUse], fandom: Size, tag: Tag) {
+  require index.are_uses_by(uses, members_in(index.stories, fandom), tag)
+  claim (uses.size > 0) == is_used_in(index.stories, fandom, tag)
+
+  if uses.size > 0 {
+    prove members_in(index.stories, fandom).has(index.member_of(uses[0]))
+  }
 }
