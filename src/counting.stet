@@ -1,5 +1,6 @@
 // What it means to count each author once in a fandom. Only claims use these functions.
 import ./archive { Story, Tag }
+import ./lists
 
 // One author in one fandom.
 pub data Member { fandom: Size, author: u64 }
@@ -74,7 +75,7 @@ pub spec fn supporters(stories: [Story], a: Tag, b: Tag) -> Int {
 }
 
 pub spec fn authors(among: [Member]) -> List<u64> {
-  claim result.all_distinct(author => author)
+  claim result.size <= among.size and result.all_distinct(author => author)
   claim every author: u64 {
     result.has(author) == any member in among { member.author == author }
   }
@@ -82,4 +83,35 @@ pub spec fn authors(among: [Member]) -> List<u64> {
   last = among.last() else return []
   before = authors(among[..among.size - 1])
   if before.has(last.author) { before } else { before + [last.author] }
+}
+
+pub proof fn support_is_mutual(stories: [Story], a: Tag, b: Tag) {
+  claim members(stories).count(member => member.supports(stories, a, b))
+    == members(stories).count(member => member.supports(stories, b, a))
+  claim supporters(stories, a, b) == supporters(stories, b, a)
+
+  filter_same(
+    members(stories),
+    member => member.supports(stories, a, b),
+    member => member.supports(stories, b, a),
+  )
+}
+
+// If only one author uses two tags together in one fandom, however often, that counts once at most.
+pub proof fn a_habit_counts_once(stories: [Story], prolific: Member, a: Tag, b: Tag) {
+  require every story in stories {
+    if story.tags.has(a) and story.tags.has(b) { prolific.wrote(story) }
+  }
+
+  claim members(stories).count(member => member.supports(stories, a, b)) <= 1
+  claim supporters(stories, a, b) <= 1
+
+  supporting = members(stories).filter(member => member.supports(stories, a, b))
+  lists.filter_stays_distinct(
+    members(stories),
+    member => member,
+    member => member.supports(stories, a, b),
+  )
+  pigeonhole(supporting, member => member, [prolific])
+  pigeonhole(authors(supporting), author => author, [prolific.author])
 }

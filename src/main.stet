@@ -86,6 +86,11 @@ fn build_report(options: Options) -> Text {
     }
   }
 
+  // Every suggestion counts each of those stories' authors once in a fandom.
+  claim before entries.build(checked, _, _, examples, _) {
+    every finding in checked { finding.counts_authors_once(examples.stories) }
+  }
+
   // The report is written from that queue.
   claim if succeeds {
     any entries.build returned queue {
