@@ -113,5 +113,4 @@ pub proof fn a_habit_counts_once(stories: [Story], prolific: Member, a: Tag, b: 
     member => member.supports(stories, a, b),
   )
   pigeonhole(supporting, member => member, [prolific])
-  pigeonhole(authors(supporting), author => author, [prolific.author])
 }

@@ -57,10 +57,6 @@ pub fn Catalog.new(stories: [Story], tag_count: Size) -> Catalog {
 
   var positions_by_tag = List.filled(tag_count, List<Size>())
   for at, story in stories {
-    invariant every tag, positions in positions_by_tag {
-      positions == positions_with(stories[..at], tag)
-    }
-
     for done, tag in story.tags {
       invariant every each, positions in positions_by_tag {
         positions

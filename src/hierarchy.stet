@@ -220,10 +220,4 @@ proof fn never_leaves(links: [Link], tags: Set<Tag>, from: Tag, to: Tag) {
   require every link in links { stays_within(tags, link) }
   require tags.has(from), walks.leads(links, from, to)
   claim tags.has(to)
-
-  prove every walk: Walk {
-    if is_route(links, walk.tags, from, to) { tags.has(to) }
-  } by {
-    prove every at in 0..walk.tags.size { tags.has(walk.tags[at]) }
-  }
 }

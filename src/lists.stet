@@ -37,6 +37,8 @@ pub proof fn runs_are_groups<T: Exact, K: Equal + Exact>(items: [T], key: fn(T) 
     prove identical(items.chunks_by(key), [head] + rest.chunks_by(key))
     prove identical(items, head + rest)
     prove every item in head { key(item) == key(items[0]) }
+
+    // The first run has all of its key's items, so the rest can be grouped without it.
     prove every item in rest { key(item) != key(items[0]) }
     runs_are_groups(rest, key)
     prove every run in rest.chunks_by(key) { key(run[0]) != key(items[0]) }
@@ -44,6 +46,8 @@ pub proof fn runs_are_groups<T: Exact, K: Equal + Exact>(items: [T], key: fn(T) 
       identical(run, items.filter(item => key(item) == key(run[0])))
     } by {
       filter_join(head, rest, item => key(item) == key(run[0]))
+
+      // A key's items are all in the first run, or all after it.
       if key(run[0]) == key(items[0]) {
         filter_all(head, item => key(item) == key(run[0]))
         filter_none(rest, item => key(item) == key(run[0]))

@@ -131,22 +131,17 @@ fn Voice.new(
   var uses = List<FirstUse>()
   for at, Work { story, .. } in works {
     invariant are_first_uses(uses, member, number, stories)
-    invariant are_added(uses, old uses_by_tag, uses_by_tag)
     invariant every work in works[..at] {
       every tag in stories[work.story].tags { has_tag(uses, tag) }
     }
 
-    for done, tag in stories[story].tags {
+    for tag in stories[story].tags {
       invariant are_first_uses(uses, member, number, stories)
       invariant are_added(uses, old uses_by_tag, uses_by_tag)
-      invariant every work in works[..at] {
-        every each in stories[work.story].tags { has_tag(uses, each) }
-      }
-
-      invariant every each in stories[story].tags[..done] { has_tag(uses, each) }
 
       if uses_by_tag[tag].last()?.voice == number { continue }
-      prove not has_tag(uses, tag)
+
+      // Their works are in order, and no earlier one had the tag.
       prove member.first_use(stories, tag) == story
       use = FirstUse { voice: number, tag, story }
       uses_by_tag[tag].push(use)
@@ -211,7 +206,6 @@ fn Observations.pairs_from(
   first_uses = @uses_by_tag[first]
   var partners = List<Tag>()
   for at, use in first_uses {
-    invariant overlaps.size == @uses_by_tag.size and are_partners(partners, overlaps)
     invariant every second, overlap in overlaps { @has_counted(overlap, at, first, second) }
 
     spec before = overlaps
@@ -247,7 +241,6 @@ fn Observations.count_voice(
 
   others = @voices[use.voice].uses
   for at, other in others {
-    invariant overlaps.size == @uses_by_tag.size and are_partners(partners, overlaps)
     invariant every second, overlap in overlaps {
       if has_tag(others[..at], second) {
         @is_step((old overlaps)[second], overlap, use, first, second)
@@ -256,8 +249,6 @@ fn Observations.count_voice(
       }
     }
 
-    prove not has_tag(others[..at], other.tag)
-    prove @also_used(use, other.tag) == other.story
     if not @is_rarer(first, other.tag) { continue }
     if overlaps[other.tag] is none { partners.push(other.tag) }
     var overlap =
@@ -284,23 +275,15 @@ fn take_pairs(partners: [Tag], edit overlaps: List<Overlap?>) -> List<(Tag, Over
 
   var pairs = List<(Tag, Overlap)>()
   for at, partner in partners {
-    invariant overlaps.size == (old overlaps).size
     invariant every tag, slot in overlaps {
       slot == if partners[..at].has(tag) { none } else { (old overlaps)[tag] }
     }
 
-    invariant pairs.all_distinct(pair => pair.0)
     invariant every (tag, taken) in pairs {
       partners[..at].has(tag)
         and tag < overlaps.size
         and (old overlaps)[tag] == taken
         and taken.both > 0
-    }
-
-    invariant every tag in partners[..at] {
-      if (old overlaps)[tag] is some(taken) and taken.both > 0 {
-        any pair in pairs { pair.0 == tag }
-      }
     }
 
     overlap = overlaps[partner].take() else panic("a partner has an overlap")
@@ -377,11 +360,6 @@ pub fn Observations.compare(self, first: Tag, second: Tag) -> Comparison {
         == (@has_group(groups[..at], number) and is_used_in(@stories, number, second))
     }
 
-    invariant every author: u64 {
-      supporters.has(author)
-        == any number in numbers { is_supporter(@stories, number, author, first, second) }
-    }
-
     fandom = @fandom_of(first_uses[0])
     second_uses = @uses_in(fandom, second)
     proof empty_if_unused(self, second_uses, fandom, second)
@@ -391,7 +369,6 @@ pub fn Observations.compare(self, first: Tag, second: Tag) -> Comparison {
     spec numbers = numbers + [fandom]
   }
 
-  proof margins_are_breakdown(fandoms, Fandoms { numbers }, @stories, first, second)
   proof supporters_are_counted(supporters, numbers, @stories, first, second)
   Comparison { fandoms, supporters: supporters.size }
 }
@@ -469,11 +446,8 @@ fn Observations.uses_in(self, fandom: Size, tag: Tag) -> [FirstUse] {
 
   uses = @uses_by_tag[tag]
   proof lists_its_users(self, tag)
-  prove uses.is_partitioned(use => @fandom_of(use) < fandom)
-  prove uses.is_partitioned(use => @fandom_of(use) <= fandom)
   start = uses.partition_point(use => @fandom_of(use) < fandom)
   end = uses.partition_point(use => @fandom_of(use) <= fandom)
-  prove every at, use in uses { (start <= at < end) == (@member_of(use).fandom == fandom) }
   uses[start..end]
 }
 

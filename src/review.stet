@@ -57,7 +57,6 @@ pub fn queue(found: [Finding], decided: Decisions, tag_count: Size) -> List<Find
     invariant proposed.links == decided.approved.links + queued.map(each => each.link)
 
     link = finding.link
-    prove every (a, b) in decided.rejected { a < tag_count and b < tag_count }
     prove if link.tag < tag_count and link.other < tag_count {
       rejected.has(unordered(meanings[link.tag], meanings[link.other]))
         == is_rejected(link, decided)
@@ -85,13 +84,7 @@ fn synonym_groups(approved: [Link], tag_count: Size) -> List<Size> {
   spec synonyms = approved.filter(link => link.relation is :synonym)
   var groups = graph.UnionFind()
   prove every tag: Tag { leads(synonyms, tag, tag) } by { walks.leads_to_itself(synonyms, tag) }
-  for at, link in approved {
-    invariant every done in approved[..at] {
-      if done.relation is :synonym {
-        groups.smallest_in_set(done.tag) == groups.smallest_in_set(done.other)
-      }
-    }
-
+  for link in approved {
     invariant every a: Tag, b: Tag {
       if groups.smallest_in_set(a) == groups.smallest_in_set(b) { leads(synonyms, a, b) }
     }
@@ -101,7 +94,6 @@ fn synonym_groups(approved: [Link], tag_count: Size) -> List<Size> {
       prove every a: Tag, b: Tag {
         if groups.smallest_in_set(a) == groups.smallest_in_set(b) { leads(synonyms, a, b) }
       } by {
-        prove synonyms.has(link)
         leads_across(synonyms, link, a, b)
       }
     }
@@ -124,9 +116,13 @@ proof fn leads_across(links: [Link], link: Link, from: Tag, to: Tag) {
   claim if leads(links, from, link.other) and leads(links, link.tag, to) { leads(links, from, to) }
 
   if leads(links, from, link.tag) { walks.leads_onward(links, from, link.tag, link.other) }
-  if leads(links, from, link.other) { walks.leads_onward(links, from, link.other, link.tag) }
   walks.leads_through(links, from, link.other, to)
-  walks.leads_through(links, from, link.tag, to)
+
+  // The same goes for crossing it the other way.
+  if leads(links, from, link.other) {
+    walks.leads_onward(links, from, link.other, link.tag)
+    walks.leads_through(links, from, link.tag, to)
+  }
 }
 
 proof fn stays_in_group(links: [Link], groups: graph.UnionFind, from: Tag, to: Tag) {

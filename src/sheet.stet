@@ -42,8 +42,6 @@ fn decode_rest<Row: csv.Csv + Owned>(edit reader: csv.Reader, handle: fn(Row, In
   }
 
   while reader.next() {
-    invariant csv.Reader.decode.calls.size == csv.Reader.next.calls.size
-
     handle(reader.decode<Row>(csv.RecordOptions { trim_cells: true }), reader.line)
   }
 }

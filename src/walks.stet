@@ -103,6 +103,7 @@ pub proof fn closes(links: [Link], link: Link) {
 
   claim has_loop(links + [link])
 
+  // A synonym can be crossed from either end.
   if leads(links, link.other, link.tag) {
     closes_from(links, link, link.other, link.tag)
   } else {

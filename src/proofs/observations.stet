@@ -117,12 +117,6 @@ proof fn one_more_voice(
   require tag < before.size, are_uses_of(before[tag], tag, voices, stories)
   require voice.has_its_uses(voices.size, stories), are_added(voice.uses, before, after)
   claim are_uses_of(after[tag], tag, voices + [voice], stories)
-
-  if voice.uses.first_where(use => use.tag == tag) is some(use) {
-    prove after[tag] == before[tag] + [use]
-  } else {
-    prove after[tag] == before[tag]
-  }
 }
 
 proof fn voices_count_members(voices: [Voice], stories: [Story], fandom: Size) {
@@ -236,6 +230,8 @@ proof fn corrections_add_up(
       and member.counts_for(stories, first, second),
   )
   users_split(among, stories, first, second)
+
+  // The second tag's users split in the same way.
   users_split(among, stories, second, first)
   count_same(
     among,
@@ -261,7 +257,6 @@ proof fn uses_count_members(
   claim uses.count(use_counts) == among.count(member_counts)
 
   lists.counts_agree(uses, use => index.member_of(use), among, member_counts)
-  count_same(uses, use_counts, use => member_counts(index.member_of(use)))
 }
 
 // Those who have used a tag count for it, unless they used the other one earlier.
@@ -414,8 +409,6 @@ proof fn uses_of_one_fandom(
   require index.are_uses_by(uses, members(index.stories), tag), are_in_voice_order(run)
   require run == uses.filter(use => index.member_of(use).fandom == fandom)
   claim index.are_uses_by(run, members_in(index.stories, fandom), tag)
-
-  filter_is(uses, use => index.member_of(use).fandom == fandom)
 }
 
 spec fn is_supporter(stories: [Story], fandom: Size, author: u64, a: Tag, b: Tag) -> Bool {
@@ -451,16 +444,7 @@ proof fn supporters_are_counted(
   lists.pair_off(found.keys(), author => author, counting.authors(supporting))
 }
 
-proof fn margins_are_breakdown(all: [Margins], fandoms: Fandoms, stories: [Story], a: Tag, b: Tag) {
-  require are_all_margins(all, fandoms.numbers, stories, a, b)
-  claim is_breakdown(all, stories, a, b)
-}
-
 proof fn empty_if_unused(index: Observations, uses: [FirstUse], fandom: Size, tag: Tag) {
   require index.are_uses_by(uses, members_in(index.stories, fandom), tag)
   claim (uses.size > 0) == is_used_in(index.stories, fandom, tag)
-
-  if uses.size > 0 {
-    prove members_in(index.stories, fandom).has(index.member_of(uses[0]))
-  }
 }
