@@ -3,7 +3,7 @@ import ./archive { Archive, Story, Tag }
 import ./chance { Calculator }
 import ./counting { members }
 import ./links { Link }
-import ./observations { Observations, Overlap }
+import ./observations { Observations, Overlap, Pair }
 
 pub type AuthorCount = Int where it >= 1
 pub type Percent = Int where 1 <= it <= 100
@@ -37,26 +37,27 @@ spec fn Finding.meets(self, thresholds: Thresholds) -> Bool {
 // it.
 const rounding_error = 1e-9
 
+fn Finding.is_unlikely(self, thresholds: Thresholds) -> Bool {
+  @log_chance <= thresholds.false_discovery_rate.ln() + rounding_error
+}
+
 // Returns the findings, strongest first.
 pub fn find(archive: Archive, thresholds: Thresholds) -> List<Finding> {
   claim every finding in result {
     finding.counts_authors_once(archive.stories) and finding.meets(thresholds)
   }
 
+  // A candidate is only dropped if its corrected chance is too high.
+  claim any find_candidates returned all {
+    any corrected(given, _) returned ranked {
+      identical(given, all)
+        and identical(result, ranked.filter(finding => finding.is_unlikely(thresholds)))
+    }
+  }
+
   tag_count = archive.tags.spellings.size
   observed = Observations(archive.stories, tag_count)
-  calculator = Calculator(observed.authors_by_fandom.values().max() else 0)
-
-  var candidates = List<Finding>()
-  observed.each_pair((first, second, overlap) => {
-    invariant every finding in candidates {
-      finding.counts_authors_once(archive.stories) and finding.meets(thresholds)
-    }
-
-    if candidate(first, second, overlap, observed, calculator, thresholds) is some(finding) {
-      candidates.push(finding)
-    }
-  })
+  candidates = find_candidates(observed, thresholds)
 
   // Any two tags with enough authors could have been a candidate. Correcting only for the pairs
   // that turned out to overlap would let in the very coincidences that made them candidates.
@@ -66,28 +67,94 @@ pub fn find(archive: Archive, thresholds: Thresholds) -> List<Finding> {
   }
 
   corrected(candidates, pair_count: testable * (testable - 1) / 2)
-    .filter(finding => finding.log_chance <= thresholds.false_discovery_rate.ln() + rounding_error)
+    .filter(finding => finding.is_unlikely(thresholds))
+}
+
+// Returns a finding for each pair that has enough authors and overlap, and for no other.
+fn find_candidates(observed: Observations, thresholds: Thresholds) -> List<Finding> {
+  spec stories = observed.stories
+  claim every finding in result {
+    finding.counts_authors_once(stories) and finding.meets(thresholds)
+  }
+
+  claim every pair: Pair {
+    if observed.has_pair(pair) and qualifies(pair, stories, thresholds) {
+      any finding in result { finding.link.joins(pair.first, pair.second) }
+    }
+  }
+
+  calculator = Calculator(observed.authors_by_fandom.values().max() else 0)
+
+  // This is a shortcut, since a pair can't have more supporters than observations.
+  pairs = observed.pairs(overlap => is_large(overlap, thresholds))
+  prove every pair: Pair {
+    if observed.has_pair(pair) and qualifies(pair, stories, thresholds) {
+      any listed in pairs {
+        qualifies(listed, stories, thresholds) and (listed == pair or listed == reversed(pair))
+      }
+    }
+  } by {
+    counting.support_is_mutual(stories, pair.first, pair.second)
+    prove observed.has_pair(reversed(pair)) and qualifies(reversed(pair), stories, thresholds)
+    prove pairs.has(pair) or pairs.has(reversed(pair))
+  }
+
+  var candidates = List<Finding>()
+  for at, pair in pairs {
+    invariant every finding in candidates {
+      finding.counts_authors_once(stories) and finding.meets(thresholds)
+    }
+
+    invariant every done in pairs[..at] {
+      if qualifies(done, stories, thresholds) {
+        any finding in candidates { finding.link.joins(done.first, done.second) }
+      }
+    }
+
+    if candidate(pair, observed, calculator, thresholds) is some(finding) {
+      candidates.push(finding)
+    }
+  }
+
+  candidates
+}
+
+// Whether the pair has enough authors, and enough overlap in at least one direction.
+spec fn qualifies(pair: Pair, stories: [Story], thresholds: Thresholds) -> Bool {
+  Overlap { both, only_first, only_second } = pair.overlap
+  counting.supporters(stories, pair.first, pair.second) >= thresholds.min_authors
+    and 100 * both >= thresholds.min_overlap * (both + min(only_first, only_second))
+}
+
+spec fn reversed(pair: Pair) -> Pair {
+  Pair { first: pair.second, second: pair.first, overlap: pair.overlap.swapped() }
+}
+
+fn is_large(overlap: Overlap, thresholds: Thresholds) -> Bool {
+  overlap.both >= thresholds.min_authors
+    and (first_brings_second(overlap, thresholds.min_overlap)
+      or first_brings_second(overlap.swapped(), thresholds.min_overlap))
+}
+
+fn first_brings_second(overlap: Overlap, min_overlap: Percent) -> Bool {
+  i128(overlap.both) * 100 >= i128(overlap.with_first()) * min_overlap
 }
 
 // Returns the pair's finding, with its uncorrected chance, if it has enough authors and overlap.
 fn candidate(
-  first: Tag,
-  second: Tag,
-  overlap: Overlap,
+  pair: Pair,
   observed: Observations,
   calculator: Calculator,
   thresholds: Thresholds,
 ) -> Finding? {
   spec stories = observed.stories
-  claim if overlap.is_of(members(stories), stories, first, second) {
+  claim if pair.overlap.is_of(members(stories), stories, pair.first, pair.second) {
     if result is some(finding) {
-      finding.link.joins(first, second)
+      finding.link.joins(pair.first, pair.second)
         and finding.counts_authors_once(stories)
         and finding.meets(thresholds)
     } else {
-      fewer_uses = overlap.both + min(overlap.only_first, overlap.only_second)
-      counting.supporters(stories, first, second) < thresholds.min_authors
-        or 100 * overlap.both < thresholds.min_overlap * fewer_uses
+      not qualifies(pair, stories, thresholds)
     }
   }
 
@@ -95,15 +162,13 @@ fn candidate(
   claim if result is some(finding) {
     any Calculator.log_chance(_, fandoms, together) returned log {
       identical(log, finding.log_chance)
-        and observations.is_breakdown(fandoms, stories, first, second)
+        and observations.is_breakdown(fandoms, stories, pair.first, pair.second)
         and together == finding.overlap.both
     }
   }
 
+  Pair { first, second, overlap } = pair
   proof counting.support_is_mutual(stories, first, second)
-
-  // This is a shortcut, since a pair can't have more supporters than observations.
-  if overlap.both < thresholds.min_authors { return none }
   link = try classify(first, second, overlap, thresholds.min_overlap)
   comparison = observed.compare(first, second)
   if comparison.supporters < thresholds.min_authors { return none }
@@ -117,9 +182,9 @@ fn candidate(
 
 // A tag is narrower than one that nearly always comes with it. If that's mutual, they're synonyms.
 fn classify(first: Tag, second: Tag, overlap: Overlap, min_overlap: Percent) -> Link? {
-  first_brings_second = overlap.both * 100 >= overlap.with_first() * min_overlap
-  second_brings_first = overlap.both * 100 >= overlap.with_second() * min_overlap
-  match (first_brings_second, second_brings_first) {
+  first_is_within = first_brings_second(overlap, min_overlap)
+  second_is_within = first_brings_second(overlap.swapped(), min_overlap)
+  match (first_is_within, second_is_within) {
     (true, true) => Link { tag: first, relation: :synonym, other: second }
     (true, false) => Link { tag: first, relation: :narrower, other: second }
     (false, true) => Link { tag: second, relation: :narrower, other: first }
@@ -139,6 +204,10 @@ fn corrected(take candidates: List<Finding>, pair_count: Int) -> List<Finding> {
         and finding.overlap == given.overlap
         and finding.supporters == given.supporters
     }
+  }
+
+  claim every given in old candidates {
+    any finding in result { finding.link == given.link }
   }
 
   candidates.sort_by(finding => (finding.log_chance, finding.link.tag, finding.link.other))

@@ -67,8 +67,10 @@ pub type Observations {
     (@authors_by_fandom.get(fandom) else 0) == members_in(@stories, fandom).size
   }
 
+pub spec fn Observations.tag_count(self) -> Int { @uses_by_tag.size }
+
 pub fn Observations.new(stories: [Story], tag_count: Size) -> Observations {
-  claim result.stories == stories
+  claim result.stories == stories and result.tag_count() == tag_count
 
   var order = List.filled_by(stories.size, at => Work {
     member: Member { fandom: stories[at].fandom, author: stories[at].author },
@@ -165,19 +167,74 @@ pub fn Observations.authors_of(self, tag: Tag) -> Size {
   authors.size
 }
 
-// Visits each pair that's observed together, with its overlap across all fandoms. The rarer tag
-// comes first.
-pub fn Observations.each_pair(self, visit: fn(Tag, Tag, Overlap)) {
-  var overlaps: List<Overlap?> = List.filled(@uses_by_tag.size, none)
+pub data Pair { first: Tag, second: Tag, overlap: Overlap }
+
+// Whether its tags are two different ones that are observed together, with just this overlap.
+pub spec fn Observations.has_pair(self, pair: Pair) -> Bool {
+  pair.first != pair.second
+    and max(pair.first, pair.second) < @tag_count()
+    and pair.overlap.both > 0
+    and pair.overlap.is_of(members(@stories), @stories, pair.first, pair.second)
+}
+
+// Returns each pair that's observed together, if its overlap across all fandoms is wanted. The
+// rarer tag comes first.
+pub fn Observations.pairs(self, is_wanted: pure fn(Overlap) -> Bool) -> List<Pair> {
+  claim every pair in result {
+    pair.overlap.is_of(members(@stories), @stories, pair.first, pair.second)
+  }
+
+  claim every pair: Pair {
+    if @has_pair(pair) and @is_rarer(pair.first, pair.second) and is_wanted(pair.overlap) {
+      result.has(pair)
+    }
+  }
+
+  var wanted = List<Pair>(), overlaps: List<Overlap?> = List.filled(@uses_by_tag.size, none)
   for first in 0..@uses_by_tag.size {
     invariant every overlap in overlaps { overlap is none }
+    invariant every pair in wanted {
+      pair.overlap.is_of(members(@stories), @stories, pair.first, pair.second)
+    }
 
-    for (second, overlap) in @pairs_from(first, edit overlaps) { visit(first, second, overlap) }
+    invariant every pair: Pair {
+      if pair.first < first
+          and @has_pair(pair)
+          and @is_rarer(pair.first, pair.second)
+          and is_wanted(pair.overlap) {
+        wanted.has(pair)
+      }
+    }
+
+    partners = @pairs_from(first, edit overlaps)
+    prove every pair: Pair {
+      if pair.first == first and @has_pair(pair) and @is_rarer(first, pair.second) {
+        partners.has((pair.second, pair.overlap))
+      }
+    } by {
+      count_range(members(@stories), member => member.supports(@stories, first, pair.second))
+    }
+
+    spec earlier = wanted
+    for at, (second, overlap) in partners {
+      invariant every pair in earlier { wanted.has(pair) }
+      invariant every pair: Pair {
+        if pair.first == first
+            and partners[..at].has((pair.second, pair.overlap))
+            and is_wanted(pair.overlap) {
+          wanted.has(pair)
+        }
+      }
+
+      if is_wanted(overlap) { wanted.push(Pair { first, second, overlap }) }
+    }
   }
+
+  wanted
 }
 
 // Ties go to the tag with the lower number.
-fn Observations.is_rarer(self, tag: Tag, other: Tag) -> Bool {
+pub fn Observations.is_rarer(self, tag: Tag, other: Tag) -> Bool {
   (@uses_by_tag[tag].size, tag) < (@uses_by_tag[other].size, other)
 }
 

@@ -3,9 +3,7 @@ import random
 fn story(fandom: Size, author: u64, tags: [Tag]) -> Story { Story { id: "", fandom, author, tags } }
 
 fn all_pairs(observations: Observations) -> List<(Tag, Tag, Overlap)> {
-  var pairs = List<(Tag, Tag, Overlap)>()
-  observations.each_pair((first, second, overlap) => pairs.push((first, second, overlap)))
-  pairs
+  observations.pairs(_ => true).map(pair => (pair.first, pair.second, pair.overlap))
 }
 
 test "an author's thousand stories count once in each fandom" {
