@@ -47,6 +47,13 @@ pub fn find(archive: Archive, thresholds: Thresholds) -> List<Finding> {
     finding.counts_authors_once(archive.stories) and finding.meets(thresholds)
   }
 
+  // The candidates come from the whole archive.
+  claim before find_candidates(index, used) {
+    index.stories == archive.stories
+      and index.tag_count() == archive.tags.spellings.size
+      and identical(used, thresholds)
+  }
+
   // A candidate is only dropped if its corrected chance is too high.
   claim any find_candidates returned all {
     any corrected(given, _) returned ranked {

@@ -86,6 +86,11 @@ fn build_report(options: Options) -> Text {
     }
   }
 
+  // The queue is built from all that was found.
+  claim before entries.build(checked, _, _, _, _) {
+    any findings.find returned all { identical(checked, all) }
+  }
+
   // Every suggestion counts each of those stories' authors once in a fandom.
   claim before entries.build(checked, _, _, examples, _) {
     every finding in checked { finding.counts_authors_once(examples.stories) }
@@ -113,8 +118,9 @@ fn build_report(options: Options) -> Text {
 }
 
 fn main() -> u8 {
-  claim every build_report returned output {
-    if result == 0 { io.printed() == output }
+  // A run that succeeds prints the report and nothing else, unless it's just asked for help.
+  claim if result == 0 {
+    cli.read failed _ or any build_report returned output { io.printed() == output }
   }
 
   options = cli.read<Options>("story-tags") catch e { return cli.report(e) }
