@@ -102,16 +102,11 @@ fn find_candidates(observed: Observations, thresholds: Thresholds) -> List<Findi
     }
   } by {
     counting.support_is_mutual(stories, pair.first, pair.second)
-    prove observed.has_pair(reversed(pair)) and qualifies(reversed(pair), stories, thresholds)
     prove pairs.has(pair) or pairs.has(reversed(pair))
   }
 
   var candidates = List<Finding>()
   for at, pair in pairs {
-    invariant every finding in candidates {
-      finding.counts_authors_once(stories) and finding.meets(thresholds)
-    }
-
     invariant every done in pairs[..at] {
       if qualifies(done, stories, thresholds) {
         any finding in candidates { finding.link.joins(done.first, done.second) }

@@ -138,7 +138,6 @@ fn Voice.new(
     }
 
     for tag in stories[story].tags {
-      invariant are_first_uses(uses, member, number, stories)
       invariant are_added(uses, old uses_by_tag, uses_by_tag)
 
       if uses_by_tag[tag].last()?.voice == number { continue }
@@ -192,11 +191,6 @@ pub fn Observations.pairs(self, is_wanted: pure fn(Overlap) -> Bool) -> List<Pai
 
   var wanted = List<Pair>(), overlaps: List<Overlap?> = List.filled(@uses_by_tag.size, none)
   for first in 0..@uses_by_tag.size {
-    invariant every overlap in overlaps { overlap is none }
-    invariant every pair in wanted {
-      pair.overlap.is_of(members(@stories), @stories, pair.first, pair.second)
-    }
-
     invariant every pair: Pair {
       if pair.first < first
           and @has_pair(pair)
@@ -211,13 +205,9 @@ pub fn Observations.pairs(self, is_wanted: pure fn(Overlap) -> Bool) -> List<Pai
       if pair.first == first and @has_pair(pair) and @is_rarer(first, pair.second) {
         partners.has((pair.second, pair.overlap))
       }
-    } by {
-      count_range(members(@stories), member => member.supports(@stories, first, pair.second))
     }
 
-    spec earlier = wanted
     for at, (second, overlap) in partners {
-      invariant every pair in earlier { wanted.has(pair) }
       invariant every pair: Pair {
         if pair.first == first
             and partners[..at].has((pair.second, pair.overlap))
