@@ -15,6 +15,10 @@ test "a spreadsheet's export is read, whatever its columns' order and case" {
   expect archive.tags.spellings == ["Oh, No", "Fluff"]
 }
 
+test "an author's whole number is kept, so that two authors never count as one" (author: u64) {
+  expect read(header + "1,Trek,{author},a\n").stories[0].author == author
+}
+
 fn mistake_in(text: Str) -> Text {
   _ = read(text) catch e { return "{e.line}: {e.message}" }
   "none"
