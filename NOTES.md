@@ -19,6 +19,7 @@
 - Tags, and fandoms, are the same if they differ only in case, spacing, Unicode composition or apostrophes at the start or straight after a comma, semicolon or double quote, which is where a sheet has them to stop formulas. Control characters count as spaces. A tag is shown as its first story spells it.
 - A story with no tags still makes its author part of the fandom.
 - Columns can be in any order and case, and extra ones are ignored.
+- A corrected chance that's exactly at the limit is accepted. To allow for rounding, so is one that's above it by up to a billionth of the limit.
 - Example stories come from all of the stories, and not just the counted ones. Each list has the first few by different authors.
 - Approved links that make a loop by themselves are refused, with the line that closes it.
 - Decisions may name tags that no story has, and loops through those still count.

@@ -46,12 +46,28 @@ A million stories with 50,000 tags take about 12 seconds and 850 MB. A very low 
 It can't find synonyms that authors only ever use in place of each other.
 
 ## What's proved
-For any findings and decisions that the queue is built from (src/review.stet and src/evidence.stet):
+The proofs start from the stories and the sheets' rows as they were read, and cover any run that prints a queue. They don't show that a run always gets that far.
+
+**Each author counts once** (src/counting.stet defines it, and src/findings.stet claims it).
+- A suggestion's counts come from at most one story by each author in each fandom: their first there that has either tag. So do the counts for each fandom that its chance is worked out from, and a fandom's size is its number of different authors.
+- Every suggestion has enough different authors and enough overlap, and is a synonym just if the overlap is mutual.
+- Every pair that has enough of both is a finding, unless its corrected chance is judged too high. That judgment is only tested.
+
+**Decisions hold** (src/decisions.stet, src/review.stet and src/entries.stet).
+- Every sheet that you pass is read to its end, and each approved or rejected row is among the decisions that the queue is checked against. A misspelled decision stops the run.
 - You can approve the whole queue, and no tag becomes its own ancestor, even through synonyms and earlier approvals.
-- No rejected pair is in the queue, in any relation or direction.
-- Each story that's picked as support has both tags, and each counterexample has one and lacks the other.
+- No rejected pair is in the queue, in any relation or direction, or under any chain of approved synonyms.
+- A finding is left out only if it's rejected, approved links already lead from its tag to the other, or it would close a loop. The rest stay in their order.
+
+**What's shown is what was checked** (src/entries.stet, src/evidence.stet, src/report.stet and src/main.stet).
+- Each suggestion is printed once, under the names and the relation of the link that was checked. With `--csv`, the proof ends where its row is passed to the CSV writer.
+- Each story that's picked as support has both tags, and each counterexample has one and lacks the other. Each list is exactly the first such stories by different authors, up to the limit, so it's empty only if there are none.
 
 ## What's only tested
-- Counting an author once in a fandom, the chances and their correction. These are compared with slow, plain versions, including one with exact fractions, and tried on 100,000 stories with planted links and coincidences.
-- That no suggestion or example is left out without cause, and that a rejection covers approved synonyms.
-- Reading the files, matching a decision's spelling to the stories' tags, and printing the queue.
+- The chances, their correction, the cut at `--false-discovery-rate`, and that the strongest evidence comes first. The C library's answers are trusted.
+- Reading the options and the files, and splitting a story's tags.
+- Which spellings count as the same tag or fandom. The proofs take that rule as given, and show that a decision's tags are matched by it.
+- Printing a suggestion's counts, its chance and its stories' ids, and that a printed sheet reads back with the same tags.
+- That valid input is accepted, and the messages and exit codes for the rest.
+
+test/reference.py compares all that's printed with a slow version that uses exact fractions, through rounds of review with random options and decisions. It lets exact ties come in any order. test/large.py tries 100,000 stories with planted links and coincidences. To check everything, run `stet prove --thorough` and `stet test --thorough --scripts`, which needs Python 3.
