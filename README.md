@@ -54,17 +54,17 @@ The proofs start from the stories and the sheets' rows as they were read, and co
 - Every pair that has enough of both is a finding, unless its corrected chance is judged too high. That judgment is only tested.
 
 **Decisions hold** (src/decisions.stet, src/review.stet and src/entries.stet).
-- Every sheet that you pass is read to its end, and each approved or rejected row is among the decisions that the queue is checked against. A misspelled decision stops the run.
+- Each approved or rejected row that the CSV reader finds, in every sheet that you pass, is among the decisions that the queue is checked against. A misspelled decision stops the run.
 - You can approve the whole queue, and no tag becomes its own ancestor, even through synonyms and earlier approvals.
 - No rejected pair is in the queue, in any relation or direction, or under any chain of approved synonyms.
 - A finding is left out only if it's rejected, approved links already lead from its tag to the other, or it would close a loop. The rest stay in their order.
 
 **What's shown is what was checked** (src/entries.stet, src/evidence.stet, src/report.stet and src/main.stet).
-- Each suggestion is printed once, under the names and the relation of the link that was checked. With `--csv`, the proof ends where its row is passed to the CSV writer.
+- Each suggestion is printed under the names and the relation of the link that was checked. With `--csv`, the proof ends where its row is passed to the CSV writer.
 - Each story that's picked as support has both tags, and each counterexample has one and lacks the other. Each list is exactly the first such stories by different authors, up to the limit, so it's empty only if there are none.
 
 ## What's only tested
-- The chances, their correction, the cut at `--false-discovery-rate`, and that the strongest evidence comes first. The C library's answers are trusted.
+- The chances, their correction, the cut at `--false-discovery-rate`, that the strongest evidence comes first, and that no pair is listed twice. The C library's answers are trusted.
 - Reading the options and the files, and splitting a story's tags.
 - Which spellings count as the same tag or fandom. The proofs take that rule as given, and show that a decision's tags are matched by it.
 - Printing a suggestion's counts, its chance and its stories' ids, and that a printed sheet reads back with the same tags.
