@@ -1,4 +1,5 @@
 // These tests run the real main on a simulated machine.
+import csv
 import server/scenarios { CommandResult, run_command, write_file }
 import ./samples { batch, stories_csv }
 
@@ -98,6 +99,20 @@ test "a rejection that's written by hand holds for a tag that looks marked for a
     write_file("sheet", "decision,tag,relation,other\nrejected,plain,,\"{tag}\"\n")
     expect run_command("- --tag-separator '|'", input: stories).stdout.starts_with("1. ")
     expect run_command("- --tag-separator '|' -d sheet", input: stories)
+      == CommandResult { stdout: "There's nothing to review.\n" }
+  })
+}
+
+test "a rejection holds for a tag that a spreadsheet could take for a date or a time"
+    with scenarios {
+  // A spreadsheet saves such a cell in its own format, unless it starts with an apostrophe.
+  (tag, converted) = each(("October 31", "31-Oct"), ("March 2020", "Mar-20"), ("3 AM", "3:00 AM"))
+  stories = stories_csv([batch(5, "F", each("plain,{tag}", "{tag},plain")), batch(9, "F", "")])
+  with_tool(() => {
+    row = csv.rows(run_command("- --csv", input: stories).stdout, ',')[1]
+    saved = row[1..4].map(cell => if cell == tag { converted } else { cell[..] })
+    write_file("sheet", "decision,tag,relation,other\nrejected,{saved.join(",")}\n")
+    expect run_command("- -d sheet", input: stories)
       == CommandResult { stdout: "There's nothing to review.\n" }
   })
 }
