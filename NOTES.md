@@ -17,6 +17,7 @@
 ## Other rules
 - Stories are in order of their ids, shorter ones first, so numbers are in numeric order. The order of the rows makes no difference.
 - Tags, and fandoms, are the same if they differ only in case, spacing, Unicode composition or apostrophes at the start or straight after a comma, semicolon or double quote, which is where a sheet has them to stop formulas. Control characters count as spaces. A tag is shown as its first story spells it.
+- On a printed sheet, a tag gets an apostrophe in front if a spreadsheet could run or change it. That includes any tag with a digit, except a plain whole number, so "October 31" doesn't come back as a date.
 - A story with no tags still makes its author part of the fandom.
 - Columns can be in any order and case, and extra ones are ignored.
 - A corrected chance that's exactly at the limit is accepted. To allow for rounding, so is one that's above it by up to a billionth of the limit.

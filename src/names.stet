@@ -47,7 +47,7 @@ pub fn Names.number(edit self, typed: Str) -> Size? {
 
 // Returns what all of a name's tidy spellings have in common.
 //
-// Our sheets put an apostrophe wherever a spreadsheet could take what follows for a formula, and a
+// Our sheets put an apostrophe wherever a spreadsheet could run or convert what follows, and a
 // spreadsheet may add or drop one. Nothing tells those from a name's own, so none of them count.
 fn key_of(spelling: Str) -> Text {
   var unmarked = ""

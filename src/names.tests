@@ -12,10 +12,11 @@ test "case, spacing and a leading apostrophe don't make a new name, but an accen
 }
 
 test "a name is the same when it's marked for a spreadsheet" {
+  format = each(csv.ColumnFormat.codes, csv.ColumnFormat.words)
   pieces = ["'", "=", "-", ",", ";", "\"", " ", "7"]
   for at in 0..pieces.size.pow(4) {
     spelling = tidy(List.filled_by(4, n => pieces[at / pieces.size.pow(n) % pieces.size]).join(""))
-    var writer = csv.Writer.for_people(',', [:words])
+    var writer = csv.Writer.for_people(',', [format])
     writer.write_row([spelling])
     expect key_of(tidy(csv.rows(writer.take_text(), ',')[0][0])) == key_of(spelling)
   }

@@ -81,16 +81,19 @@ pub fn as_csv(entries: [Entry]) -> Text {
       and row.other == entry.other
   }
 
-  // Chances are left for the spreadsheet to read as numbers.
-  formats: List<csv.ColumnFormat> =
-    csv.column_names<Row>().map(name => if name == "corrected_chance" { :general } else { :words })
-  var writer = csv.Writer.for_people(',', formats)
+  var writer = csv.Writer.for_people(',', csv.column_names<Row>().map(name => format_of(name)))
   writer.write_header<Row>()
   for entry in entries {
     writer.write_record(entry.row()) catch _ { panic("a Row fits its own header") }
   }
 
   "\u{feff}{writer.take_text()}"  // Excel needs the byte-order mark to recognize UTF-8.
+}
+
+table format_of(column: Str) -> csv.ColumnFormat {
+  "tag" or "other"   => :codes    // These are read back, so "May 4" mustn't turn into a date.
+  "corrected_chance" => :general  // This is left for the spreadsheet to read as a number.
+  else               => :words
 }
 
 fn Entry.row(self) -> Row {

@@ -37,7 +37,10 @@ rows = list(csv.DictReader(printed.decode("utf-8-sig").splitlines()))
 
 
 def pairs(relation):
-    return [(row["tag"], row["other"]) for row in rows if row["relation"] == relation]
+    """Every tag here has a digit, so the sheet puts an apostrophe before it."""
+    marked = [(row["tag"], row["other"]) for row in rows if row["relation"] == relation]
+    assert all(tag[0] == other[0] == "'" for tag, other in marked), marked
+    return [(tag[1:], other[1:]) for tag, other in marked]
 
 
 assert sorted(pairs("narrower")) == sorted(parents.items()), pairs("narrower")
