@@ -15,6 +15,11 @@ test "a spreadsheet's export is read, whatever its columns' order and case" {
   expect archive.tags.spellings == ["Oh, No", "Fluff"]
 }
 
+test "a separator with spaces isn't taken for part of the first or last tag" {
+  expect read(header + "1,Trek,7,\"Fluff, Angst, \"\n", ", ").tags.spellings == ["Fluff", "Angst"]
+  expect read(header + "1,Trek,7, | Fluff | Angst\n", " | ").tags.spellings == ["Fluff", "Angst"]
+}
+
 test "an author's whole number is kept, so that two authors never count as one" (author: u64) {
   expect read(header + "1,Trek,{author},a\n").stories[0].author == author
 }
