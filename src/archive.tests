@@ -20,6 +20,17 @@ test "a separator with spaces isn't taken for part of the first or last tag" {
   expect read(header + "1,Trek,7, | Fluff | Angst\n", " | ").tags.spellings == ["Fluff", "Angst"]
 }
 
+test "a story has just the tags between its separators, wherever there are blanks" (
+  choices: List<u8>,
+) {
+  separator = each(",", ", ", " ,", " | ", "\t", ";\t", " ", "\n", "、")
+  words = ["", "", "Fluff", "Angst", "AU"]
+  typed = choices.map(choice => words[Int(choice) % words.size])
+  archive = read(header + "1,Trek,7,\"{typed.join(separator)}\"\n", separator)
+  expect Set.of(archive.stories[0].tags.map(tag => archive.tags.spellings[tag]))
+    == Set.of(typed.filter(word => word != "").map(word => "{word}"))
+}
+
 test "an author's whole number is kept, so that two authors never count as one" (author: u64) {
   expect read(header + "1,Trek,{author},a\n").stories[0].author == author
 }
