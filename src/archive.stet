@@ -35,7 +35,9 @@ pub fn read(text: Str, tag_separator: Str = ",") -> Archive {
 // Returns each row and its line number. Shorter ids come first, which puts numbers in order.
 fn sorted_rows(text: Str) -> List<(Row, Int)> {
   var rows = List<(Row, Int)>()
-  sheet.each_row<Row>(text, (row, line) => {
+
+  // Trimming the cells could cut into a separator at either end of the tags.
+  sheet.each_row<Row>(text, csv.RecordOptions { trim_cells: false }, (row, line) => {
     story = names.tidy(row.story)
     if story.is_empty() { fail sheet.blank(line, "story") }
     rows.push((Row { ..row, story }, line))

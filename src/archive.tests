@@ -15,6 +15,13 @@ test "a spreadsheet's export is read, whatever its columns' order and case" {
   expect archive.tags.spellings == ["Oh, No", "Fluff"]
 }
 
+test "spaces and tabs around a cell make no difference" {
+  pad = each(" ", "\t")
+  archive = read(header + ["1", "Trek", "7", "Fluff"].map(cell => "{pad}{cell}{pad}").join(","))
+  expect archive.stories == [Story { id: "1", fandom: 0, author: 7, tags: [0] }]
+  expect archive.tags.spellings == ["Fluff"]
+}
+
 test "a separator with spaces isn't taken for part of the first or last tag" {
   expect read(header + "1,Trek,7,\"Fluff, Angst, \"\n", ", ").tags.spellings == ["Fluff", "Angst"]
   expect read(header + "1,Trek,7, | Fluff | Angst\n", " | ").tags.spellings == ["Fluff", "Angst"]

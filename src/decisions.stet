@@ -55,7 +55,8 @@ pub fn read_rows(file: Str, text: Str) -> List<Row> {
   }
 
   var rows = List<Row>()
-  sheet.each_row<Cells>(text, (cells, line) => rows.push(Row { cells, file, line }))
+  options = csv.RecordOptions { trim_cells: true }
+  sheet.each_row<Cells>(text, options, (cells, line) => rows.push(Row { cells, file, line }))
   rows
 }
 

@@ -10,8 +10,12 @@ pub fn Mistake.in_file(self, name: Str) -> BadInput {
 
 // Passes each row to `handle`, with its line number. The header has to name each of Row's fields,
 // in any case and any order, and may have other columns too.
-pub fn each_row<Row: csv.Csv + Owned>(text: Str, handle: fn(Row, Int) fails Mistake) {
-  read_rows<Row>(text, handle) catch e {
+pub fn each_row<Row: csv.Csv + Owned>(
+  text: Str,
+  options: csv.RecordOptions,
+  handle: fn(Row, Int) fails Mistake,
+) {
+  read_rows<Row>(text, options, handle) catch e {
     fail match e {
       Mistake(mistake) => mistake
       csv.ParseError(error) => Mistake { line: error.line, message: "{error.kind.message()}" }
@@ -23,7 +27,11 @@ pub fn each_row<Row: csv.Csv + Owned>(text: Str, handle: fn(Row, Int) fails Mist
   }
 }
 
-fn read_rows<Row: csv.Csv + Owned>(text: Str, handle: fn(Row, Int) fails Mistake) {
+fn read_rows<Row: csv.Csv + Owned>(
+  text: Str,
+  options: csv.RecordOptions,
+  handle: fn(Row, Int) fails Mistake,
+) {
   var reader = csv.named_reader(text, ',')
   reader.rename_columns(name => name.trim().lower_ascii())
   for column in csv.column_names<Row>() {
@@ -32,18 +40,20 @@ fn read_rows<Row: csv.Csv + Owned>(text: Str, handle: fn(Row, Int) fails Mistake
     }
   }
 
-  decode_rest<Row>(edit reader, handle)
+  decode_rest<Row>(edit reader, options, handle)
 }
 
-fn decode_rest<Row: csv.Csv + Owned>(edit reader: csv.Reader, handle: fn(Row, Int) fails Mistake) {
+fn decode_rest<Row: csv.Csv + Owned>(
+  edit reader: csv.Reader,
+  options: csv.RecordOptions,
+  handle: fn(Row, Int) fails Mistake,
+) {
   // Each row that the reader finds is decoded.
   claim if succeeds {
     csv.Reader.decode.calls.size == csv.Reader.next.calls.size - 1
   }
 
-  while reader.next() {
-    handle(reader.decode<Row>(csv.RecordOptions { trim_cells: true }), reader.line)
-  }
+  while reader.next() { handle(reader.decode<Row>(options), reader.line) }
 }
 
 pub fn blank(line: Int, column: Str) -> Mistake {
