@@ -58,6 +58,14 @@ test "decisions from several files all apply" with scenarios {
   })
 }
 
+test "a sheet's decisions apply when two volunteers have each added a column of notes"
+    with scenarios {
+  with_tool(() => {
+    write_file("sheet", "decision,tag,relation,other,Notes,Notes\nrejected,H/C,,Hurt/Comfort,a,b\n")
+    expect headlines("stories -d sheet") == [narrower]
+  })
+}
+
 test "the sample's queue as a sheet, which decides nothing until it's filled in" with scenarios {
   with_tool(() => {
     printed = run_command("stories --csv").stdout
