@@ -32,15 +32,36 @@ fn read_rows<Row: csv.Csv + Owned>(
   options: csv.RecordOptions,
   handle: fn(Row, Int) fails Mistake,
 ) {
-  var reader = csv.named_reader(text, ',')
-  reader.rename_columns(name => name.trim().lower_ascii())
-  for column in csv.column_names<Row>() {
+  needed = csv.column_names<Row>()
+  numbered = number_extra_columns(text, needed)
+  var reader = csv.named_reader(numbered, ',')
+  reader.rename_columns(heading => column_name(heading))
+  for column in needed {
     if not reader.names.has(column) {
       fail Mistake { line: 1, message: "there's no column named {column}" }
     }
   }
 
   decode_rest<Row>(edit reader, options, handle)
+}
+
+fn column_name(heading: Str) -> Text { heading.trim().lower_ascii() }
+
+// The reader refuses any two columns with the same name, so this puts a number in each heading that
+// isn't needed. The rest of the heading stays, since its line breaks count toward line numbers.
+fn number_extra_columns(text: Str, needed: [Text]) -> Text {
+  var header = csv.reader(text, ','), changes = List<csv.Change>()
+  if header.next() {
+    for at, heading in header.row {
+      if not needed.has(column_name(heading)) {
+        changes.push(:set(header.row_number, at, "{at} {heading}"))
+      }
+    }
+  }
+
+  csv.with_changes(text, csv.Writer.for_programs(','), changes) catch csv.MissingRow(_) {
+    panic("the header is a row")
+  }
 }
 
 fn decode_rest<Row: csv.Csv + Owned>(
