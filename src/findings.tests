@@ -65,6 +65,12 @@ test "a chance that's exactly at the limit is accepted, however it's rounded" {
     == ""
 }
 
+test "a chance that's exactly at the limit is accepted in a huge fandom" {
+  // One author in 20 uses b, so that's the chance that the only one who uses a does too.
+  batches: List<Batch> = [batch(1, "F", "a,b"), batch(34_684, "F", "b"), batch(659_015, "F", "")]
+  expect found(batches, Thresholds { ..usual, min_authors: 1 }) == "a narrower b"
+}
+
 test "random tags seldom give a finding, with uneven fandoms and prolific authors" {
   var rng = random.new(1), archives_with_findings = 0
   for _ in 0..60 {
