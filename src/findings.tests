@@ -71,6 +71,24 @@ test "a chance that's exactly at the limit is accepted in a huge fandom" {
   expect found(batches, Thresholds { ..usual, min_authors: 1 }) == "a narrower b"
 }
 
+test "the allowance for rounding covers the error in a chance, for up to a million authors" {
+  most = 1_000_000
+  calculator = Calculator(most)
+  var rng = random.new(1)
+  for _ in 0..2000 {
+    authors = 5 + rng.below(most - 4)
+    with_first = 1 + rng.below(5)
+    with_second = with_first + rng.below(authors - with_first + 1)
+
+    // This is the chance that each of the first tag's authors in turn has the second.
+    var exact = 1.0
+    for before in 0..with_first { exact *= F64(with_second - before) / F64(authors - before) }
+
+    log = calculator.log_chance([chance.Margins { authors, with_first, with_second }], with_first)
+    expect (log - exact.ln()).abs() <= rounding_error
+  }
+}
+
 test "random tags seldom give a finding, with uneven fandoms and prolific authors" {
   var rng = random.new(1), archives_with_findings = 0
   for _ in 0..60 {
