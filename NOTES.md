@@ -20,7 +20,7 @@
 - On a printed sheet, a tag gets an apostrophe in front if a spreadsheet could run or change it. That includes any tag with a digit, except a plain whole number, so "October 31" doesn't come back as a date.
 - A story with no tags still makes its author part of the fandom.
 - Columns can be in any order and case, and extra ones are ignored.
-- A corrected chance that's exactly at the limit is accepted. To allow for rounding, so is one that's above it by up to a billionth of the limit.
+- A corrected chance that's exactly at the limit is accepted. To allow for rounding, so is one that's above it by up to a millionth of the limit.
 - Example stories come from all of the stories, and not just the counted ones. Each list has the first few by different authors.
 - Approved links that make a loop by themselves are refused, with the line that closes it.
 - Decisions may name tags that no story has, and loops through those still count.

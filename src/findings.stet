@@ -34,8 +34,8 @@ spec fn Finding.meets(self, thresholds: Thresholds) -> Bool {
 }
 
 // Without this, a chance that's exactly at the limit, such as 1 in 20, could come out just above
-// it.
-const rounding_error = 1e-9
+// it. The error grows with the number of authors, and is nearly 1e-8 for a million.
+const rounding_error = 1e-6
 
 fn Finding.is_unlikely(self, thresholds: Thresholds) -> Bool {
   @log_chance <= thresholds.false_discovery_rate.ln() + rounding_error
