@@ -50,11 +50,11 @@ The proofs start from the stories and the sheets' rows as they were read, and co
 
 **Each author counts once** (src/counting.stet defines it, and src/findings.stet claims it).
 - A suggestion's counts come from at most one story by each author in each fandom: their first there that has either tag. So do the counts for each fandom that its chance is worked out from, and a fandom's size is its number of different authors.
-- Every suggestion has enough different authors and enough overlap, and is a synonym just if the overlap is mutual.
+- Every suggestion has as many different authors and as much overlap as your options ask for, and is a synonym just if the overlap is mutual.
 - Every pair that has enough of both is a finding, unless its corrected chance is judged too high. That judgment is only tested.
 
 **Decisions hold** (src/decisions.stet, src/review.stet and src/entries.stet).
-- Each approved or rejected row that the CSV reader finds, in every sheet that you pass, is among the decisions that the queue is checked against. A misspelled decision stops the run.
+- Each approved or rejected row that the CSV reader finds, in every sheet that you pass, is among the decisions that the queue is checked against, and no other decision is. A misspelled decision stops the run.
 - You can approve the whole queue, and no tag becomes its own ancestor, even through synonyms and earlier approvals.
 - No rejected pair is in the queue, in any relation or direction, or under any chain of approved synonyms.
 - A finding is left out only if it's rejected, approved links already lead from its tag to the other, or it would close a loop. The rest stay in their order.

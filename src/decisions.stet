@@ -54,6 +54,13 @@ pub fn read_rows(file: Str, text: Str) -> List<Row> {
     }
   }
 
+  // No row is made up.
+  claim if succeeds {
+    every row in result {
+      any csv.Reader.decode<Cells>(_, _) returned cells { row.cells == cells }
+    }
+  }
+
   var rows = List<Row>()
   options = csv.RecordOptions { trim_cells: true }
   sheet.each_row<Cells>(text, options, (cells, line) => rows.push(Row { cells, file, line }))

@@ -66,6 +66,15 @@ fn read_sheets(files: [cli.File]) -> List<Row> {
     }
   }
 
+  // No row is made up.
+  claim if succeeds {
+    every row in result {
+      any read_sheet(named) returned rows {
+        rows.has(row) and any file in files { named.text() == file.text() }
+      }
+    }
+  }
+
   var rows = List<Row>()
   for file in files { rows.append(read_sheet(file)) }
   rows
@@ -85,6 +94,23 @@ fn build_report(options: Options) -> Text {
       examples.stories == given.stories and given.tags.spellings.is_prefix_of(tags.spellings)
     }
   }
+
+  // All of those stories are searched.
+  claim before findings.find(searched, _) {
+    any read_stories returned given {
+      searched.stories == given.stories
+        and given.tags.spellings.is_prefix_of(searched.tags.spellings)
+    }
+  }
+
+  // The limits are those that were asked for.
+  claim before findings.find(_, thresholds) {
+    thresholds.min_authors == options.min_authors
+      and thresholds.min_overlap == options.min_overlap
+      and identical(thresholds.false_discovery_rate, options.false_discovery_rate)
+  }
+
+  claim before entries.build(_, _, _, _, limit) { limit == options.examples }
 
   // The queue is built from all that was found.
   claim before entries.build(checked, _, _, _, _) {
