@@ -40,7 +40,7 @@ A million stories with 50,000 tags take about 12 seconds and 850 MB. A very low 
 1. **Each author counts once in a fandom.** For each pair, the story that counts is their first there that has either tag. The queue's "uses" are these stories, so a tag's count varies from pair to pair.
 2. **A tag is narrower** than one that comes with it 80% of the time (`--min-overlap`). If that's mutual, they're synonyms. At least 3 different authors have to use the two together (`--min-authors`).
 3. **The chance** of so much overlap by accident comes from Fisher's exact test, with tags shuffled only within each fandom. It uses the C library's `lgamma` and `log1p`, in a sandbox.
-4. **The correction** is Benjamini and Hochberg's, over every pair of tags that have enough authors, whether or not they overlap. A corrected chance has to be at most 0.05 (`--false-discovery-rate`).
+4. **The correction** is Benjamini and Hochberg's, over every pair of tags that have enough authors, whether or not they overlap. Pairs that fail step 2 count as having a chance of 1. A corrected chance has to be at most 0.05 (`--false-discovery-rate`).
 5. **The queue leaves out** rejected pairs, links that approved ones already imply, and any link that would close a loop with approved links or stronger suggestions.
 
 It can't find synonyms that authors only ever use in place of each other.
@@ -67,7 +67,7 @@ The proofs start from the stories and the sheets' rows as they were read, and co
 - The chances, their correction, the cut at `--false-discovery-rate`, that the strongest evidence comes first, and that no pair is listed twice. The C library's answers are trusted.
 - Reading the options and the files, and splitting a story's tags.
 - Which spellings count as the same tag or fandom. The proofs take that rule as given, and show that a decision's tags are matched by it.
-- Printing a suggestion's counts, its chance and its stories' ids, and that a printed sheet reads back with the same tags.
+- Printing a suggestion's counts, its chance and its stories' ids, and that a printed sheet reads back with the same tags. No test uses a real spreadsheet.
 - That valid input is accepted, and the messages and exit codes for the rest.
 
 test/reference.py compares all that's printed with a slow version that uses exact fractions, through rounds of review with random options and decisions. It lets exact ties come in any order. test/large.py tries 100,000 stories with planted links and coincidences. To check everything, run `stet prove --thorough` and `stet test --thorough --scripts`, which needs Python 3.
