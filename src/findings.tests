@@ -49,6 +49,35 @@ test "one author's habit isn't evidence, even in several fandoms" {
   expect found(batches) == ""
 }
 
+// Each finding's counts and chance, whichever of its tags it names first.
+fn weighed(batches: [Batch]) -> List<(Overlap, Text)> {
+  find(archive.read(stories_csv(batches)), usual).map(f => {
+    overlap = if f.link.tag < f.link.other { f.overlap } else { f.overlap.swapped() }
+    (overlap, f.log_chance.to_fixed(6))
+  })
+}
+
+type Few = Int where 0 <= it < 4
+
+test "once an author has used either tag, nothing that they write anywhere changes the evidence" (
+  first: Few,
+  later: List<(Few, Few)>,
+) {
+  fandoms = ["F", "G", "H", "I"]
+  tags = ["a,b", "a", "b", ""]
+  settled: List<Batch> = [
+    batch(4, "F", "a,b"),
+    batch(9, "F", ""),
+    batch(4, "G", "a,b"),
+    batch(9, "G", ""),
+    batch(1, fandoms[first], each("a,b", "a", "b"), author: 1),
+  ]
+
+  more = later.map(((fandom, choice)) => batch(1, fandoms[fandom], tags[choice], author: 1))
+  expect weighed(settled).size == 1
+  expect weighed(settled + more) == weighed(settled)
+}
+
 test "evidence that's enough for one pair isn't enough among many" {
   evidence: List<Batch> = [batch(3, "F", "a,b"), batch(8, "F", "")]  // Its chance is 1 in 165.
   expect found(evidence + [batch(3, "G", "c,d")]) == "a synonym b"

@@ -36,15 +36,18 @@ def make_stories(rng):
 
 def observe(stories, a, b):
     """Returns the stories that count for a pair, and the chance of so much overlap."""
-    chosen = {}
+    chosen, remaining = {}, []
     for fandom, author, tags in stories:
-        if not chosen.get((fandom, author)):
-            chosen[fandom, author] = tags & {a, b}
+        if author not in chosen:
+            remaining.append((fandom, author, tags))
+            if tags & {a, b}:
+                chosen[author] = tags & {a, b}
 
     totals = {0: Fraction(1)}
-    for fandom in {fandom for fandom, _ in chosen}:
-        here = [tags for (place, _), tags in chosen.items() if place == fandom]
-        n, with_a, with_b = len(here), sum(a in t for t in here), sum(b in t for t in here)
+    for fandom in {fandom for fandom, _, _ in remaining}:
+        here = [(author, tags) for place, author, tags in remaining if place == fandom]
+        n = len({author for author, _ in here})
+        with_a, with_b = sum(a in tags for _, tags in here), sum(b in tags for _, tags in here)
         sums = Counter()
         for both in range(min(with_a, with_b) + 1):
             chance = Fraction(comb(with_a, both) * comb(n - with_a, with_b - both), comb(n, with_b))
@@ -77,7 +80,7 @@ def find(stories, options, printed_pairs):
     candidates = []
     for pair in combinations(testable, 2):
         chosen, chance = observe(stories, *pair)
-        supporters = [author for (_, author), tags in chosen.items() if len(tags) == 2]
+        supporters = [author for author, tags in chosen.items() if len(tags) == 2]
         uses = {tag: sum(tag in tags for tags in chosen.values()) for tag in pair}
         link = Link(pair, {tag for tag in pair if len(supporters) >= share * uses[tag]})
         if link.starts and len(set(supporters)) >= least:
