@@ -1,16 +1,12 @@
 # Notes
 
 ## Open questions
-- **Which of an author's stories is their one observation?** For each pair, it's their first story in the fandom that has either tag. Pooling all of an author's tags would make a prolific author's unrelated tags seem to go together. The cost is that later stories don't count: five authors who each use two tags together once, and then just one of them 100 times, give a synonym with "5 of 5" uses. Those later stories do show as counterexamples.
-- **Does a rejection cover the pair, or just that relation?** The pair: it isn't proposed in either direction, or as a synonym. Nor is it proposed under an approved synonym of either tag.
-- **What about crossovers?** The spec gives a story one fandom, so a story that's listed twice is refused. Give a crossover a fandom of its own.
-- **Should an author of many fandoms be discounted further?** They count once in each, as the spec says. A suggestion also needs several different authors, but one of them can supply nearly all of the evidence. A habit in 40 fandoms, and just 2 of 18 other authors who agree, give a synonym with a chance of 4.9e-26.
 - **Should a decision that names an unknown tag get a warning?** It's accepted silently, since a loop can run through such a tag. So if a rejection has a typo, or a sheet is saved in an encoding that turns its letters into `?`, the pair comes back with no explanation.
 - **Should the queue keep a rejected pair from being joined indirectly?** It doesn't. If A and B are rejected as synonyms, both can still be proposed as synonyms of C, and approving those joins them.
 - **Should invisible characters make a different tag?** A zero-width space or an emoji's variation selector does, so a pair that looks just like a rejected one can be proposed.
 
 ## Rules that must always hold
-1. However much an author writes in a fandom, they count at most once for any pair of tags there.
+1. However much an author writes, in however many fandoms, at most one of their stories is a use of any pair.
 2. Two tags aren't suggested just because both are common in the same fandom.
 3. The more pairs there are to test, the stronger the evidence that a suggestion needs.
 4. We can approve everything in the queue, and no tag ends up as its own ancestor, even through synonyms or the links that we approved before.
@@ -18,10 +14,14 @@
 6. A story that's shown as support has both tags, and a counterexample has one and lacks the other.
 
 ## Other rules
+- For each pair, the story of an author's that counts is their first with either tag, even if their later ones contradict it.
+- A rejection covers the pair in every relation and direction, and under any approved synonym of either tag.
+- A story has one fandom, so one that's listed twice is refused. Give a crossover a fandom of its own.
 - Stories are in order of their ids, shorter ones first, so numbers are in numeric order. The order of the rows makes no difference.
 - Tags, and fandoms, are the same if they differ only in case, spacing, Unicode composition or apostrophes at the start or straight after a comma, semicolon or double quote, which is where a sheet has them to stop formulas. Control characters count as spaces. A tag is shown as its first story spells it.
 - On a printed sheet, a tag gets an apostrophe in front if a spreadsheet could run or change it. That includes any tag with a digit, except a plain whole number, so "October 31" doesn't come back as a date.
-- A story with no tags still makes its author part of the fandom.
+- A story with no tags still makes its author part of the fandom, unless it's set aside for the pair.
+- Whether a tag has enough authors to count in the correction goes by all of the stories.
 - Columns can be in any order and case, and extra ones are ignored. Only the extra ones may share a name.
 - A corrected chance that's exactly at the limit is accepted. To allow for rounding, so is one that's above it by up to a millionth of the limit.
 - Example stories come from all of the stories, and not just the counted ones. Each list has the first few by different authors.

@@ -21,6 +21,8 @@ The queue starts with the strongest evidence. This is one of the sample's sugges
        stories with both: 103; 119; 121
        counterexamples with only "Coffee Shop AU": 112
 
+The counts take just one story from each author, their first with either tag. **An author's later stories can contradict the counts, and show only among the examples.** So read the counterexamples even if a pair has "5 of 5 uses".
+
 To record decisions, print the queue as a sheet, write `approved` or `rejected` in its first column, and pass it back. The command remembers nothing, so **pass every earlier sheet on each run**, with a `--decisions` for each.
 
     out/story-tags sample/stories.csv --csv > january.csv
@@ -37,7 +39,7 @@ You can write such a file by hand too. The relation says what `tag` is to `other
 A million stories with 50,000 tags take about 12 seconds and 850 MB. A very low `--min-overlap` can take minutes.
 
 ## How it decides
-1. **Each author counts once in a fandom.** For each pair, the story that counts is their first there that has either tag. The queue's "uses" are these stories, so a tag's count varies from pair to pair.
+1. **Each author counts once in the whole archive.** For each pair, the story that counts is their first that has either tag. Their later stories are set aside, in every fandom, and they only add to a fandom's size if one of their stories remains there. The queue's "uses" are the stories that count, so a tag's count varies from pair to pair, and "different authors" always equals "together".
 2. **A tag is narrower** than one that comes with it 80% of the time (`--min-overlap`). If that's mutual, they're synonyms. At least 3 different authors have to use the two together (`--min-authors`).
 3. **The chance** of so much overlap by accident comes from Fisher's exact test, with tags shuffled only within each fandom. It uses the C library's `lgamma` and `log1p`, in a sandbox.
 4. **The correction** is Benjamini and Hochberg's, over every pair of tags that have enough authors, whether or not they overlap. Pairs that fail step 2 count as having a chance of 1. A corrected chance has to be at most 0.05 (`--false-discovery-rate`).
@@ -49,7 +51,7 @@ It can't find synonyms that authors only ever use in place of each other.
 The proofs start from the stories and the sheets' rows as they were read, and cover any run that prints a queue. They don't show that a run always gets that far.
 
 **Each author counts once** (src/counting.stet defines it, and src/findings.stet claims it).
-- A suggestion's counts come from at most one story by each author in each fandom: their first there that has either tag. So do the counts for each fandom that its chance is worked out from, and a fandom's size is its number of different authors.
+- A suggestion's counts come from at most one story by each author in the whole archive: their first that has either tag. So do the counts for each fandom that its chance is worked out from, and a fandom's size is its number of authors with a story that isn't set aside.
 - Every suggestion has as many different authors and as much overlap as your options ask for, and is a synonym just if the overlap is mutual.
 - Every pair that has enough of both is a finding, unless its corrected chance is judged too high. That judgment is only tested.
 

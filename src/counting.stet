@@ -1,41 +1,27 @@
-// What it means to count each author once in a fandom. Only claims use these functions.
+// What it means to count each author once in the whole archive. Only claims use these functions.
 import ./archive { Story, Tag }
 import ./lists
 
-// One author in one fandom.
-pub data Member { fandom: Size, author: u64 }
-Member is Ordered
+pub data Author { number: u64 }
+Author is Ordered
 
-pub spec fn Member.wrote(self, story: Story) -> Bool {
-  story.fandom == @fandom and story.author == @author
-}
+pub spec fn Author.wrote(self, story: Story) -> Bool { story.author == @number }
 
-// Each author of each fandom, once, however much they've written there.
-pub spec fn members(stories: [Story]) -> List<Member> {
-  claim result.all_distinct(member => member)
-  claim every member: Member {
-    result.has(member) == any story in stories { member.wrote(story) }
+// Each author, once, however much they've written.
+pub spec fn authors(stories: [Story]) -> List<Author> {
+  claim result.all_distinct(author => author)
+  claim every author: Author {
+    result.has(author) == any story in stories { author.wrote(story) }
   }
 
   last = stories.last() else return []
-  before = members(stories[..stories.size - 1])
-  member = Member { fandom: last.fandom, author: last.author }
-  if before.has(member) { before } else { before + [member] }
-}
-
-pub spec fn members_in(stories: [Story], fandom: Size) -> List<Member> {
-  opaque
-
-  claim result.all_distinct(member => member)
-  claim every member: Member {
-    result.has(member) == (member.fandom == fandom and members(stories).has(member))
-  }
-
-  members(stories).filter(member => member.fandom == fandom)
+  before = authors(stories[..stories.size - 1])
+  author = Author { number: last.author }
+  if before.has(author) { before } else { before + [author] }
 }
 
 // The position of their first story that has the tag.
-pub spec fn Member.first_use(self, stories: [Story], tag: Tag) -> Int? {
+pub spec fn Author.first_use(self, stories: [Story], tag: Tag) -> Int? {
   opaque
 
   claim if result is some(at) {
@@ -49,13 +35,28 @@ pub spec fn Member.first_use(self, stories: [Story], tag: Tag) -> Int? {
   stories.find_where(story => @wrote(story) and story.tags.has(tag))
 }
 
+// The position of their first story in the fandom.
+pub spec fn Author.debut(self, stories: [Story], fandom: Size) -> Int? {
+  opaque
+
+  claim if result is some(at) {
+    0 <= at < stories.size and @wrote(stories[at]) and stories[at].fandom == fandom
+  }
+
+  claim every at, story in stories {
+    if @wrote(story) and story.fandom == fandom { result is some(first) and first <= at }
+  }
+
+  stories.find_where(story => @wrote(story) and story.fandom == fandom)
+}
+
 // Their one observation of a pair is their first story that has either tag.
-pub spec fn Member.observation(self, stories: [Story], a: Tag, b: Tag) -> Story? {
+pub spec fn Author.observation(self, stories: [Story], a: Tag, b: Tag) -> Story? {
   stories.first_where(story => @wrote(story) and (story.tags.has(a) or story.tags.has(b)))
 }
 
 // Whether their observation of the pair has `tag`.
-pub spec fn Member.counts_for(self, stories: [Story], tag: Tag, other: Tag) -> Bool {
+pub spec fn Author.counts_for(self, stories: [Story], tag: Tag, other: Tag) -> Bool {
   opaque
 
   claim result
@@ -64,53 +65,60 @@ pub spec fn Member.counts_for(self, stories: [Story], tag: Tag, other: Tag) -> B
   @observation(stories, tag, other) is some(story) and story.tags.has(tag)
 }
 
+// Whether their observation of the pair has `tag`, and is in this fandom.
+pub spec fn Author.counts_in(self, stories: [Story], fandom: Size, tag: Tag, other: Tag) -> Bool {
+  opaque
+
+  claim result
+    == (@first_use(stories, tag) is some(at)
+      and at <= (@first_use(stories, other) else at)
+      and stories[at].fandom == fandom)
+
+  @observation(stories, tag, other) is some(story)
+    and story.tags.has(tag)
+    and story.fandom == fandom
+}
+
 // Whether their observation of the pair has both tags.
-pub spec fn Member.supports(self, stories: [Story], a: Tag, b: Tag) -> Bool {
+pub spec fn Author.supports(self, stories: [Story], a: Tag, b: Tag) -> Bool {
   @counts_for(stories, a, b) and @counts_for(stories, b, a)
 }
 
-// How many different authors have an observation with both tags, in any fandom.
-pub spec fn supporters(stories: [Story], a: Tag, b: Tag) -> Int {
-  authors(members(stories).filter(member => member.supports(stories, a, b))).size
-}
+// Whether they have a story in the fandom once those after their observation are set aside.
+pub spec fn Author.remains_in(self, stories: [Story], fandom: Size, a: Tag, b: Tag) -> Bool {
+  opaque
 
-pub spec fn authors(among: [Member]) -> List<u64> {
-  claim result.size <= among.size and result.all_distinct(author => author)
-  claim every author: u64 {
-    result.has(author) == any member in among { member.author == author }
+  claim result
+    == (@debut(stories, fandom) is some(at)
+      and at <= (@first_use(stories, a) else at)
+      and at <= (@first_use(stories, b) else at))
+
+  any at, story in stories {
+    @wrote(story) and story.fandom == fandom and every earlier in stories[..at] {
+      not (@wrote(earlier) and (earlier.tags.has(a) or earlier.tags.has(b)))
+    }
   }
-
-  last = among.last() else return []
-  before = authors(among[..among.size - 1])
-  if before.has(last.author) { before } else { before + [last.author] }
 }
 
 pub proof fn support_is_mutual(stories: [Story], a: Tag, b: Tag) {
-  claim members(stories).count(member => member.supports(stories, a, b))
-    == members(stories).count(member => member.supports(stories, b, a))
-  claim supporters(stories, a, b) == supporters(stories, b, a)
-
-  filter_same(
-    members(stories),
-    member => member.supports(stories, a, b),
-    member => member.supports(stories, b, a),
-  )
+  claim authors(stories).count(author => author.supports(stories, a, b))
+    == authors(stories).count(author => author.supports(stories, b, a))
 }
 
-// If only one author uses two tags together in one fandom, however often, that counts once at most.
-pub proof fn a_habit_counts_once(stories: [Story], prolific: Member, a: Tag, b: Tag) {
+// If only one author uses two tags together, however often and in however many fandoms, that counts
+// once at most.
+pub proof fn a_habit_counts_once(stories: [Story], prolific: Author, a: Tag, b: Tag) {
   require every story in stories {
     if story.tags.has(a) and story.tags.has(b) { prolific.wrote(story) }
   }
 
-  claim members(stories).count(member => member.supports(stories, a, b)) <= 1
-  claim supporters(stories, a, b) <= 1
+  claim authors(stories).count(author => author.supports(stories, a, b)) <= 1
 
-  supporting = members(stories).filter(member => member.supports(stories, a, b))
+  supporting = authors(stories).filter(author => author.supports(stories, a, b))
   lists.filter_stays_distinct(
-    members(stories),
-    member => member,
-    member => member.supports(stories, a, b),
+    authors(stories),
+    author => author,
+    author => author.supports(stories, a, b),
   )
-  pigeonhole(supporting, member => member, [prolific])
+  pigeonhole(supporting, author => author, [prolific])
 }

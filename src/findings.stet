@@ -1,9 +1,9 @@
 // Finds the pairs of tags whose overlap is both large and unlikely to be an accident.
 import ./archive { Archive, Story, Tag }
 import ./chance { Calculator }
-import ./counting { members }
+import ./counting { authors }
 import ./links { Link }
-import ./observations { Observations, Overlap, Pair }
+import ./observations { Baseline, Observations, Overlap, Pair }
 
 pub type AuthorCount = Int where it >= 1
 pub type Percent = Int where 1 <= it <= 100
@@ -14,20 +14,18 @@ pub data Thresholds { min_authors: AuthorCount, min_overlap: Percent, false_disc
 pub data Finding {
   link: Link,
   overlap: Overlap,  // Its first tag is `link.tag`.
-  supporters: Size,  // How many different authors were observed to use both tags.
   log_chance: F64,   // In what `find` returns, this has been corrected for testing many pairs.
 }
 
-// Whether its counts are those of one observation for each author in each fandom.
+// Whether its counts are those of one observation for each author in the whole archive.
 pub spec fn Finding.counts_authors_once(self, stories: [Story]) -> Bool {
-  @overlap.is_of(members(stories), stories, @link.tag, @link.other)
-    and @supporters == counting.supporters(stories, @link.tag, @link.other)
+  @overlap.is_of(authors(stories), stories, @link.tag, @link.other)
 }
 
 // Whether it has enough authors and overlap, and is a synonym just if the overlap is mutual.
 spec fn Finding.meets(self, thresholds: Thresholds) -> Bool {
   Overlap { both, only_first, only_second } = @overlap
-  @supporters >= thresholds.min_authors
+  both >= thresholds.min_authors
     and 100 * both >= thresholds.min_overlap * (both + only_first)
     and (@link.relation is :synonym)
       == (100 * both >= thresholds.min_overlap * (both + only_second))
@@ -85,19 +83,17 @@ fn find_candidates(observed: Observations, thresholds: Thresholds) -> List<Findi
   }
 
   claim every pair: Pair {
-    if observed.has_pair(pair) and qualifies(pair, stories, thresholds) {
+    if observed.has_pair(pair) and qualifies(pair, thresholds) {
       any finding in result { finding.link.joins(pair.first, pair.second) }
     }
   }
 
   calculator = Calculator(observed.authors_by_fandom.values().max() else 0)
-
-  // This is a shortcut, since a pair can't have more supporters than observations.
   pairs = observed.pairs(overlap => is_large(overlap, thresholds))
   prove every pair: Pair {
-    if observed.has_pair(pair) and qualifies(pair, stories, thresholds) {
+    if observed.has_pair(pair) and qualifies(pair, thresholds) {
       any listed in pairs {
-        qualifies(listed, stories, thresholds) and (listed == pair or listed == reversed(pair))
+        qualifies(listed, thresholds) and (listed == pair or listed == reversed(pair))
       }
     }
   } by {
@@ -105,15 +101,16 @@ fn find_candidates(observed: Observations, thresholds: Thresholds) -> List<Findi
     prove pairs.has(pair) or pairs.has(reversed(pair))
   }
 
-  var candidates = List<Finding>()
+  var candidates = List<Finding>(), baselines = Map<Tag, Baseline>()
   for at, pair in pairs {
     invariant every done in pairs[..at] {
-      if qualifies(done, stories, thresholds) {
+      if qualifies(done, thresholds) {
         any finding in candidates { finding.link.joins(done.first, done.second) }
       }
     }
 
-    if candidate(pair, observed, calculator, thresholds) is some(finding) {
+    baseline = baselines.get_or_insert_by(pair.second, () => observed.baseline(pair.second))
+    if candidate(pair, baseline, observed, calculator, thresholds) is some(finding) {
       candidates.push(finding)
     }
   }
@@ -122,9 +119,9 @@ fn find_candidates(observed: Observations, thresholds: Thresholds) -> List<Findi
 }
 
 // Whether the pair has enough authors, and enough overlap in at least one direction.
-spec fn qualifies(pair: Pair, stories: [Story], thresholds: Thresholds) -> Bool {
+spec fn qualifies(pair: Pair, thresholds: Thresholds) -> Bool {
   Overlap { both, only_first, only_second } = pair.overlap
-  counting.supporters(stories, pair.first, pair.second) >= thresholds.min_authors
+  both >= thresholds.min_authors
     and 100 * both >= thresholds.min_overlap * (both + min(only_first, only_second))
 }
 
@@ -145,18 +142,21 @@ fn first_brings_second(overlap: Overlap, min_overlap: Percent) -> Bool {
 // Returns the pair's finding, with its uncorrected chance, if it has enough authors and overlap.
 fn candidate(
   pair: Pair,
+  baseline: Baseline,
   observed: Observations,
   calculator: Calculator,
   thresholds: Thresholds,
 ) -> Finding? {
+  proved require baseline.tag == pair.second, observed.has_baseline(baseline)
+
   spec stories = observed.stories
-  claim if pair.overlap.is_of(members(stories), stories, pair.first, pair.second) {
+  claim if pair.overlap.is_of(authors(stories), stories, pair.first, pair.second) {
     if result is some(finding) {
       finding.link.joins(pair.first, pair.second)
         and finding.counts_authors_once(stories)
         and finding.meets(thresholds)
     } else {
-      not qualifies(pair, stories, thresholds)
+      not qualifies(pair, thresholds)
     }
   }
 
@@ -172,13 +172,11 @@ fn candidate(
   Pair { first, second, overlap } = pair
   proof counting.support_is_mutual(stories, first, second)
   link = try classify(first, second, overlap, thresholds.min_overlap)
-  comparison = observed.compare(first, second)
-  if comparison.supporters < thresholds.min_authors { return none }
+  if overlap.both < thresholds.min_authors { return none }
   Finding {
     link,
     overlap: if link.tag == first { overlap } else { overlap.swapped() },
-    supporters: comparison.supporters,
-    log_chance: calculator.log_chance(comparison.fandoms, overlap.both),
+    log_chance: calculator.log_chance(observed.compare(first, baseline), overlap.both),
   }
 }
 
@@ -202,9 +200,7 @@ fn corrected(take candidates: List<Finding>, pair_count: Int) -> List<Finding> {
   // Only the order and the chances change.
   claim every finding in result {
     any given in old candidates {
-      finding.link == given.link
-        and finding.overlap == given.overlap
-        and finding.supporters == given.supporters
+      finding.link == given.link and finding.overlap == given.overlap
     }
   }
 

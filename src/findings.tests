@@ -140,7 +140,6 @@ test "the correction matches one worked by hand" {
   candidates = [0.012, 0.001, 0.9, 0.01].map(chance => Finding {
     link: Link { tag: 0, relation: :synonym, other: 1 },
     overlap: Overlap { both: 3, only_first: 0, only_second: 0 },
-    supporters: 3,
     log_chance: chance.ln(),
   })
 

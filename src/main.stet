@@ -117,7 +117,7 @@ fn build_report(options: Options) -> Text {
     any findings.find returned all { identical(checked, all) }
   }
 
-  // Every suggestion counts each of those stories' authors once in a fandom.
+  // Every suggestion counts each of those stories' authors once.
   claim before entries.build(checked, _, _, examples, _) {
     every finding in checked { finding.counts_authors_once(examples.stories) }
   }

@@ -1,13 +1,13 @@
-// Counts how tags occur together, with one observation for each author in each fandom.
+// Counts how tags occur together, with one observation for each author in the whole archive.
 //
-// An author's observation of a pair is their first story in the fandom that has either tag. Taking
-// their best story, or pooling their tags, would give a prolific author many tries at a
-// coincidence.
+// An author's observation of a pair is their first story that has either tag, and their later
+// stories are set aside. Taking their best story, or pooling their tags, would give a prolific
+// author many tries at a coincidence.
 part proofs/observations
 
 import ./archive { Story, Tag }
 import ./chance { Margins }
-import ./counting { Member, members, members_in }
+import ./counting { Author, authors }
 
 // How many observations have both tags, or just one. The rest have neither.
 pub data Overlap { both: Size, only_first: Size, only_second: Size }
@@ -15,17 +15,17 @@ pub data Overlap { both: Size, only_first: Size, only_second: Size }
 pub fn Overlap.with_first(self) -> Int { @both + @only_first }
 pub fn Overlap.with_second(self) -> Int { @both + @only_second }
 
-// Whether this is the overlap in these members' observations, of which each has at most one.
+// Whether this is the overlap in these authors' observations, of which each has at most one.
 pub spec fn Overlap.is_of(
   self,
-  among: [Member],
+  among: [Author],
   stories: [Story],
   first: Tag,
   second: Tag,
 ) -> Bool {
-  @both == among.count(member => member.supports(stories, first, second))
-    and @both + @only_first == among.count(member => member.counts_for(stories, first, second))
-    and @both + @only_second == among.count(member => member.counts_for(stories, second, first))
+  @both == among.count(author => author.supports(stories, first, second))
+    and @both + @only_first == among.count(author => author.counts_for(stories, first, second))
+    and @both + @only_second == among.count(author => author.counts_for(stories, second, first))
 }
 
 pub fn Overlap.swapped(self) -> Overlap {
@@ -44,27 +44,33 @@ fn Overlap.count_once(edit self, first: FirstUse, second: FirstUse) {
   if second.story >= first.story { @only_second -= 1 }
 }
 
-// One author in one fandom, with an entry for each tag that they've used there.
-type Voice { member: Member, uses: List<FirstUse> }
+// One author, with an entry for each tag that they've used, and their first story in each fandom.
+type Voice { author: Author, uses: List<FirstUse>, debuts: Map<Size, Size> }
 
 // The first story on which a voice used a tag.
 type FirstUse { voice: Size, tag: Tag, story: Size }
 
 // Who wrote a story, and its position.
-type Work { member: Member, story: Size }
+type Work { author: Author, story: Size }
 Work is Ordered
+
+// A count for each fandom. It's 0 for those that aren't listed.
+type Counts = Map<Size, Int>
+
+fn count_in(counts: Counts, fandom: Size) -> Int { counts.get(fandom) else 0 }
 
 pub type Observations {
   voices: List<Voice>,
   uses_by_tag: List<List<FirstUse>>,
   pub readonly authors_by_fandom: Map<Size, Int>,
-  pub readonly stories: ProofOnly<List<Story>>,
+  pub readonly stories: [Story],
 }
   claim are_voices_of(@voices, @stories)
   claim every number, voice in @voices { voice.has_its_uses(number, @stories) }
+  claim every voice in @voices { are_debuts_of(voice.debuts, voice.author, @stories) }
   claim every tag, uses in @uses_by_tag { are_uses_of(uses, tag, @voices, @stories) }
   claim every fandom: Size {
-    (@authors_by_fandom.get(fandom) else 0) == members_in(@stories, fandom).size
+    count_in(@authors_by_fandom, fandom) == @voices.count(voice => voice.debuts.has(fandom))
   }
 
 pub spec fn Observations.tag_count(self) -> Int { @uses_by_tag.size }
@@ -73,12 +79,12 @@ pub fn Observations.new(stories: [Story], tag_count: Size) -> Observations {
   claim result.stories == stories and result.tag_count() == tag_count
 
   var order = List.filled_by(stories.size, at => Work {
-    member: Member { fandom: stories[at].fandom, author: stories[at].author },
+    author: Author { number: stories[at].author },
     story: at,
   })
 
   order.sort()
-  groups = order.chunks_by(work => work.member)
+  groups = order.chunks_by(work => work.author)
   prove is_sorted_index(order, stories)
   proof one_group_each(order, stories)
 
@@ -86,53 +92,48 @@ pub fn Observations.new(stories: [Story], tag_count: Size) -> Observations {
   var uses_by_tag = List.filled(tag_count, List<FirstUse>())
   for number, works in groups {
     invariant voices.size == number
-    invariant every n, voice in voices { voice.member == groups[n][0].member }
+    invariant every n, voice in voices { voice.author == groups[n][0].author }
     invariant every n, voice in voices { voice.has_its_uses(n, stories) }
     invariant every tag, uses in uses_by_tag { are_uses_of(uses, tag, voices, stories) }
     invariant every fandom: Size {
-      (authors_by_fandom.get(fandom) else 0) == voices.count(voice => voice.member.fandom == fandom)
+      count_in(authors_by_fandom, fandom) == voices.count(voice => voice.debuts.has(fandom))
     }
 
-    member = works[0].member
+    author = works[0].author
     spec before = uses_by_tag
-    voice = Voice(member, number, works, stories, edit uses_by_tag)
+    voice = Voice(author, number, works, stories, edit uses_by_tag)
     prove every tag, uses in uses_by_tag { are_uses_of(uses, tag, voices + [voice], stories) } by {
       one_more_voice(before, uses_by_tag, tag, voices, voice, stories)
     }
 
+    for fandom, _ in voice.debuts { authors_by_fandom.increment(fandom) }
     voices.push(voice)
-    authors_by_fandom.increment(member.fandom)
   }
 
   prove are_voices_of(voices, stories)
-  prove every fandom: Size {
-    voices.count(voice => voice.member.fandom == fandom) == members_in(stories, fandom).size
-  } by {
-    voices_count_members(voices, stories, fandom)
-  }
-
-  Observations { voices, uses_by_tag, authors_by_fandom, stories: proof_only(stories) }
+  Observations { voices, uses_by_tag, authors_by_fandom, stories }
 }
 
 // Also adds the voice's uses to `uses_by_tag`.
 fn Voice.new(
-  member: Member,
+  author: Author,
   number: Size,
   works: [Work],
   stories: [Story],
   edit uses_by_tag: List<List<FirstUse>>,
 ) -> Voice {
-  proved require are_works_of(works, member, stories)
+  proved require are_works_of(works, author, stories)
   proved require every uses in uses_by_tag {
     every use in uses { use.voice < number }
   }
 
-  claim result.member == member and result.has_its_uses(number, stories)
+  claim result.author == author and result.has_its_uses(number, stories)
+  claim are_debuts_of(result.debuts, author, stories)
   claim are_added(result.uses, old uses_by_tag, uses_by_tag)
 
   var uses = List<FirstUse>()
   for at, Work { story, .. } in works {
-    invariant are_first_uses(uses, member, number, stories)
+    invariant are_first_uses(uses, author, number, stories)
     invariant every work in works[..at] {
       every tag in stories[work.story].tags { has_tag(uses, tag) }
     }
@@ -143,27 +144,27 @@ fn Voice.new(
       if uses_by_tag[tag].last()?.voice == number { continue }
 
       // Their works are in order, and no earlier one had the tag.
-      prove member.first_use(stories, tag) == story
+      prove author.first_use(stories, tag) == story
       use = FirstUse { voice: number, tag, story }
       uses_by_tag[tag].push(use)
       uses.push(use)
     }
   }
 
-  Voice { member, uses }
+  Voice { author, uses, debuts: debuts_in(works, stories) }
 }
 
-// Returns how many different authors have used the tag, in any fandom.
-pub fn Observations.authors_of(self, tag: Tag) -> Size {
-  spec users = members(@stories).filter(member => member.first_use(@stories, tag) is not none)
-  claim result == counting.authors(users).size
+fn debuts_in(works: [Work], stories: [Story]) -> Map<Size, Size> {
+  var debuts = Map<Size, Size>()
+  for work in reverse works { debuts[stories[work.story].fandom] = work.story }
+  debuts
+}
 
-  authors = Set.of(@uses_by_tag[tag].map(use => @voices[use.voice].member.author))
-  proof lists_its_users(self, tag)
-  prove every member in users { authors.has(member.author) }
-  prove every use in @uses_by_tag[tag] { users.has(@member_of(use)) }
-  proof lists.pair_off(authors.keys(), author => author, counting.authors(users))
-  authors.size
+// Returns how many different authors have used the tag.
+pub fn Observations.authors_of(self, tag: Tag) -> Size {
+  claim result == authors(@stories).count(author => author.first_use(@stories, tag) is not none)
+
+  @uses_by_tag[tag].size
 }
 
 pub data Pair { first: Tag, second: Tag, overlap: Overlap }
@@ -173,14 +174,13 @@ pub spec fn Observations.has_pair(self, pair: Pair) -> Bool {
   pair.first != pair.second
     and max(pair.first, pair.second) < @tag_count()
     and pair.overlap.both > 0
-    and pair.overlap.is_of(members(@stories), @stories, pair.first, pair.second)
+    and pair.overlap.is_of(authors(@stories), @stories, pair.first, pair.second)
 }
 
-// Returns each pair that's observed together, if its overlap across all fandoms is wanted. The
-// rarer tag comes first.
+// Returns each pair that's observed together, if its overlap is wanted. The rarer tag comes first.
 pub fn Observations.pairs(self, is_wanted: pure fn(Overlap) -> Bool) -> List<Pair> {
   claim every pair in result {
-    pair.overlap.is_of(members(@stories), @stories, pair.first, pair.second)
+    pair.overlap.is_of(authors(@stories), @stories, pair.first, pair.second)
   }
 
   claim every pair: Pair {
@@ -238,14 +238,14 @@ fn Observations.pairs_from(
   proved require every overlap in overlaps { overlap is none }
   claim overlaps == old overlaps
   claim every (second, overlap) in result {
-    overlap.both > 0 and overlap.is_of(members(@stories), @stories, first, second)
+    overlap.both > 0 and overlap.is_of(authors(@stories), @stories, first, second)
   }
 
   // No pair is repeated or left out.
   claim result.all_distinct(pair => pair.0)
   claim every second in 0..overlaps.size {
     if @is_rarer(first, second)
-        and any member in members(@stories) { member.supports(@stories, first, second) } {
+        and any author in authors(@stories) { author.supports(@stories, first, second) } {
       any pair in result { pair.0 == second }
     }
   }
@@ -340,12 +340,7 @@ fn take_pairs(partners: [Tag], edit overlaps: List<Overlap?>) -> List<(Tag, Over
   pairs
 }
 
-pub data Comparison {
-  fandoms: List<Margins>,  // One for each fandom in which both tags are used.
-  supporters: Size,        // How many different authors have an observation with both tags.
-}
-
-// Whether these are the margins of the pair's observations in the fandom.
+// Whether these are the fandom's margins, among the stories that remain for the pair.
 spec fn are_margins_of(
   margins: Margins,
   fandom: Size,
@@ -353,17 +348,22 @@ spec fn are_margins_of(
   first: Tag,
   second: Tag,
 ) -> Bool {
-  among = members_in(stories, fandom)
-  margins.authors == among.size
-    and margins.with_first == among.count(member => member.counts_for(stories, first, second))
-    and margins.with_second == among.count(member => member.counts_for(stories, second, first))
+  margins.authors == size_of(stories, fandom, first, second)
+    and margins.with_first == uses_in(stories, fandom, first, second)
+    and margins.with_second == uses_in(stories, fandom, second, first)
 }
 
-spec fn is_used_in(stories: [Story], fandom: Size, tag: Tag) -> Bool {
-  any member in members_in(stories, fandom) { member.first_use(stories, tag) is not none }
+// How many authors have a story in the fandom that remains for the pair.
+spec fn size_of(stories: [Story], fandom: Size, a: Tag, b: Tag) -> Int {
+  authors(stories).count(author => author.remains_in(stories, fandom, a, b))
 }
 
-// Whether these are the numbers and margins of the fandoms in which both tags are used.
+// How many of the pair's observations in the fandom have `tag`.
+spec fn uses_in(stories: [Story], fandom: Size, tag: Tag, other: Tag) -> Int {
+  authors(stories).count(author => author.counts_in(stories, fandom, tag, other))
+}
+
+// Whether these are the numbers and margins of the fandoms in which both tags are observed.
 spec fn are_all_margins(
   all: [Margins],
   numbers: [Size],
@@ -376,7 +376,8 @@ spec fn are_all_margins(
     and (every at, margins in all { are_margins_of(margins, numbers[at], stories, first, second) })
     and (every fandom: Size {
       numbers.has(fandom)
-        == (is_used_in(stories, fandom, first) and is_used_in(stories, fandom, second))
+        == (uses_in(stories, fandom, first, second) > 0
+          and uses_in(stories, fandom, second, first) > 0)
     })
 }
 
@@ -388,114 +389,87 @@ pub spec fn is_breakdown(all: [Margins], stories: [Story], first: Tag, second: T
   }
 }
 
-// Breaks a pair's observations down by fandom. It's quickest if the first tag is the rarer.
-pub fn Observations.compare(self, first: Tag, second: Tag) -> Comparison {
-  claim is_breakdown(result.fandoms, @stories, first, second)
-  claim result.supporters == counting.supporters(@stories, first, second)
-
-  groups = @uses_by_fandom(first)
-  spec var numbers = List<Size>()
-  var fandoms = List<Margins>(), supporters = Set<u64>()
-  for at, first_uses in groups {
-    invariant fandoms.size == numbers.size and numbers.all_distinct(number => number)
-    invariant every n, margins in fandoms {
-      are_margins_of(margins, numbers[n], @stories, first, second)
-    }
-
-    invariant every number: Size {
-      numbers.has(number)
-        == (@has_group(groups[..at], number) and is_used_in(@stories, number, second))
-    }
-
-    fandom = @fandom_of(first_uses[0])
-    second_uses = @uses_in(fandom, second)
-    proof empty_if_unused(self, second_uses, fandom, second)
-    if second_uses.is_empty() { continue }
-
-    fandoms.push(@margins_in(fandom, first, first_uses, second, second_uses, edit supporters))
-    spec numbers = numbers + [fandom]
-  }
-
-  proof supporters_are_counted(supporters, numbers, @stories, first, second)
-  Comparison { fandoms, supporters: supporters.size }
+// The fandoms in which a tag is observed, as they'd be if it were in a pair by itself. A common tag
+// can be in thousands of pairs, and this saves going through all of its authors for each.
+pub type Baseline {
+  pub readonly tag: Tag,
+  uses: Counts,
+  absent: Counts,  // The authors whose stories in the fandom are all set aside.
 }
 
-fn Observations.uses_by_fandom(self, tag: Tag) -> List<[FirstUse]> {
-  claim every uses in result {
-    uses.size > 0 and @are_uses_by(uses, members_in(@stories, @member_of(uses[0]).fandom), tag)
+pub fn Observations.baseline(self, tag: Tag) -> Baseline {
+  claim result.tag == tag and @has_baseline(result)
+
+  var uses: Counts = Map(), absent: Counts = Map()
+  for use in @uses_by_tag[tag] { uses.increment(@stories[use.story].fandom) }
+  for use in @uses_by_tag[tag] {
+    @voices[use.voice].count_debuts(use.story, @stories.size, uses, edit absent)
   }
 
-  claim result.all_distinct(uses => @member_of(uses[0]).fandom)
-  claim every fandom: Size {
-    @has_group(result, fandom) == is_used_in(@stories, fandom, tag)
-  }
-
-  uses = @uses_by_tag[tag]
-  proof one_run_each(self, tag)
-  proof map_same(uses, use => @fandom_of(use), use => @member_of(use).fandom)
-  uses.chunks_by(use => @fandom_of(use))
+  Baseline { tag, uses, absent }
 }
 
-// Also adds the authors who support the pair in this fandom to `supporters`.
-fn Observations.margins_in(
-  self,
-  fandom: Size,
-  first: Tag,
-  first_uses: [FirstUse],
-  second: Tag,
-  second_uses: [FirstUse],
-  edit supporters: Set<u64>,
-) -> Margins {
-  proved require @are_uses_by(first_uses, members_in(@stories, fandom), first)
-  proved require @are_uses_by(second_uses, members_in(@stories, fandom), second)
-  claim are_margins_of(result, fandom, @stories, first, second)
-  claim every author: u64 {
-    supporters.has(author)
-      == ((old supporters).has(author) or is_supporter(@stories, fandom, author, first, second))
-  }
-
-  var overlap = Overlap.apart(first_uses, second_uses)
-  for at, use in first_uses {
-    invariant @is_corrected(overlap, (first_uses.size, second_uses.size), first_uses[..at], second)
-    invariant every author: u64 {
-      supporters.has(author)
-        == ((old supporters).has(author) or any done in first_uses[..at] {
-          @member_of(done).author == author and @member_of(done).supports(@stories, first, second)
-        })
-    }
-
-    prove find_voice(second_uses, use.voice)?.story == @also_used(use, second)
-    other = find_voice(second_uses, use.voice) else continue
-    overlap.count_once(use, other)
-    if use.story == other.story { supporters.add(@voices[use.voice].member.author) }
-  }
-
-  proof corrections_add_up(
-    self,
-    overlap,
-    members_in(@stories, fandom),
-    first,
-    first_uses,
-    second,
-    second_uses,
-  )
-  Margins {
-    authors: @authors_by_fandom[fandom],
-    with_first: overlap.with_first(),
-    with_second: overlap.with_second(),
+pub spec fn Observations.has_baseline(self, baseline: Baseline) -> Bool {
+  Baseline { tag, uses, absent } = baseline
+  every fandom: Size {
+    count_in(uses, fandom) == uses_in(@stories, fandom, tag, tag)
+      and if uses.has(fandom) {
+        count_in(@authors_by_fandom, fandom) - count_in(absent, fandom)
+          == size_of(@stories, fandom, tag, tag)
+      }
   }
 }
 
-fn Observations.fandom_of(self, use: FirstUse) -> Size { @voices[use.voice].member.fandom }
+// Returns the margins of each fandom in which both tags are observed. It only goes through the
+// first tag's authors, so that should be the rarer.
+pub fn Observations.compare(self, first: Tag, second: Baseline) -> List<Margins> {
+  proved require @has_baseline(second)
+  claim is_breakdown(result, @stories, first, second.tag)
 
-fn Observations.uses_in(self, fandom: Size, tag: Tag) -> [FirstUse] {
-  claim @are_uses_by(result, members_in(@stories, fandom), tag)
+  first_uses = @uses_by_tag[first]
+  var uses: Counts = Map()
+  for use in first_uses {
+    if use.story <= @cutoff(use.voice, second.tag) { uses.increment(@stories[use.story].fandom) }
+  }
 
-  uses = @uses_by_tag[tag]
-  proof lists_its_users(self, tag)
-  start = uses.partition_point(use => @fandom_of(use) < fandom)
-  end = uses.partition_point(use => @fandom_of(use) <= fandom)
-  uses[start..end]
+  // An author who used the first tag earlier has more set aside than the baseline allows for.
+  var lost_uses: Counts = Map(), absent: Counts = Map()
+  for use in first_uses {
+    cutoff = @cutoff(use.voice, second.tag)
+    if use.story >= cutoff { continue }
+    if @stories.get(cutoff) is some(story) { lost_uses.increment(story.fandom) }
+    @voices[use.voice].count_debuts(use.story, cutoff, uses, edit absent)
+  }
+
+  uses.keys()
+    .sorted()
+    .filter(fandom => count_in(second.uses, fandom) > count_in(lost_uses, fandom))
+    .map(fandom => Margins {
+      authors: @authors_by_fandom[fandom]
+        - count_in(second.absent, fandom)
+        - count_in(absent, fandom),
+      with_first: uses[fandom],
+      with_second: second.uses[fandom] - count_in(lost_uses, fandom),
+    })
+}
+
+// Returns the voice's first story that has the tag, or else the end of the archive.
+fn Observations.cutoff(self, voice: Size, tag: Tag) -> Size {
+  find_voice(@uses_by_tag[tag], voice)?.story else @stories.size
+}
+
+// Adds 1 for each wanted fandom in which the author's debut is after `start`, and not after `end`.
+fn Voice.count_debuts(self, start: Size, end: Size, wanted: Counts, edit counts: Counts) {
+  // Either can have thousands of fandoms, so this goes through the one that has fewer.
+  if @debuts.size <= wanted.size {
+    for fandom, debut in @debuts {
+      if start < debut <= end and wanted.has(fandom) { counts.increment(fandom) }
+    }
+  } else {
+    for fandom, _ in wanted {
+      if @debuts.get(fandom) is some(debut) and start < debut <= end { counts.increment(fandom) }
+    }
+  }
 }
 
 fn find_voice(uses: [FirstUse], voice: Size) -> FirstUse? {

@@ -6,11 +6,15 @@ fn all_pairs(observations: Observations) -> List<(Tag, Tag, Overlap)> {
   observations.pairs(_ => true).map(pair => (pair.first, pair.second, pair.overlap))
 }
 
-test "an author's thousand stories count once in each fandom" {
+fn Observations.margins(self, first: Tag, second: Tag) -> List<Margins> {
+  @compare(first, @baseline(second))
+}
+
+test "an author's thousand stories count once, however many fandoms they're in" {
   observations = Observations(List.filled_by(1000, at => story(at % 2, 7, [0, 1])), 2)
   alone = Margins { authors: 1, with_first: 1, with_second: 1 }
-  expect all_pairs(observations) == [(0, 1, Overlap { both: 2, only_first: 0, only_second: 0 })]
-  expect observations.compare(0, 1) == Comparison { fandoms: [alone, alone], supporters: 1 }
+  expect all_pairs(observations) == [(0, 1, Overlap { both: 1, only_first: 0, only_second: 0 })]
+  expect observations.margins(0, 1) == [alone]
   expect observations.authors_of(0) == 1
 }
 
@@ -18,28 +22,25 @@ test "tags on different stories by one author aren't together" {
   expect all_pairs(Observations([story(0, 7, [0]), story(0, 7, [1])], 2)).is_empty()
 }
 
-// The model: each author's first story in the fandom that has either tag.
-fn observed(stories: [Story], a: Tag, b: Tag) -> List<Story> {
-  var chosen = List<Story>()
+// The model: each author's stories, up to their first that has either tag.
+fn remaining(stories: [Story], a: Tag, b: Tag) -> List<Story> {
+  var kept = List<Story>(), counted = Set<u64>()
   for next in stories {
-    if not (next.tags.has(a) or next.tags.has(b)) { continue }
-    if not chosen.any(s => s.fandom == next.fandom and s.author == next.author) {
-      chosen.push(next)
-    }
+    if not counted.has(next.author) { kept.push(next) }
+    if next.tags.has(a) or next.tags.has(b) { counted.add(next.author) }
   }
 
-  chosen
+  kept
 }
 
 fn author_count(stories: [Story]) -> Size { Set.of(stories.map(s => s.author)).size }
 
 fn modeled_margins(stories: [Story], a: Tag, b: Tag) -> List<Margins> {
   Set.of(stories.map(s => s.fandom)).keys().sorted().filter_map(fandom => {
-    written = stories.filter(s => s.fandom == fandom)
-    if not (written.any(s => s.tags.has(a)) and written.any(s => s.tags.has(b))) { return none }
-    here = observed(written, a, b)
+    here = remaining(stories, a, b).filter(s => s.fandom == fandom)
+    if not (here.any(s => s.tags.has(a)) and here.any(s => s.tags.has(b))) { return none }
     Margins {
-      authors: author_count(written),
+      authors: author_count(here),
       with_first: here.count(s => s.tags.has(a)),
       with_second: here.count(s => s.tags.has(b)),
     }
@@ -54,12 +55,9 @@ fn expect_to_match_model(stories: [Story], tag_count: Size) {
     expect observations.authors_of(a) == author_count(stories.filter(s => s.tags.has(a)))
     for b in 0..tag_count {
       if a == b { continue }
-      seen = observed(stories, a, b)
+      seen = remaining(stories, a, b).filter(s => s.tags.has(a) or s.tags.has(b))
       together = seen.filter(s => s.tags.has(a) and s.tags.has(b))
-      expect observations.compare(a, b) == Comparison {
-        fandoms: modeled_margins(stories, a, b),
-        supporters: author_count(together),
-      }
+      expect observations.margins(a, b) == modeled_margins(stories, a, b)
 
       visits = pairs.filter(((x, y, _)) => (x, y) == (a, b) or (x, y) == (b, a))
       expect visits.size == min(together.size, 1)
@@ -109,6 +107,6 @@ test "an author who writes all of their stories again changes nothing" (seed: u6
   twice = Observations(stories + stories.reversed(), 5)
   expect all_pairs(twice) == all_pairs(once)
   for (first, second, _) in all_pairs(once) {
-    expect twice.compare(first, second) == once.compare(first, second)
+    expect twice.margins(first, second) == once.margins(first, second)
   }
 }

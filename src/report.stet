@@ -38,7 +38,7 @@ fn Entry.details(self) -> List<Text> {
   var lines: List<Text> = [
     "together: {overlap.both} of {overlap.with_first()} uses of {tag}, "
       + "and {overlap.both} of {overlap.with_second()} of {other}",
-    "different authors: {@finding.supporters}",
+    "different authors: {overlap.both}",
     "corrected chance: {scientific(@finding.log_chance)}",
     "stories with both: {ids(@evidence.supporting)}",
     "counterexamples with only {tag}: {ids(@evidence.only_tag)}",
@@ -104,7 +104,7 @@ fn Entry.row(self) -> Row {
     together: @finding.overlap.both,
     tag_uses: @finding.overlap.with_first(),
     other_uses: @finding.overlap.with_second(),
-    authors: @finding.supporters,
+    authors: @finding.overlap.both,
     corrected_chance: scientific(@finding.log_chance),
     stories_with_both: ids(@evidence.supporting),
     only_tag: ids(@evidence.only_tag),

@@ -13,7 +13,7 @@ fn queued(found: Str, approved: Str = "", rejected: Str = "") -> List<Link> {
   var decided = Decisions { rejected: parse(rejected).map(link => (link.tag, link.other)) }
   for link in parse(approved) { expect decided.approved.add(link) }
   overlap = Overlap { both: 3, only_first: 0, only_second: 0 }
-  findings = parse(found).map(link => Finding { link, overlap, supporters: 3, log_chance: -9.0 })
+  findings = parse(found).map(link => Finding { link, overlap, log_chance: -9.0 })
   queue(findings, decided, 128).map(finding => finding.link)
 }
 

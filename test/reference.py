@@ -241,7 +241,7 @@ def make_decision(rng):
     return decision, tag, rng.choice(["synonym", "narrower", "broader"]), other
 
 
-for seed in range(60):
+for seed in range(100):
     print("seed", seed)
     rng = random.Random(seed)
     stories, review = make_stories(rng), Review()

@@ -1,20 +1,17 @@
-// Why the index counts each author once in a fandom.
+// Why the index counts each author once.
 part of observations
 
 import ../archive { Story, Tag }
 import ../chance { Margins }
-import ../counting { Member, members, members_in }
+import ../counting { Author, authors }
 import ../lists
 
-// Whether each member has one voice, in order of fandom.
+// Whether each author has one voice.
 spec fn are_voices_of(voices: [Voice], stories: [Story]) -> Bool {
-  voices.all_distinct(voice => voice.member)
-    and (every at, voice in voices {
-      every earlier in 0..at { voices[earlier].member.fandom <= voice.member.fandom }
-    })
-    and (every voice in voices { members(stories).has(voice.member) })
-    and (every member in members(stories) {
-      any voice in voices { voice.member == member }
+  voices.all_distinct(voice => voice.author)
+    and (every voice in voices { authors(stories).has(voice.author) })
+    and (every author in authors(stories) {
+      any voice in voices { voice.author == author }
     })
 }
 
@@ -22,16 +19,20 @@ spec fn has_tag(uses: [FirstUse], tag: Tag) -> Bool {
   any use in uses { use.tag == tag }
 }
 
-spec fn are_first_uses(uses: [FirstUse], member: Member, number: Int, stories: [Story]) -> Bool {
+spec fn are_first_uses(uses: [FirstUse], author: Author, number: Int, stories: [Story]) -> Bool {
   uses.all_distinct(use => use.tag) and every use in uses {
-    use.voice == number and member.first_use(stories, use.tag) == use.story
+    use.voice == number and author.first_use(stories, use.tag) == use.story
   }
 }
 
 spec fn Voice.has_its_uses(self, number: Int, stories: [Story]) -> Bool {
-  are_first_uses(@uses, @member, number, stories) and every tag: Tag {
-    @member.first_use(stories, tag) is none or has_tag(@uses, tag)
+  are_first_uses(@uses, @author, number, stories) and every tag: Tag {
+    @author.first_use(stories, tag) is none or has_tag(@uses, tag)
   }
+}
+
+spec fn are_debuts_of(debuts: Map<Size, Size>, author: Author, stories: [Story]) -> Bool {
+  every fandom: Size { debuts.get(fandom) == author.debut(stories, fandom) }
 }
 
 spec fn are_in_voice_order(uses: [FirstUse]) -> Bool {
@@ -44,10 +45,10 @@ spec fn are_in_voice_order(uses: [FirstUse]) -> Bool {
 spec fn are_uses_of(uses: [FirstUse], tag: Tag, voices: [Voice], stories: [Story]) -> Bool {
   are_in_voice_order(uses)
     and (every use in uses {
-      use.voice < voices.size and voices[use.voice].member.first_use(stories, tag) == use.story
+      use.voice < voices.size and voices[use.voice].author.first_use(stories, tag) == use.story
     })
     and (every number, voice in voices {
-      voice.member.first_use(stories, tag) is none or any use in uses { use.voice == number }
+      voice.author.first_use(stories, tag) is none or any use in uses { use.voice == number }
     })
 }
 
@@ -56,43 +57,39 @@ spec fn is_sorted_index(order: [Work], stories: [Story]) -> Bool {
     every earlier in 0..at { order[earlier] <= work }
   })
     and (every work in order {
-      0 <= work.story < stories.size and work.member.wrote(stories[work.story])
+      0 <= work.story < stories.size and work.author.wrote(stories[work.story])
     })
     and (every at, story in stories {
-      any work in order { work.story == at and work.member.wrote(story) }
+      any work in order { work.story == at and work.author.wrote(story) }
     })
 }
 
-// Whether these are all that the member wrote, in order.
-spec fn are_works_of(works: [Work], member: Member, stories: [Story]) -> Bool {
+// Whether these are all that the author wrote, in order.
+spec fn are_works_of(works: [Work], author: Author, stories: [Story]) -> Bool {
   (every at, work in works {
     every earlier in 0..at { works[earlier].story <= work.story }
   })
     and (every work in works {
-      0 <= work.story < stories.size and member.wrote(stories[work.story])
+      0 <= work.story < stories.size and author.wrote(stories[work.story])
     })
     and (every at, story in stories {
-      not member.wrote(story) or any work in works { work.story == at }
+      not author.wrote(story) or any work in works { work.story == at }
     })
 }
 
 proof fn one_group_each(order: [Work], stories: [Story]) {
   require is_sorted_index(order, stories)
 
-  spec groups = order.chunks_by(work => work.member)
-  claim every works in groups { are_works_of(works, works[0].member, stories) }
-  claim groups.all_distinct(works => works[0].member)
-  claim every at, works in groups {
-    every earlier in 0..at { groups[earlier][0].member.fandom <= works[0].member.fandom }
+  spec groups = order.chunks_by(work => work.author)
+  claim every works in groups { are_works_of(works, works[0].author, stories) }
+  claim groups.all_distinct(works => works[0].author)
+  claim every works in groups { authors(stories).has(works[0].author) }
+  claim every author in authors(stories) {
+    any works in groups { works[0].author == author }
   }
 
-  claim every works in groups { members(stories).has(works[0].member) }
-  claim every member in members(stories) {
-    any works in groups { works[0].member == member }
-  }
-
-  lists.runs_are_groups(order, work => work.member)
-  lists.runs_keep_order(order, work => work.member, (a, b) => a <= b)
+  lists.runs_are_groups(order, work => work.author)
+  lists.runs_keep_order(order, work => work.author, (a, b) => a <= b)
 }
 
 // Whether each use has been added to its tag's list, and nothing else has.
@@ -119,40 +116,28 @@ proof fn one_more_voice(
   claim are_uses_of(after[tag], tag, voices + [voice], stories)
 }
 
-proof fn voices_count_members(voices: [Voice], stories: [Story], fandom: Size) {
-  require are_voices_of(voices, stories)
-  claim voices.count(voice => voice.member.fandom == fandom) == members_in(stories, fandom).size
-
-  lists.counts_agree(
-    voices,
-    voice => voice.member,
-    members(stories),
-    member => member.fandom == fandom,
-  )
-}
-
 // The first story on which the voice that made this use also used the tag.
 spec fn Observations.also_used(self, use: FirstUse, tag: Tag) -> Int? {
   voice = @voices.get(use.voice) else return none
-  voice.member.first_use(@stories, tag)
+  voice.author.first_use(@stories, tag)
 }
 
-spec fn Observations.member_of(self, use: FirstUse) -> Member {
-  voice = @voices.get(use.voice) else return Member { fandom: 0, author: 0 }
-  voice.member
+spec fn Observations.author_of(self, use: FirstUse) -> Author {
+  voice = @voices.get(use.voice) else return Author { number: 0 }
+  voice.author
 }
 
-// Whether there's one use for each of these members who has used the tag.
-spec fn Observations.are_uses_by(self, uses: [FirstUse], among: [Member], tag: Tag) -> Bool {
-  among.all_distinct(member => member)
+// Whether there's one use for each of these authors who has used the tag.
+spec fn Observations.are_uses_by(self, uses: [FirstUse], among: [Author], tag: Tag) -> Bool {
+  among.all_distinct(author => author)
     and are_in_voice_order(uses)
     and (every use in uses { use.voice < @voices.size })
-    and uses.all_distinct(use => @member_of(use))
+    and uses.all_distinct(use => @author_of(use))
     and (every use in uses {
-      among.has(@member_of(use)) and @also_used(use, tag) == use.story
+      among.has(@author_of(use)) and @also_used(use, tag) == use.story
     })
-    and (every member in among {
-      member.first_use(@stories, tag) is none or any use in uses { @member_of(use) == member }
+    and (every author in among {
+      author.first_use(@stories, tag) is none or any use in uses { @author_of(use) == author }
     })
 }
 
@@ -172,11 +157,11 @@ spec fn Observations.is_corrected(
       == apart.1 - done.count(use => @also_used(use, second) is some(story) and story >= use.story)
 }
 
-// Once every use is corrected for, each member counts once.
+// Once every use is corrected for, each author counts once.
 proof fn corrections_add_up(
   index: Observations,
   overlap: Overlap,
-  among: [Member],
+  among: [Author],
   first: Tag,
   first_uses: [FirstUse],
   second: Tag,
@@ -187,47 +172,47 @@ proof fn corrections_add_up(
   claim overlap.is_of(among, index.stories, first, second)
 
   stories = index.stories
-  uses_count_members(
+  uses_count_authors(
     index,
     first_uses,
     among,
     first,
     _ => true,
-    member => member.first_use(stories, first) is not none,
+    author => author.first_use(stories, first) is not none,
   )
-  uses_count_members(
+  uses_count_authors(
     index,
     second_uses,
     among,
     second,
     _ => true,
-    member => member.first_use(stories, second) is not none,
+    author => author.first_use(stories, second) is not none,
   )
-  uses_count_members(
+  uses_count_authors(
     index,
     first_uses,
     among,
     first,
     use => index.also_used(use, second) == use.story,
-    member => member.supports(stories, first, second),
+    author => author.supports(stories, first, second),
   )
-  uses_count_members(
+  uses_count_authors(
     index,
     first_uses,
     among,
     first,
     use => index.also_used(use, second) is some(story) and use.story >= story,
-    member => member.first_use(stories, first) is not none
-      and member.counts_for(stories, second, first),
+    author => author.first_use(stories, first) is not none
+      and author.counts_for(stories, second, first),
   )
-  uses_count_members(
+  uses_count_authors(
     index,
     first_uses,
     among,
     first,
     use => index.also_used(use, second) is some(story) and story >= use.story,
-    member => member.first_use(stories, second) is not none
-      and member.counts_for(stories, first, second),
+    author => author.first_use(stories, second) is not none
+      and author.counts_for(stories, first, second),
   )
   users_split(among, stories, first, second)
 
@@ -235,39 +220,39 @@ proof fn corrections_add_up(
   users_split(among, stories, second, first)
   count_same(
     among,
-    member => member.supports(stories, first, second),
-    member => member.supports(stories, second, first),
+    author => author.supports(stories, first, second),
+    author => author.supports(stories, second, first),
   )
 }
 
-proof fn uses_count_members(
+proof fn uses_count_authors(
   index: Observations,
   uses: [FirstUse],
-  among: [Member],
+  among: [Author],
   tag: Tag,
   use_counts: fn(FirstUse) -> Bool,
-  member_counts: fn(Member) -> Bool,
+  author_counts: fn(Author) -> Bool,
 ) {
   require index.are_uses_by(uses, among, tag)
-  require every use in uses { use_counts(use) == member_counts(index.member_of(use)) }
-  require every member in among {
-    not member_counts(member) or member.first_use(index.stories, tag) is not none
+  require every use in uses { use_counts(use) == author_counts(index.author_of(use)) }
+  require every author in among {
+    not author_counts(author) or author.first_use(index.stories, tag) is not none
   }
 
-  claim uses.count(use_counts) == among.count(member_counts)
+  claim uses.count(use_counts) == among.count(author_counts)
 
-  lists.counts_agree(uses, use => index.member_of(use), among, member_counts)
+  lists.counts_agree(uses, use => index.author_of(use), among, author_counts)
 }
 
 // Those who have used a tag count for it, unless they used the other one earlier.
-proof fn users_split(among: [Member], stories: [Story], tag: Tag, other: Tag) {
-  claim among.count(member => member.counts_for(stories, tag, other))
-    == among.count(member => member.first_use(stories, tag) is not none)
+proof fn users_split(among: [Author], stories: [Story], tag: Tag, other: Tag) {
+  claim among.count(author => author.counts_for(stories, tag, other))
+    == among.count(author => author.first_use(stories, tag) is not none)
       - among.count(
-        member => member.first_use(stories, tag) is not none
-          and member.counts_for(stories, other, tag)
+        author => author.first_use(stories, tag) is not none
+          and author.counts_for(stories, other, tag)
       )
-      + among.count(member => member.supports(stories, tag, other))
+      + among.count(author => author.supports(stories, tag, other))
 
   if among.size > 0 { users_split(among[..among.size - 1], stories, tag, other) }
 }
@@ -339,9 +324,9 @@ proof fn one_more_use(
 spec fn Observations.is_final(self, slot: Overlap?, first: Tag, second: Tag) -> Bool {
   if not @is_pair(first, second) { return slot is none }
   overlap = @or_apart(slot, first, second)
-  overlap.is_of(members(@stories), @stories, first, second)
+  overlap.is_of(authors(@stories), @stories, first, second)
     and (overlap.both > 0)
-      == any member in members(@stories) { member.supports(@stories, first, second) }
+      == any author in authors(@stories) { author.supports(@stories, first, second) }
 }
 
 proof fn all_are_counted(index: Observations, slot: Overlap?, first: Tag, second: Tag) {
@@ -354,7 +339,7 @@ proof fn all_are_counted(index: Observations, slot: Overlap?, first: Tag, second
     corrections_add_up(
       index,
       index.or_apart(slot, first, second),
-      members(index.stories),
+      authors(index.stories),
       first,
       index.uses_of(first),
       second,
@@ -365,86 +350,5 @@ proof fn all_are_counted(index: Observations, slot: Overlap?, first: Tag, second
 
 proof fn lists_its_users(index: Observations, tag: Tag) {
   require tag < index.uses_by_tag.size
-  claim index.are_uses_by(index.uses_by_tag[tag], members(index.stories), tag)
-}
-
-spec fn Observations.has_group(self, groups: [[FirstUse]], fandom: Size) -> Bool {
-  any uses in groups { uses.size > 0 and @member_of(uses[0]).fandom == fandom }
-}
-
-proof fn one_run_each(index: Observations, tag: Tag) {
-  require tag < index.uses_by_tag.size
-
-  spec groups = index.uses_by_tag[tag].chunks_by(use => index.member_of(use).fandom)
-  claim every run in groups {
-    index.are_uses_by(run, members_in(index.stories, index.member_of(run[0]).fandom), tag)
-  }
-
-  claim groups.all_distinct(run => index.member_of(run[0]).fandom)
-  claim every fandom: Size {
-    index.has_group(groups, fandom) == is_used_in(index.stories, fandom, tag)
-  }
-
-  uses = index.uses_by_tag[tag]
-  lists_its_users(index, tag)
-  lists.runs_are_groups(uses, use => index.member_of(use).fandom)
-  lists.runs_keep_order(uses, use => index.member_of(use).fandom, (a, b) => a.voice < b.voice)
-  prove every run in groups {
-    fandom = index.member_of(run[0]).fandom
-    index.are_uses_by(run, members_in(index.stories, fandom), tag)
-      and is_used_in(index.stories, fandom, tag)
-  } by {
-    uses_of_one_fandom(index, uses, run, index.member_of(run[0]).fandom, tag)
-    empty_if_unused(index, run, index.member_of(run[0]).fandom, tag)
-  }
-}
-
-proof fn uses_of_one_fandom(
-  index: Observations,
-  uses: [FirstUse],
-  run: [FirstUse],
-  fandom: Size,
-  tag: Tag,
-) {
-  require index.are_uses_by(uses, members(index.stories), tag), are_in_voice_order(run)
-  require run == uses.filter(use => index.member_of(use).fandom == fandom)
-  claim index.are_uses_by(run, members_in(index.stories, fandom), tag)
-}
-
-spec fn is_supporter(stories: [Story], fandom: Size, author: u64, a: Tag, b: Tag) -> Bool {
-  any member in members_in(stories, fandom) {
-    member.author == author and member.supports(stories, a, b)
-  }
-}
-
-proof fn supporters_are_counted(
-  found: Set<u64>,
-  fandoms: [Size],
-  stories: [Story],
-  a: Tag,
-  b: Tag,
-) {
-  require every fandom: Size {
-    fandoms.has(fandom) == (is_used_in(stories, fandom, a) and is_used_in(stories, fandom, b))
-  }
-
-  require every author: u64 {
-    found.has(author) == any fandom in fandoms { is_supporter(stories, fandom, author, a, b) }
-  }
-
-  claim found.size == counting.supporters(stories, a, b)
-
-  supporting = members(stories).filter(member => member.supports(stories, a, b))
-  prove every member in supporting {
-    members_in(stories, member.fandom).has(member)
-      and fandoms.has(member.fandom)
-      and found.has(member.author)
-  }
-
-  lists.pair_off(found.keys(), author => author, counting.authors(supporting))
-}
-
-proof fn empty_if_unused(index: Observations, uses: [FirstUse], fandom: Size, tag: Tag) {
-  require index.are_uses_by(uses, members_in(index.stories, fandom), tag)
-  claim (uses.size > 0) == is_used_in(index.stories, fandom, tag)
+  claim index.are_uses_by(index.uses_by_tag[tag], authors(index.stories), tag)
 }
