@@ -101,7 +101,8 @@ fn find_candidates(observed: Observations, thresholds: Thresholds) -> List<Findi
     prove pairs.has(pair) or pairs.has(reversed(pair))
   }
 
-  var candidates = List<Finding>(), baselines = Map<Tag, Baseline>()
+  if pairs.is_empty() { return [] }
+  var candidates = List<Finding>(), baseline = observed.baseline(pairs[0].second)
   for at, pair in pairs {
     invariant every done in pairs[..at] {
       if qualifies(done, thresholds) {
@@ -109,7 +110,7 @@ fn find_candidates(observed: Observations, thresholds: Thresholds) -> List<Findi
       }
     }
 
-    baseline = baselines.get_or_insert_by(pair.second, () => observed.baseline(pair.second))
+    if baseline.tag != pair.second { baseline = observed.baseline(pair.second) }
     if candidate(pair, baseline, observed, calculator, thresholds) is some(finding) {
       candidates.push(finding)
     }

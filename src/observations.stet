@@ -32,29 +32,17 @@ pub fn Overlap.swapped(self) -> Overlap {
   Overlap { both: @both, only_first: @only_second, only_second: @only_first }
 }
 
-// The overlap that two tags would have if no author had used both.
-fn Overlap.apart(first: [FirstUse], second: [FirstUse]) -> Overlap {
-  Overlap { both: 0, only_first: first.size, only_second: second.size }
-}
-
-// Corrects `apart` for an author who has used both tags, and so was counted twice.
-fn Overlap.count_once(edit self, first: FirstUse, second: FirstUse) {
-  if first.story == second.story { @both += 1 }
-  if first.story >= second.story { @only_first -= 1 }
-  if second.story >= first.story { @only_second -= 1 }
-}
-
-// One author, with an entry for each tag that they've used, and their first story in each fandom.
-type Voice { author: Author, uses: List<FirstUse>, debuts: Map<Size, Size> }
+// One author, with their first story in each of their fandoms.
+type Voice { author: Author, debuts: Map<Size, Size> }
 
 // The first story on which a voice used a tag.
-type FirstUse { voice: Size, tag: Tag, story: Size }
+type FirstUse { voice: Size, story: Size }
 
 // Who wrote a story, and its position.
 type Work { author: Author, story: Size }
 Work is Ordered
 
-// A count for each fandom. It's 0 for those that aren't listed.
+// A count for each fandom, or each tag. It's 0 for those that aren't listed.
 type Counts = Map<Size, Int>
 
 fn count_in(counts: Counts, fandom: Size) -> Int { counts.get(fandom) else 0 }
@@ -62,11 +50,11 @@ fn count_in(counts: Counts, fandom: Size) -> Int { counts.get(fandom) else 0 }
 pub type Observations {
   voices: List<Voice>,
   uses_by_tag: List<List<FirstUse>>,
+  new_tags_by_story: List<List<Tag>>,  // The tags that its author hadn't used before.
   pub readonly authors_by_fandom: Map<Size, Int>,
   pub readonly stories: [Story],
 }
   claim are_voices_of(@voices, @stories)
-  claim every number, voice in @voices { voice.has_its_uses(number, @stories) }
   claim every voice in @voices { are_debuts_of(voice.debuts, voice.author, @stories) }
   claim every tag, uses in @uses_by_tag { are_uses_of(uses, tag, @voices, @stories) }
   claim every fandom: Size {
@@ -90,74 +78,46 @@ pub fn Observations.new(stories: [Story], tag_count: Size) -> Observations {
 
   var voices = List<Voice>(), authors_by_fandom = Map<Size, Int>()
   var uses_by_tag = List.filled(tag_count, List<FirstUse>())
+  var new_tags_by_story = List.filled(stories.size, List<Tag>())
   for number, works in groups {
     invariant voices.size == number
     invariant every n, voice in voices { voice.author == groups[n][0].author }
-    invariant every n, voice in voices { voice.has_its_uses(n, stories) }
     invariant every tag, uses in uses_by_tag { are_uses_of(uses, tag, voices, stories) }
     invariant every fandom: Size {
       count_in(authors_by_fandom, fandom) == voices.count(voice => voice.debuts.has(fandom))
     }
 
-    author = works[0].author
-    spec before = uses_by_tag
-    voice = Voice(author, number, works, stories, edit uses_by_tag)
-    prove every tag, uses in uses_by_tag { are_uses_of(uses, tag, voices + [voice], stories) } by {
-      one_more_voice(before, uses_by_tag, tag, voices, voice, stories)
+    for Work { story, .. } in works {
+      use = FirstUse { voice: number, story }
+      new_tags_by_story[story] = add_first_uses(use, stories[story].tags, edit uses_by_tag)
     }
 
+    voice = Voice(works, stories)
     for fandom, _ in voice.debuts { authors_by_fandom.increment(fandom) }
     voices.push(voice)
   }
 
   prove are_voices_of(voices, stories)
-  Observations { voices, uses_by_tag, authors_by_fandom, stories }
+  Observations { voices, uses_by_tag, new_tags_by_story, authors_by_fandom, stories }
 }
 
-// Also adds the voice's uses to `uses_by_tag`.
-fn Voice.new(
-  author: Author,
-  number: Size,
-  works: [Work],
-  stories: [Story],
-  edit uses_by_tag: List<List<FirstUse>>,
-) -> Voice {
-  proved require are_works_of(works, author, stories)
-  proved require every uses in uses_by_tag {
-    every use in uses { use.voice < number }
+// Adds the use to each of these tags that its voice hasn't used yet, and returns those tags.
+fn add_first_uses(use: FirstUse, tags: [Tag], edit uses_by_tag: List<List<FirstUse>>) -> List<Tag> {
+  var added = List<Tag>()
+  added.reserve(tags.size)
+  for tag in tags {
+    if uses_by_tag[tag].last()?.voice == use.voice { continue }
+    uses_by_tag[tag].push(use)
+    added.push(tag)
   }
 
-  claim result.author == author and result.has_its_uses(number, stories)
-  claim are_debuts_of(result.debuts, author, stories)
-  claim are_added(result.uses, old uses_by_tag, uses_by_tag)
-
-  var uses = List<FirstUse>()
-  for at, Work { story, .. } in works {
-    invariant are_first_uses(uses, author, number, stories)
-    invariant every work in works[..at] {
-      every tag in stories[work.story].tags { has_tag(uses, tag) }
-    }
-
-    for tag in stories[story].tags {
-      invariant are_added(uses, old uses_by_tag, uses_by_tag)
-
-      if uses_by_tag[tag].last()?.voice == number { continue }
-
-      // Their works are in order, and no earlier one had the tag.
-      prove author.first_use(stories, tag) == story
-      use = FirstUse { voice: number, tag, story }
-      uses_by_tag[tag].push(use)
-      uses.push(use)
-    }
-  }
-
-  Voice { author, uses, debuts: debuts_in(works, stories) }
+  added
 }
 
-fn debuts_in(works: [Work], stories: [Story]) -> Map<Size, Size> {
+fn Voice.new(works: [Work], stories: [Story]) -> Voice {
   var debuts = Map<Size, Size>()
   for work in reverse works { debuts[stories[work.story].fandom] = work.story }
-  debuts
+  Voice { author: works[0].author, debuts }
 }
 
 // Returns how many different authors have used the tag.
@@ -177,50 +137,40 @@ pub spec fn Observations.has_pair(self, pair: Pair) -> Bool {
     and pair.overlap.is_of(authors(@stories), @stories, pair.first, pair.second)
 }
 
-// Returns each pair that's observed together, if its overlap is wanted. The rarer tag comes first.
+// Returns each pair that's observed together, if its overlap is wanted. The rarer tag comes first,
+// and pairs that share their second tag are next to each other.
 pub fn Observations.pairs(self, is_wanted: pure fn(Overlap) -> Bool) -> List<Pair> {
-  claim every pair in result {
-    pair.overlap.is_of(authors(@stories), @stories, pair.first, pair.second)
-  }
-
+  proved require prefers_agreement(is_wanted)
+  claim every pair in result { @has_pair(pair) }
   claim every pair: Pair {
     if @has_pair(pair) and @is_rarer(pair.first, pair.second) and is_wanted(pair.overlap) {
       result.has(pair)
     }
   }
 
-  var wanted = List<Pair>(), overlaps: List<Overlap?> = List.filled(@uses_by_tag.size, none)
-  for first in 0..@uses_by_tag.size {
-    invariant every pair: Pair {
-      if pair.first < first
-          and @has_pair(pair)
-          and @is_rarer(pair.first, pair.second)
-          and is_wanted(pair.overlap) {
-        wanted.has(pair)
+  var wanted = List<Pair>()
+  for second in 0..@uses_by_tag.size {
+    second_uses = @first_stories(second)
+    for first, both in @partners(second) {
+      if wanted_overlap(@uses_by_tag[first], second_uses, both, is_wanted) is some(overlap) {
+        wanted.push(Pair { first, second, overlap })
       }
-    }
-
-    partners = @pairs_from(first, edit overlaps)
-    prove every pair: Pair {
-      if pair.first == first and @has_pair(pair) and @is_rarer(first, pair.second) {
-        partners.has((pair.second, pair.overlap))
-      }
-    }
-
-    for at, (second, overlap) in partners {
-      invariant every pair: Pair {
-        if pair.first == first
-            and partners[..at].has((pair.second, pair.overlap))
-            and is_wanted(pair.overlap) {
-          wanted.has(pair)
-        }
-      }
-
-      if is_wanted(overlap) { wanted.push(Pair { first, second, overlap }) }
     }
   }
 
   wanted
+}
+
+// Whether an overlap that's wanted still is with fewer observations that have just one tag.
+pub spec fn prefers_agreement(is_wanted: fn(Overlap) -> Bool) -> Bool {
+  every more: Overlap, fewer: Overlap {
+    if is_wanted(more)
+        and fewer.both == more.both
+        and fewer.only_first <= more.only_first
+        and fewer.only_second <= more.only_second {
+      is_wanted(fewer)
+    }
+  }
 }
 
 // Ties go to the tag with the lower number.
@@ -228,116 +178,44 @@ pub fn Observations.is_rarer(self, tag: Tag, other: Tag) -> Bool {
   (@uses_by_tag[tag].size, tag) < (@uses_by_tag[other].size, other)
 }
 
-// Returns each commoner tag that's observed with `first`. `overlaps` is just room to work in.
-fn Observations.pairs_from(
-  self,
-  first: Tag,
-  edit overlaps: List<Overlap?>,
-) -> List<(Tag, Overlap)> {
-  proved require overlaps.size == @uses_by_tag.size, first < overlaps.size
-  proved require every overlap in overlaps { overlap is none }
-  claim overlaps == old overlaps
-  claim every (second, overlap) in result {
-    overlap.both > 0 and overlap.is_of(authors(@stories), @stories, first, second)
+// Returns each rarer tag that's observed with this one, and how many observations have both.
+fn Observations.partners(self, tag: Tag) -> Counts {
+  // Gathering them first lets the processor fetch many stories at once.
+  var others = List<Tag>(), together: Counts = Map()
+  for use in @uses_by_tag[tag] { others.extend(@new_tags_by_story[use.story]) }
+  for other in others {
+    if @is_rarer(other, tag) { together.increment(other) }
   }
 
-  // No pair is repeated or left out.
-  claim result.all_distinct(pair => pair.0)
-  claim every second in 0..overlaps.size {
-    if @is_rarer(first, second)
-        and any author in authors(@stories) { author.supports(@stories, first, second) } {
-      any pair in result { pair.0 == second }
-    }
-  }
-
-  first_uses = @uses_by_tag[first]
-  var partners = List<Tag>()
-  for at, use in first_uses {
-    invariant every second, overlap in overlaps { @has_counted(overlap, at, first, second) }
-
-    spec before = overlaps
-    @count_voice(first, use, edit overlaps, edit partners)
-    prove every second, overlap in overlaps { @has_counted(overlap, at + 1, first, second) } by {
-      one_more_use(self, before[second], overlap, at, first, second)
-    }
-  }
-
-  spec counted = overlaps
-  prove every second, overlap in counted { @is_final(overlap, first, second) } by {
-    all_are_counted(self, overlap, first, second)
-  }
-
-  take_pairs(partners, edit overlaps)
+  together
 }
 
-// Counts the voice that made this use of `first` once with each commoner tag that it has used.
-fn Observations.count_voice(
-  self,
-  first: Tag,
-  use: FirstUse,
-  edit overlaps: List<Overlap?>,
-  edit partners: List<Tag>,
-) {
-  proved require overlaps.size == @uses_by_tag.size,
-    first < overlaps.size,
-    are_partners(partners, overlaps)
-  claim overlaps.size == @uses_by_tag.size and are_partners(partners, overlaps)
-  claim every second, overlap in overlaps {
-    @is_step((old overlaps)[second], overlap, use, first, second)
-  }
+// For each voice that has used some tag, its first story with it.
+type FirstStories = Map<Size, Size>
 
-  others = @voices[use.voice].uses
-  for at, other in others {
-    invariant every second, overlap in overlaps {
-      if has_tag(others[..at], second) {
-        @is_step((old overlaps)[second], overlap, use, first, second)
-      } else {
-        overlap == (old overlaps)[second]
-      }
-    }
-
-    if not @is_rarer(first, other.tag) { continue }
-    if overlaps[other.tag] is none { partners.push(other.tag) }
-    var overlap =
-      overlaps[other.tag] else Overlap.apart(@uses_by_tag[first], @uses_by_tag[other.tag])
-    overlap.count_once(use, other)
-    overlaps[other.tag] = overlap
-  }
+fn Observations.first_stories(self, tag: Tag) -> FirstStories {
+  Map.of(@uses_by_tag[tag], use => (use.voice, use.story))
 }
 
-// Empties `overlaps`, and returns those in which some observation has both tags.
-fn take_pairs(partners: [Tag], edit overlaps: List<Overlap?>) -> List<(Tag, Overlap)> {
-  proved require are_partners(partners, overlaps)
-  claim overlaps.size == (old overlaps).size and every overlap in overlaps { overlap is none }
-  claim result.all_distinct(pair => pair.0)
-  claim every (tag, overlap) in result {
-    tag < overlaps.size and (old overlaps)[tag] == overlap and overlap.both > 0
+// Returns the pair's overlap, given how many observations have both tags, if it's wanted. Nearly
+// all pairs are unrelated, and are given up after a few of the first tag's authors.
+fn wanted_overlap(
+  first_uses: [FirstUse],
+  second_uses: FirstStories,
+  both: Size,
+  is_wanted: pure fn(Overlap) -> Bool,
+) -> Overlap? {
+  // This starts with the least that each count could be.
+  var overlap = Overlap { both, only_first: 0, only_second: second_uses.size - first_uses.size }
+
+  for use in first_uses {
+    if not is_wanted(overlap) { return none }
+    other = second_uses.get(use.voice)
+    if other is not some(story) or use.story < story { overlap.only_first += 1 }
+    if other is not some(story) or story < use.story { overlap.only_second += 1 }
   }
 
-  claim every tag, slot in old overlaps {
-    if slot is some(overlap) and overlap.both > 0 {
-      any pair in result { pair.0 == tag }
-    }
-  }
-
-  var pairs = List<(Tag, Overlap)>()
-  for at, partner in partners {
-    invariant every tag, slot in overlaps {
-      slot == if partners[..at].has(tag) { none } else { (old overlaps)[tag] }
-    }
-
-    invariant every (tag, taken) in pairs {
-      partners[..at].has(tag)
-        and tag < overlaps.size
-        and (old overlaps)[tag] == taken
-        and taken.both > 0
-    }
-
-    overlap = overlaps[partner].take() else panic("a partner has an overlap")
-    if overlap.both > 0 { pairs.push((partner, overlap)) }
-  }
-
-  pairs
+  if is_wanted(overlap) { overlap } else { none }
 }
 
 // Whether these are the fandom's margins, among the stories that remain for the pair.
@@ -393,6 +271,7 @@ pub spec fn is_breakdown(all: [Margins], stories: [Story], first: Tag, second: T
 // can be in thousands of pairs, and this saves going through all of its authors for each.
 pub type Baseline {
   pub readonly tag: Tag,
+  first_stories: FirstStories,
   uses: Counts,
   absent: Counts,  // The authors whose stories in the fandom are all set aside.
 }
@@ -406,11 +285,11 @@ pub fn Observations.baseline(self, tag: Tag) -> Baseline {
     @voices[use.voice].count_debuts(use.story, @stories.size, uses, edit absent)
   }
 
-  Baseline { tag, uses, absent }
+  Baseline { tag, first_stories: @first_stories(tag), uses, absent }
 }
 
 pub spec fn Observations.has_baseline(self, baseline: Baseline) -> Bool {
-  Baseline { tag, uses, absent } = baseline
+  Baseline { tag, uses, absent, .. } = baseline
   every fandom: Size {
     count_in(uses, fandom) == uses_in(@stories, fandom, tag, tag)
       and if uses.has(fandom) {
@@ -429,13 +308,14 @@ pub fn Observations.compare(self, first: Tag, second: Baseline) -> List<Margins>
   first_uses = @uses_by_tag[first]
   var uses: Counts = Map()
   for use in first_uses {
-    if use.story <= @cutoff(use.voice, second.tag) { uses.increment(@stories[use.story].fandom) }
+    cutoff = second.first_stories.get(use.voice) else @stories.size
+    if use.story <= cutoff { uses.increment(@stories[use.story].fandom) }
   }
 
   // An author who used the first tag earlier has more set aside than the baseline allows for.
   var lost_uses: Counts = Map(), absent: Counts = Map()
   for use in first_uses {
-    cutoff = @cutoff(use.voice, second.tag)
+    cutoff = second.first_stories.get(use.voice) else @stories.size
     if use.story >= cutoff { continue }
     if @stories.get(cutoff) is some(story) { lost_uses.increment(story.fandom) }
     @voices[use.voice].count_debuts(use.story, cutoff, uses, edit absent)
@@ -453,11 +333,6 @@ pub fn Observations.compare(self, first: Tag, second: Baseline) -> List<Margins>
     })
 }
 
-// Returns the voice's first story that has the tag, or else the end of the archive.
-fn Observations.cutoff(self, voice: Size, tag: Tag) -> Size {
-  find_voice(@uses_by_tag[tag], voice)?.story else @stories.size
-}
-
 // Adds 1 for each wanted fandom in which the author's debut is after `start`, and not after `end`.
 fn Voice.count_debuts(self, start: Size, end: Size, wanted: Counts, edit counts: Counts) {
   // Either can have thousands of fandoms, so this goes through the one that has fewer.
@@ -470,14 +345,4 @@ fn Voice.count_debuts(self, start: Size, end: Size, wanted: Counts, edit counts:
       if @debuts.get(fandom) is some(debut) and start < debut <= end { counts.increment(fandom) }
     }
   }
-}
-
-fn find_voice(uses: [FirstUse], voice: Size) -> FirstUse? {
-  claim if result is some(use) { use.voice == voice and uses.has(use) }
-  claim if result is none and are_in_voice_order(uses) {
-    every use in uses { use.voice != voice }
-  }
-
-  found = try uses.get(uses.partition_point(use => use.voice < voice))
-  if found.voice == voice { found } else { none }
 }

@@ -110,3 +110,15 @@ test "an author who writes all of their stories again changes nothing" (seed: u6
     expect twice.margins(first, second) == once.margins(first, second)
   }
 }
+
+type Stray = Int where 0 <= it < 16
+
+fn is_close(overlap: Overlap, strays: (Stray, Stray)) -> Bool {
+  overlap.both >= 2 and (overlap.only_first <= strays.0 or overlap.only_second <= strays.1)
+}
+
+test "giving up on a pair early never loses one that's wanted" (seed: u64, strays: (Stray, Stray)) {
+  observations = Observations(uneven_stories(seed, 60, 5), 5)
+  expect observations.pairs(overlap => is_close(overlap, strays))
+    == observations.pairs(_ => true).filter(pair => is_close(pair.overlap, strays))
+}
