@@ -45,7 +45,16 @@ Work is Ordered
 // A count for each fandom, or each tag. It's 0 for those that aren't listed.
 type Counts = Map<Size, Int>
 
-fn count_in(counts: Counts, fandom: Size) -> Int { counts.get(fandom) else 0 }
+fn count_in(counts: Counts, key: Size) -> Int { counts.get(key) else 0 }
+
+fn add_one(edit counts: Counts, key: Size) {
+  claim every each: Size {
+    counts.get(each)
+      == if each == key { count_in(old counts, key) + 1 } else { (old counts).get(each) }
+  }
+
+  counts.get_or_insert(key, 0) += 1
+}
 
 pub type Observations {
   voices: List<Voice>,
@@ -57,6 +66,8 @@ pub type Observations {
   claim are_voices_of(@voices, @stories)
   claim every voice in @voices { are_debuts_of(voice.debuts, voice.author, @stories) }
   claim every tag, uses in @uses_by_tag { are_uses_of(uses, tag, @voices, @stories) }
+  claim @new_tags_by_story.size == @stories.size
+  claim every at, tags in @new_tags_by_story { are_new_tags(tags, at, @stories) }
   claim every fandom: Size {
     count_in(@authors_by_fandom, fandom) == @voices.count(voice => voice.debuts.has(fandom))
   }
@@ -82,18 +93,27 @@ pub fn Observations.new(stories: [Story], tag_count: Size) -> Observations {
   for number, works in groups {
     invariant voices.size == number
     invariant every n, voice in voices { voice.author == groups[n][0].author }
+    invariant every voice in voices { are_debuts_of(voice.debuts, voice.author, stories) }
+    invariant new_tags_by_story.size == stories.size
+    invariant every voice in voices {
+      every at, tags in new_tags_by_story {
+        if voice.author.wrote(stories[at]) { are_new_tags(tags, at, stories) }
+      }
+    }
+
     invariant every tag, uses in uses_by_tag { are_uses_of(uses, tag, voices, stories) }
     invariant every fandom: Size {
       count_in(authors_by_fandom, fandom) == voices.count(voice => voice.debuts.has(fandom))
     }
 
-    for Work { story, .. } in works {
-      use = FirstUse { voice: number, story }
-      new_tags_by_story[story] = add_first_uses(use, stories[story].tags, edit uses_by_tag)
+    voice = Voice(works, stories)
+    spec before = uses_by_tag
+    add_works(works, number, stories, edit uses_by_tag, edit new_tags_by_story)
+    prove every tag, uses in uses_by_tag { are_uses_of(uses, tag, voices + [voice], stories) } by {
+      one_more_voice(before[tag], uses, tag, voices, voice, stories)
     }
 
-    voice = Voice(works, stories)
-    for fandom, _ in voice.debuts { authors_by_fandom.increment(fandom) }
+    voice.join_fandoms(edit authors_by_fandom)
     voices.push(voice)
   }
 
@@ -101,11 +121,101 @@ pub fn Observations.new(stories: [Story], tag_count: Size) -> Observations {
   Observations { voices, uses_by_tag, new_tags_by_story, authors_by_fandom, stories }
 }
 
+// Records the first use of each tag in one voice's works.
+fn add_works(
+  works: [Work],
+  voice: Size,
+  stories: [Story],
+  edit uses_by_tag: List<List<FirstUse>>,
+  edit new_tags_by_story: List<List<Tag>>,
+) {
+  proved require works.size > 0, are_works_of(works, works[0].author, stories)
+  proved require new_tags_by_story.size == stories.size
+  proved require every uses in uses_by_tag {
+    every use in uses { use.voice < voice }
+  }
+
+  spec author = works[0].author
+  claim uses_by_tag.size == (old uses_by_tag).size and new_tags_by_story.size == stories.size
+  claim every tag, uses in uses_by_tag {
+    is_added((old uses_by_tag)[tag], uses, voice, author.first_use(stories, tag))
+  }
+
+  claim every at, tags in new_tags_by_story {
+    if author.wrote(stories[at]) {
+      are_new_tags(tags, at, stories)
+    } else {
+      tags == (old new_tags_by_story)[at]
+    }
+  }
+
+  for done, Work { story, .. } in works {
+    invariant uses_by_tag.size == (old uses_by_tag).size and new_tags_by_story.size == stories.size
+    invariant every tag, uses in uses_by_tag {
+      if author.first_use(stories, tag) is some(at) and done > 0 and at <= works[done - 1].story {
+        is_added((old uses_by_tag)[tag], uses, voice, at)
+      } else {
+        uses == (old uses_by_tag)[tag]
+      }
+    }
+
+    invariant every at, tags in new_tags_by_story {
+      if author.wrote(stories[at]) and done > 0 and at <= works[done - 1].story {
+        are_new_tags(tags, at, stories)
+      } else {
+        tags == (old new_tags_by_story)[at]
+      }
+    }
+
+    prove every at in 0..story {
+      if author.wrote(stories[at]) { done > 0 and at <= works[done - 1].story }
+    }
+
+    prove every tag, uses in uses_by_tag {
+      (uses.last()?.voice == voice) == (author.first_use(stories, tag) is some(at) and at < story)
+    }
+
+    new_tags = add_first_uses(FirstUse { voice, story }, stories[story].tags, edit uses_by_tag)
+    prove every tag: Tag {
+      new_tags.has(tag) == (author.first_use(stories, tag) == story)
+    }
+
+    prove are_new_tags(new_tags, story, stories)
+    new_tags_by_story[story] = new_tags
+  }
+}
+
 // Adds the use to each of these tags that its voice hasn't used yet, and returns those tags.
 fn add_first_uses(use: FirstUse, tags: [Tag], edit uses_by_tag: List<List<FirstUse>>) -> List<Tag> {
+  claim uses_by_tag.size == (old uses_by_tag).size and result.all_distinct(tag => tag)
+  claim every tag in tags { tag < uses_by_tag.size }
+  claim every tag: Tag {
+    result.has(tag)
+      == (tags.has(tag)
+        and tag < uses_by_tag.size
+        and (old uses_by_tag)[tag].last()?.voice != use.voice)
+  }
+
+  claim every tag, uses in uses_by_tag {
+    uses == if result.has(tag) { (old uses_by_tag)[tag] + [use] } else { (old uses_by_tag)[tag] }
+  }
+
   var added = List<Tag>()
   added.reserve(tags.size)
-  for tag in tags {
+  for done, tag in tags {
+    invariant added.all_distinct(each => each)
+    invariant every each: Tag {
+      added.has(each)
+        == (tags[..done].has(each)
+          and each < uses_by_tag.size
+          and (old uses_by_tag)[each].last()?.voice != use.voice)
+    }
+
+    invariant every each, uses in uses_by_tag {
+      uses
+        == if added.has(each) { (old uses_by_tag)[each] + [use] } else { (old uses_by_tag)[each] }
+    }
+
     if uses_by_tag[tag].last()?.voice == use.voice { continue }
     uses_by_tag[tag].push(use)
     added.push(tag)
@@ -115,16 +225,46 @@ fn add_first_uses(use: FirstUse, tags: [Tag], edit uses_by_tag: List<List<FirstU
 }
 
 fn Voice.new(works: [Work], stories: [Story]) -> Voice {
+  proved require works.size > 0, are_works_of(works, works[0].author, stories)
+  claim result.author == works[0].author and are_debuts_of(result.debuts, result.author, stories)
+
+  author = works[0].author
   var debuts = Map<Size, Size>()
-  for work in reverse works { debuts[stories[work.story].fandom] = work.story }
-  Voice { author: works[0].author, debuts }
+  for done, work in works {
+    invariant every fandom, debut in debuts { author.debut(stories, fandom) == debut }
+    invariant every earlier in works[..done] { debuts.has(stories[earlier.story].fandom) }
+
+    fandom = stories[work.story].fandom
+    if debuts.has(fandom) { continue }
+    prove author.debut(stories, fandom) == work.story
+    debuts[fandom] = work.story
+  }
+
+  Voice { author, debuts }
+}
+
+fn Voice.join_fandoms(self, edit sizes: Counts) {
+  claim every fandom: Size {
+    count_in(sizes, fandom) == count_in(old sizes, fandom) + Int(@debuts.has(fandom))
+  }
+
+  for fandom, _ in @debuts {
+    invariant every each: Size {
+      count_in(sizes, each)
+        == count_in(old sizes, each) + Int(@debuts.has(each) and not _rest.has(each))
+    }
+
+    add_one(edit sizes, fandom)
+  }
 }
 
 // Returns how many different authors have used the tag.
 pub fn Observations.authors_of(self, tag: Tag) -> Size {
   claim result == authors(@stories).count(author => author.first_use(@stories, tag) is not none)
 
-  @uses_by_tag[tag].size
+  uses = @uses_by_tag[tag]
+  proof one_use_each(self, tag)
+  uses.size
 }
 
 pub data Pair { first: Tag, second: Tag, overlap: Overlap }
@@ -150,9 +290,34 @@ pub fn Observations.pairs(self, is_wanted: pure fn(Overlap) -> Bool) -> List<Pai
 
   var wanted = List<Pair>()
   for second in 0..@uses_by_tag.size {
-    second_uses = @first_stories(second)
-    for first, both in @partners(second) {
-      if wanted_overlap(@uses_by_tag[first], second_uses, both, is_wanted) is some(overlap) {
+    invariant every pair in wanted { @has_pair(pair) }
+    invariant every pair: Pair {
+      if pair.second < second
+          and @has_pair(pair)
+          and @is_rarer(pair.first, pair.second)
+          and is_wanted(pair.overlap) {
+        wanted.has(pair)
+      }
+    }
+
+    second_stories = @first_stories(second)
+    partners = @partners(second)
+    spec before = wanted
+    for first, both in partners {
+      invariant every pair in wanted { @has_pair(pair) }
+      invariant every pair in before { wanted.has(pair) }
+      invariant every pair: Pair {
+        if pair.second == second
+            and partners.has(pair.first)
+            and not _rest.has(pair.first)
+            and @has_pair(pair)
+            and is_wanted(pair.overlap) {
+          wanted.has(pair)
+        }
+      }
+
+      proof strays_add_up(self, first, second, second_stories)
+      if wanted_overlap(@uses_by_tag[first], second_stories, both, is_wanted) is some(overlap) {
         wanted.push(Pair { first, second, overlap })
       }
     }
@@ -180,11 +345,54 @@ pub fn Observations.is_rarer(self, tag: Tag, other: Tag) -> Bool {
 
 // Returns each rarer tag that's observed with this one, and how many observations have both.
 fn Observations.partners(self, tag: Tag) -> Counts {
+  proved require tag < @tag_count()
+  claim every other, both in result { other < @tag_count() and @is_rarer(other, tag) and both > 0 }
+  claim every other in 0..@tag_count() {
+    if @is_rarer(other, tag) {
+      count_in(result, other)
+        == authors(@stories).count(author => author.supports(@stories, other, tag))
+    }
+  }
+
   // Gathering them first lets the processor fetch many stories at once.
+  uses = @uses_by_tag[tag]
   var others = List<Tag>(), together: Counts = Map()
-  for use in @uses_by_tag[tag] { others.extend(@new_tags_by_story[use.story]) }
-  for other in others {
-    if @is_rarer(other, tag) { together.increment(other) }
+  for done, use in uses {
+    invariant every other: Tag {
+      others.count_of(other) == uses[..done].count(each => @also_used(each, other) == each.story)
+    }
+
+    prove every other: Tag {
+      @new_tags_by_story[use.story].count_of(other) == Int(@also_used(use, other) == use.story)
+    } by {
+      new_once(self, tag, use, other)
+    }
+
+    others.extend(@new_tags_by_story[use.story])
+  }
+
+  for done, other in others {
+    invariant every each, both in together {
+      each < @tag_count() and @is_rarer(each, tag) and both > 0
+    }
+
+    invariant every each in 0..@tag_count() {
+      if @is_rarer(each, tag) { count_in(together, each) == others[..done].count_of(each) }
+    }
+
+    if @is_rarer(other, tag) { add_one(edit together, other) }
+  }
+
+  prove every other: Tag {
+    others.count_of(other)
+      == authors(@stories).count(author => author.supports(@stories, other, tag))
+  } by {
+    uses_count_authors(
+      self,
+      tag,
+      use => @also_used(use, other) == use.story,
+      author => author.supports(@stories, other, tag),
+    )
   }
 
   together
@@ -194,25 +402,62 @@ fn Observations.partners(self, tag: Tag) -> Counts {
 type FirstStories = Map<Size, Size>
 
 fn Observations.first_stories(self, tag: Tag) -> FirstStories {
-  Map.of(@uses_by_tag[tag], use => (use.voice, use.story))
+  claim @are_first_stories(result, tag)
+
+  uses = @uses_by_tag[tag]
+  var stories: FirstStories = Map()
+  for done, use in uses {
+    invariant stories.size == done
+    invariant every each in uses[..done] { stories.get(each.voice) == each.story }
+    invariant every voice, _ in stories {
+      any each in uses[..done] { each.voice == voice }
+    }
+
+    stories[use.voice] = use.story
+  }
+
+  stories
+}
+
+// Whether its voice hadn't used the other tag by then, even on the same story.
+fn FirstUse.is_ahead_of(self, other: FirstStories) -> Bool {
+  other.get(@voice) is not some(story) or @story < story
+}
+
+// Whether its voice had used the other tag on an earlier story.
+fn FirstUse.is_behind(self, other: FirstStories) -> Bool {
+  other.get(@voice) is some(story) and story < @story
 }
 
 // Returns the pair's overlap, given how many observations have both tags, if it's wanted. Nearly
 // all pairs are unrelated, and are given up after a few of the first tag's authors.
 fn wanted_overlap(
-  first_uses: [FirstUse],
-  second_uses: FirstStories,
+  first: [FirstUse],
+  second: FirstStories,
   both: Size,
   is_wanted: pure fn(Overlap) -> Bool,
 ) -> Overlap? {
-  // This starts with the least that each count could be.
-  var overlap = Overlap { both, only_first: 0, only_second: second_uses.size - first_uses.size }
+  proved require prefers_agreement(is_wanted)
+  claim if result is some(overlap) {
+    overlap.both == both and overlap.has_strays(first, first.size, second)
+  }
 
-  for use in first_uses {
+  claim every overlap: Overlap {
+    if overlap.both == both
+        and overlap.has_strays(first, first.size, second)
+        and is_wanted(overlap) {
+      result == overlap
+    }
+  }
+
+  // The counts start as low as they could be, which is if each use of the first tag has the second.
+  var overlap = Overlap { both, only_first: 0, only_second: second.size - first.size }
+  for done, use in first {
+    invariant overlap.both == both and overlap.has_strays(first[..done], first.size, second)
+
     if not is_wanted(overlap) { return none }
-    other = second_uses.get(use.voice)
-    if other is not some(story) or use.story < story { overlap.only_first += 1 }
-    if other is not some(story) or story < use.story { overlap.only_second += 1 }
+    if use.is_ahead_of(second) { overlap.only_first += 1 }
+    if use.is_behind(second) or not second.has(use.voice) { overlap.only_second += 1 }
   }
 
   if is_wanted(overlap) { overlap } else { none }
@@ -279,24 +524,35 @@ pub type Baseline {
 pub fn Observations.baseline(self, tag: Tag) -> Baseline {
   claim result.tag == tag and @has_baseline(result)
 
-  var uses: Counts = Map(), absent: Counts = Map()
-  for use in @uses_by_tag[tag] { uses.increment(@stories[use.story].fandom) }
-  for use in @uses_by_tag[tag] {
-    @voices[use.voice].count_debuts(use.story, @stories.size, uses, edit absent)
+  first_stories = @first_stories(tag)
+  uses = @uses_by_fandom(tag, first_stories)
+  absent = @absent_by_fandom(tag, Map(), uses)
+  prove every fandom: Size {
+    count_in(uses, fandom) == uses_in(@stories, fandom, tag, tag)
+  } by {
+    uses_add_up(self, fandom, tag, tag, first_stories)
   }
 
-  Baseline { tag, first_stories: @first_stories(tag), uses, absent }
+  prove every fandom, _ in uses {
+    count_in(@authors_by_fandom, fandom) - count_in(absent, fandom)
+      == size_of(@stories, fandom, tag, tag)
+  } by {
+    size_alone(self, fandom, tag, Map())
+  }
+
+  Baseline { tag, first_stories, uses, absent }
 }
 
 pub spec fn Observations.has_baseline(self, baseline: Baseline) -> Bool {
-  Baseline { tag, uses, absent, .. } = baseline
-  every fandom: Size {
-    count_in(uses, fandom) == uses_in(@stories, fandom, tag, tag)
-      and if uses.has(fandom) {
-        count_in(@authors_by_fandom, fandom) - count_in(absent, fandom)
-          == size_of(@stories, fandom, tag, tag)
-      }
-  }
+  Baseline { tag, first_stories, uses, absent } = baseline
+  @are_first_stories(first_stories, tag)
+    and (every fandom: Size {
+      count_in(uses, fandom) == uses_in(@stories, fandom, tag, tag)
+    })
+    and (every fandom, _ in uses {
+      count_in(@authors_by_fandom, fandom) - count_in(absent, fandom)
+        == size_of(@stories, fandom, tag, tag)
+    })
 }
 
 // Returns the margins of each fandom in which both tags are observed. It only goes through the
@@ -305,44 +561,153 @@ pub fn Observations.compare(self, first: Tag, second: Baseline) -> List<Margins>
   proved require @has_baseline(second)
   claim is_breakdown(result, @stories, first, second.tag)
 
-  first_uses = @uses_by_tag[first]
-  var uses: Counts = Map()
-  for use in first_uses {
-    cutoff = second.first_stories.get(use.voice) else @stories.size
-    if use.story <= cutoff { uses.increment(@stories[use.story].fandom) }
-  }
+  uses = @uses_by_fandom(first, second.first_stories)
 
   // An author who used the first tag earlier has more set aside than the baseline allows for.
-  var lost_uses: Counts = Map(), absent: Counts = Map()
-  for use in first_uses {
-    cutoff = second.first_stories.get(use.voice) else @stories.size
-    if use.story >= cutoff { continue }
-    if @stories.get(cutoff) is some(story) { lost_uses.increment(story.fandom) }
-    @voices[use.voice].count_debuts(use.story, cutoff, uses, edit absent)
+  lost = @lost_by_fandom(first, second.first_stories)
+  absent = @absent_by_fandom(first, second.first_stories, uses)
+  prove every fandom: Size {
+    count_in(uses, fandom) == uses_in(@stories, fandom, first, second.tag)
+      and count_in(second.uses, fandom) - count_in(lost, fandom)
+        == uses_in(@stories, fandom, second.tag, first)
+  } by {
+    uses_add_up(self, fandom, first, second.tag, second.first_stories)
   }
 
-  uses.keys()
-    .sorted()
-    .filter(fandom => count_in(second.uses, fandom) > count_in(lost_uses, fandom))
-    .map(fandom => Margins {
-      authors: @authors_by_fandom[fandom]
-        - count_in(second.absent, fandom)
-        - count_in(absent, fandom),
+  fandoms = uses.keys().sorted()
+  prove fandoms.all_distinct(fandom => fandom)
+  prove every fandom: Size { fandoms.has(fandom) == uses.has(fandom) }
+  spec var numbers = List<Size>()
+  var all = List<Margins>()
+  for done, fandom in fandoms {
+    invariant all.size == numbers.size and numbers.all_distinct(number => number)
+    invariant every at, margins in all {
+      are_margins_of(margins, numbers[at], @stories, first, second.tag)
+    }
+
+    invariant every number: Size {
+      numbers.has(number)
+        == (fandoms[..done].has(number) and uses_in(@stories, number, second.tag, first) > 0)
+    }
+
+    with_second = count_in(second.uses, fandom) - count_in(lost, fandom)
+    if with_second == 0 { continue }
+
+    set_aside = count_in(second.absent, fandom) + count_in(absent, fandom)
+    margins = Margins {
+      authors: @authors_by_fandom[fandom] - set_aside,
       with_first: uses[fandom],
-      with_second: second.uses[fandom] - count_in(lost_uses, fandom),
-    })
+      with_second,
+    }
+
+    prove second.uses.has(fandom)
+    prove are_margins_of(margins, fandom, @stories, first, second.tag) by {
+      size_in_pair(self, fandom, first, second.tag, second.first_stories)
+    }
+
+    all.push(margins)
+    spec numbers = numbers + [fandom]
+  }
+
+  prove are_all_margins(all, numbers, @stories, first, second.tag)
+  all
+}
+
+// Counts the tag's first uses in each fandom, except by authors who had already used the other tag.
+fn Observations.uses_by_fandom(self, tag: Tag, other: FirstStories) -> Counts {
+  claim tag < @tag_count() and every _, count in result { count > 0 }
+  claim every fandom: Size {
+    count_in(result, fandom)
+      == @uses_of(tag).count(use => not use.is_behind(other) and @is_in(use.story, fandom))
+  }
+
+  var counts: Counts = Map()
+  for done, use in @uses_by_tag[tag] {
+    invariant every _, count in counts { count > 0 }
+    invariant every fandom: Size {
+      count_in(counts, fandom) == @uses_of(tag)[..done]
+        .count(each => not each.is_behind(other) and @is_in(each.story, fandom))
+    }
+
+    if not use.is_behind(other) { add_one(edit counts, @stories[use.story].fandom) }
+  }
+
+  counts
+}
+
+// Counts the other tag's first uses in each fandom by authors who had already used this tag.
+fn Observations.lost_by_fandom(self, tag: Tag, other: FirstStories) -> Counts {
+  claim every fandom: Size {
+    count_in(result, fandom) == @uses_of(tag).count(use => @displaces(use, other, fandom))
+  }
+
+  var counts: Counts = Map()
+  for done, use in @uses_by_tag[tag] {
+    invariant every fandom: Size {
+      count_in(counts, fandom)
+        == @uses_of(tag)[..done].count(each => @displaces(each, other, fandom))
+    }
+
+    if other.get(use.voice) is some(story) and use.story < story {
+      add_one(edit counts, @stories[story].fandom)
+    }
+  }
+
+  counts
+}
+
+// Counts the authors who came to each wanted fandom after they used this tag, but not the other.
+fn Observations.absent_by_fandom(self, tag: Tag, other: FirstStories, wanted: Counts) -> Counts {
+  claim every fandom, _ in wanted {
+    count_in(result, fandom) == @uses_of(tag).count(use => @keeps_out(use, other, fandom))
+  }
+
+  var counts: Counts = Map()
+  for done, use in @uses_by_tag[tag] {
+    invariant every fandom, _ in wanted {
+      count_in(counts, fandom)
+        == @uses_of(tag)[..done].count(each => @keeps_out(each, other, fandom))
+    }
+
+    end = other.get(use.voice) else @stories.size
+    if use.story < end {
+      @voices[use.voice].count_debuts(use.story, end, wanted, edit counts)
+    }
+  }
+
+  counts
 }
 
 // Adds 1 for each wanted fandom in which the author's debut is after `start`, and not after `end`.
 fn Voice.count_debuts(self, start: Size, end: Size, wanted: Counts, edit counts: Counts) {
+  claim every fandom, _ in wanted {
+    count_in(counts, fandom) == count_in(old counts, fandom) + Int(@arrives(fandom, start, end))
+  }
+
   // Either can have thousands of fandoms, so this goes through the one that has fewer.
   if @debuts.size <= wanted.size {
     for fandom, debut in @debuts {
-      if start < debut <= end and wanted.has(fandom) { counts.increment(fandom) }
+      invariant every each: Size {
+        if wanted.has(each) {
+          count_in(counts, each)
+            == count_in(old counts, each) + Int(@arrives(each, start, end) and not _rest.has(each))
+        }
+      }
+
+      if start < debut <= end and wanted.has(fandom) { add_one(edit counts, fandom) }
     }
   } else {
     for fandom, _ in wanted {
-      if @debuts.get(fandom) is some(debut) and start < debut <= end { counts.increment(fandom) }
+      invariant every each: Size {
+        if wanted.has(each) {
+          count_in(counts, each)
+            == count_in(old counts, each) + Int(@arrives(each, start, end) and not _rest.has(each))
+        }
+      }
+
+      if @debuts.get(fandom) is some(debut) and start < debut <= end {
+        add_one(edit counts, fandom)
+      }
     }
   }
 }
