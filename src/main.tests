@@ -110,6 +110,29 @@ test "an author only adds to a fandom's size if one of their stories remains the
   with_tool(() => { expect run_on(batches) == CommandResult { stdout } })
 }
 
+test "the two tags of a rejected pair aren't both proposed as synonyms of a third" with scenarios {
+  batches = [
+    batch(8, "F", "H/C, Whump, Hurt/Comfort"),
+    batch(1, "F", "H/C, Hurt/Comfort"),
+    batch(1, "F", "Hurt/Comfort"),
+    batch(14, "F", ""),
+  ]
+
+  stdout = """
+    1. "H/C" may be a synonym of "Hurt/Comfort"
+       together: 9 of 9 uses of "H/C", and 9 of 10 of "Hurt/Comfort"
+       different authors: 9
+       corrected chance: 1.8e-5
+       stories with both: 1; 2; 3
+       counterexamples with only "H/C": none
+       counterexamples with only "Hurt/Comfort": 10
+
+    """
+  with_tool(() => {
+    expect run_on(batches, "rejected,H/C,synonym,Whump\n") == CommandResult { stdout }
+  })
+}
+
 test "decisions from several files all apply" with scenarios {
   with_tool(() => {
     write_file("one", "decision,tag,relation,other\nrejected,hurt/comfort,narrower,h/c\n")
