@@ -23,6 +23,7 @@ pub fn build(
 ) -> List<Entry> {
   claim identical(result.map(entry => entry.finding), review.still_open(found, decided))
   claim not has_loop(decided.approved.links + result.map(entry => entry.finding.link))
+  claim review.keeps_rejections(result.map(entry => entry.finding.link), decided)
 
   // The names and stories are those of the link that was checked.
   claim every entry in result {

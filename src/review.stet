@@ -15,6 +15,14 @@ pub spec fn is_rejected(link: Link, decided: Decisions) -> Bool {
   }
 }
 
+// Whether approving these links would make no rejected pair synonyms that weren't already.
+pub spec fn keeps_rejections(links: [Link], decided: Decisions) -> Bool {
+  approved = decided.approved.links
+  every (a, b) in decided.rejected {
+    are_synonyms(approved, a, b) or not are_synonyms(approved + links, a, b)
+  }
+}
+
 // The findings that aren't rejected or implied by approved links, and don't close a loop.
 pub spec fn still_open(found: [Finding], decided: Decisions) -> List<Finding> {
   claim every finding in result { not is_rejected(finding.link, decided) }
@@ -45,6 +53,9 @@ pub fn queue(found: [Finding], decided: Decisions, tag_count: Size) -> List<Find
 
   // Nor does it come back under an approved synonym of either tag.
   claim every finding in result { not is_rejected(finding.link, decided) }
+
+  // Volunteers can approve the whole queue, and no rejected pair becomes synonyms.
+  claim keeps_rejections(result.map(finding => finding.link), decided)
 
   // Nothing else is left out, and nothing is added or changed.
   claim identical(result, still_open(found, decided))
