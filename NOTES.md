@@ -2,7 +2,6 @@
 
 ## Open questions
 - **Should a decision that names an unknown tag get a warning?** It's accepted silently, since a loop can run through such a tag. So if a rejection has a typo, or a sheet is saved in an encoding that turns its letters into `?`, the pair comes back with no explanation.
-- **Should the queue keep a rejected pair from being joined indirectly?** It doesn't. If A and B are rejected as synonyms, both can still be proposed as synonyms of C, and approving those joins them.
 - **Should invisible characters make a different tag?** A zero-width space or an emoji's variation selector does, so a pair that looks just like a rejected one can be proposed.
 
 ## Rules that must always hold
@@ -10,8 +9,9 @@
 2. Two tags aren't suggested just because both are common in the same fandom.
 3. The more pairs there are to test, the stronger the evidence that a suggestion needs.
 4. We can approve everything in the queue, and no tag ends up as its own ancestor, even through synonyms or the links that we approved before.
-5. A pair that we've rejected is never proposed again.
-6. A story that's shown as support has both tags, and a counterexample has one and lacks the other.
+5. A pair that we've rejected is never proposed again, and a finding is left out only for a reason that README.md gives.
+6. We can approve the whole queue, and no rejected pair becomes synonyms that weren't already.
+7. A story that's shown as support has both tags, and a counterexample has one and lacks the other.
 
 ## Other rules
 - For each pair, the story of an author's that counts is their first with either tag, even if their later ones contradict it.

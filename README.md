@@ -43,7 +43,11 @@ A million stories with 50,000 tags take about 12 seconds and 850 MB. A very low 
 2. **A tag is narrower** than one that comes with it 80% of the time (`--min-overlap`). If that's mutual, they're synonyms. At least 3 different authors have to use the two together (`--min-authors`).
 3. **The chance** of so much overlap by accident comes from Fisher's exact test, with tags shuffled only within each fandom. It uses the C library's `lgamma` and `log1p`, in a sandbox.
 4. **The correction** is Benjamini and Hochberg's, over every pair of tags that have enough authors, whether or not they overlap. Pairs that fail step 2 count as having a chance of 1. A corrected chance has to be at most 0.05 (`--false-discovery-rate`).
-5. **The queue leaves out** rejected pairs, links that approved ones already imply, and any link that would close a loop with approved links or stronger suggestions.
+5. **The queue leaves out** only these:
+   - a rejected pair, in any relation, and under any approved synonym of either tag
+   - a link that approved ones already imply
+   - a link that would close a loop with approved links and those above it in the queue
+   - a synonym that, with the approved synonyms and those above it in the queue, would make the two tags of a rejected pair synonyms, unless approved synonyms already join them
 
 It can't find synonyms that authors only ever use in place of each other.
 
@@ -59,7 +63,8 @@ The proofs start from the stories and the sheets' rows as they were read, and co
 - Each approved or rejected row that the CSV reader finds, in every sheet that you pass, is among the decisions that the queue is checked against, and no other decision is. A misspelled decision stops the run.
 - You can approve the whole queue, and no tag becomes its own ancestor, even through synonyms and earlier approvals.
 - No rejected pair is in the queue, in any relation or direction, or under any chain of approved synonyms.
-- A finding is left out only if it's rejected, approved links already lead from its tag to the other, or it would close a loop. The rest stay in their order.
+- You can approve the whole queue, and no rejected pair becomes synonyms that weren't already.
+- A finding is left out only if it's rejected, approved links already lead from its tag to the other, or it would close a loop or make a rejected pair synonyms. The rest stay in their order.
 
 **What's shown is what was checked** (src/entries.stet, src/evidence.stet, src/report.stet and src/main.stet).
 - Each suggestion is printed under the names and the relation of the link that was checked. With `--csv`, the proof ends where its row is passed to the CSV writer.

@@ -49,3 +49,23 @@ test "a rejection doesn't cover a synonym that's only proposed" {
 test "a rejected link doesn't block the rest of its loop" {
   expect queued("a<b b<c c<a", rejected: "a<b") == parse("b<c c<a")
 }
+
+test "the weakest synonym that would join a rejected pair is left out" {
+  rejected = each("a=b", "a<b", "b<a")
+  expect queued("a=c b=c b=d c=e", rejected: rejected) == parse("a=c b=d c=e")
+  expect queued("a=c b=d c=d d=e", rejected: rejected) == parse("a=c b=d d=e")
+  expect queued("x=c y=c", approved: "a=x y=b", rejected: rejected) == parse("x=c")
+}
+
+test "a rejected pair that approved synonyms already join blocks nothing" {
+  expect queued("a=d b=d", approved: "a=c c=b", rejected: "a=b") == parse("a=d b=d")
+}
+
+test "parent links may lead from one tag of a rejected pair to the other" {
+  expect queued("a<c c<b a<d b<d", rejected: "a<b") == parse("a<c c<b a<d b<d")
+}
+
+test "a synonym that's left out doesn't block another" {
+  expect queued("a<x x<c a=c b=c", rejected: "a=b") == parse("a<x x<c b=c")
+  expect queued("a=c b=c b<x x<c", rejected: "a=b") == parse("a=c b<x x<c")
+}

@@ -92,12 +92,17 @@ def find(stories, options, printed_pairs):
     return [c for c in corrected if c.chance <= Fraction(options["false-discovery-rate"])]
 
 
+def synonyms(links):
+    return paths([link for link in links if len(link.starts) == 2])
+
+
 def expected_queue(found, approved, rejected):
-    implied, same = paths(approved), paths([link for link in approved if len(link.starts) == 2])
+    implied, same = paths(approved), synonyms(approved)
     queue = []
     for finding in found:
         pair, starts = finding.link
         directions = [pair, pair[::-1]]
+        if_approved = approved + [earlier.link for earlier in queue] + [finding.link]
         if any(direction in rejected for direction in directions):
             seen["rejected"] += 1
         elif any({(a, c), (b, d)} <= same for a, b in directions for c, d in rejected):
@@ -106,8 +111,10 @@ def expected_queue(found, approved, rejected):
             seen["implied"] += 1
         elif has_loop(approved + [finding.link]):
             seen["loop with approvals"] += 1
-        elif has_loop(approved + [earlier.link for earlier in queue] + [finding.link]):
+        elif has_loop(if_approved):
             seen["loop with suggestions"] += 1
+        elif (synonyms(if_approved) - same) & set(rejected):
+            seen["would join a rejected pair"] += 1
         else:
             queue.append(finding)
     return queue
@@ -257,4 +264,4 @@ for seed in range(100):
             for row in queue
         ])
 
-assert len(seen) == 8 and min(seen.values()) >= 10, seen
+assert len(seen) == 9 and min(seen.values()) >= 10, seen
