@@ -133,6 +133,26 @@ test "the two tags of a rejected pair aren't both proposed as synonyms of a thir
   })
 }
 
+const coffee_queue = """
+  1. "Coffee" may be narrower than "AU"
+     together: 6 of 6 uses of "Coffee", and 6 of 9 of "AU"
+     different authors: 6
+     corrected chance: 2.2e-3
+     stories with both: 1; 2; 3
+     counterexamples with only "Coffee": none
+
+  """
+
+test "a typo in a decision gets a warning, and the queue is still printed" with scenarios {
+  batches = [batch(6, "F", "Coffee, AU"), batch(3, "F", "AU"), batch(11, "F", "")]
+  with_tool(() => {
+    expect run_on(batches, "rejected,Cofee,narrower,AU\n") == CommandResult {
+      stdout: coffee_queue,
+      stderr: "story-tags: sheet: line 2: warning: no story has the tag \"Cofee\"\n",
+    }
+  })
+}
+
 test "decisions from several files all apply" with scenarios {
   with_tool(() => {
     write_file("one", "decision,tag,relation,other\nrejected,hurt/comfort,narrower,h/c\n")
