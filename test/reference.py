@@ -178,6 +178,7 @@ class Review:
 
     def __init__(self):
         self.sheets, self.approved, self.rejected, self.refusal = [], [], [], None
+        self.warnings = {}  # What to say of each tag that's been decided on, if no story has it.
 
     def add_sheet(self, rng, rows):
         name = f"sheet{len(self.sheets)}.csv"
@@ -189,6 +190,9 @@ class Review:
                 spell = rng.choice([str, str.upper, " {} ".format, "'{}".format])
                 writer.writerow([decision, spell(tag), relation, spell(other)])
                 starts = {"synonym": {tag, other}, "narrower": {tag}, "broader": {other}}[relation]
+                for named in (tag, other) if decision else ():
+                    warning = f'warning: no story has the tag "{spell(named).strip()}"'
+                    self.warnings.setdefault(named, f"story-tags: {name}: line {line}: {warning}\n")
                 if decision == "rejected":
                     self.rejected.append((tag, other))
                 elif decision == "approved":
@@ -219,8 +223,12 @@ def check_run(rng, stories, chosen_options, review):
         seen["refused"] += 1
         return []
 
+    known = {tag for _, _, tags in stories for tag in tags}
+    warnings = "".join(line for tag, line in review.warnings.items() if tag not in known)
+    seen["warned"] += bool(warnings)
+
     code, printed, errors = run("--csv")
-    assert (code, errors) == (0, "")
+    assert (code, errors) == (0, warnings), (errors, warnings)
     rows = list(csv.DictReader(printed.splitlines()))
     pairs = [tuple(sorted([row["tag"], row["other"]])) for row in rows]
     options = DEFAULTS | chosen_options
@@ -228,7 +236,7 @@ def check_run(rng, stories, chosen_options, review):
     assert pairs == [finding.link.pair for finding in expected], (pairs, expected)
     for row, finding in zip(rows, expected):
         check_row(row, finding, stories, options["examples"])
-    assert run() == (0, as_text(rows), "")
+    assert run() == (0, as_text(rows), warnings)
     return rows
 
 
@@ -264,4 +272,4 @@ for seed in range(100):
             for row in queue
         ])
 
-assert len(seen) == 9 and min(seen.values()) >= 10, seen
+assert len(seen) == 10 and min(seen.values()) >= 10, seen
