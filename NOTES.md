@@ -1,7 +1,6 @@
 # Notes
 
 ## Open questions
-- **Should a decision that names an unknown tag get a warning?** It's accepted silently, since a loop can run through such a tag. So if a rejection has a typo, or a sheet is saved in an encoding that turns its letters into `?`, the pair comes back with no explanation.
 - **Should invisible characters make a different tag?** A zero-width space or an emoji's variation selector does, so a pair that looks just like a rejected one can be proposed.
 
 ## Rules that must always hold
@@ -26,6 +25,6 @@
 - A corrected chance that's exactly at the limit is accepted. To allow for rounding, so is one that's above it by up to a millionth of the limit.
 - Example stories come from all of the stories, and not just the counted ones. Each list has the first few by different authors.
 - Approved links that make a loop by themselves are refused, with the line that closes it.
-- Decisions may name tags that no story has, and loops through those still count.
+- Decisions may name tags that no story has, and loops through those still count. Their warnings come before the queue, in the order read, with a row's `tag` before its `other`.
 - If a pair is both approved and rejected, perhaps in different relations, the approved link stands and the pair isn't proposed.
 - The first mistake that's found in any file stops the run, and no queue is printed.

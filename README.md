@@ -34,6 +34,8 @@ You can write such a file by hand too. The relation says what `tag` is to `other
     approved,Alternate Universe,broader,Coffee Shop AU
     rejected,H/C,synonym,Hurt/Comfort
 
+If an approved or rejected row names a tag that no story has, you get a warning on standard error, with the file and line of the first such row. The decision still counts, but check it for a typo.
+
 `--help` lists the options. The exit code is 1 for a bad or unreadable file, 2 for a wrong option, and 3 if output was lost.
 
 A million stories with 50,000 tags take about 12 seconds and 850 MB. A very low `--min-overlap` can take minutes.
@@ -75,6 +77,7 @@ The proofs start from the stories and the sheets' rows as they were read, and co
 - Reading the options and the files, and splitting a story's tags.
 - Which spellings count as the same tag or fandom. The proofs take that rule as given, and show that a decision's tags are matched by it.
 - Printing a suggestion's counts, its chance and its stories' ids, and that a printed sheet reads back with the same tags. No test uses a real spreadsheet.
+- The warnings about tags that no story has.
 - That valid input is accepted, and the messages and exit codes for the rest.
 
 test/reference.py compares all that's printed with a slow version that uses exact fractions, through rounds of review with random options and decisions. It lets exact ties come in any order. test/large.py tries 100,000 stories with planted links and coincidences. To check everything, run `stet prove --thorough` and `stet test --thorough --scripts`, which needs Python 3.

@@ -6,7 +6,14 @@ import ./links { Link }
 import ./names { Names }
 import ./sheet { Mistake }
 
-pub data Decisions { approved: Hierarchy = Hierarchy(), rejected: List<(Tag, Tag)> = [] }
+pub data Decisions {
+  approved: Hierarchy = Hierarchy(),
+  rejected: List<(Tag, Tag)> = [],
+  unknown_tags: List<UnknownTag> = [],
+}
+
+// A tag that no story has, and the first approved or rejected row that names it.
+pub data UnknownTag { spelling: Text, file: Text, line: Int }
 
 pub data Cells { decision: Text, tag: Text, relation: Text, other: Text }
 Cells is csv.Csv
@@ -67,8 +74,8 @@ pub fn read_rows(file: Str, text: Str) -> List<Row> {
   rows
 }
 
-// The rows' tags are added to `tags` even if no story has them, since a loop could still run
-// through them.
+// `tags` starts with just the stories' tags. The rows' tags are added even if no story has them,
+// since a loop could still run through them.
 pub fn Decisions.new(rows: [Row], edit tags: Names) -> Decisions {
   claim if succeeds { result.are_from(rows, tags) }
 
@@ -85,7 +92,11 @@ pub fn Decisions.new(rows: [Row], edit tags: Names) -> Decisions {
   for at, row in rows {
     invariant decided.are_from(rows[..at], tags)
 
+    known = tags.spellings.size
     decided.add(row.cells, row.line, edit tags) catch e { fail e.in_file(row.file) }
+    for spelling in tags.spellings[known..] {
+      decided.unknown_tags.push(UnknownTag { spelling, file: row.file, line: row.line })
+    }
   }
 
   decided

@@ -5,7 +5,7 @@ import cli
 import io
 import system
 import ./archive { Archive }
-import ./decisions { Decisions, Row }
+import ./decisions { Decisions, Row, UnknownTag }
 import ./entries
 import ./evidence { Catalog }
 import ./findings { Thresholds }
@@ -80,6 +80,11 @@ fn read_sheets(files: [cli.File]) -> List<Row> {
   rows
 }
 
+fn warn(tag: UnknownTag) {
+  message = "{tag.file}: line {tag.line}: warning: no story has the tag \"{tag.spelling}\""
+  Log.line("story-tags: {system.unquoted_line(message)}")
+}
+
 fn build_report(options: Options) -> Text {
   // The queue is checked against the rows of all the sheets that were passed.
   claim before entries.build(_, decided, tags, _, _) {
@@ -132,6 +137,10 @@ fn build_report(options: Options) -> Text {
 
   var supplied = read_stories(options.stories, options.tag_separator)
   decided = Decisions(read_sheets(options.decisions), edit supplied.tags)
+
+  // All the files have been read, so no mistake can stop the run now.
+  for tag in decided.unknown_tags { warn(tag) }
+
   found = findings.find(supplied, Thresholds {
     min_authors: options.min_authors,
     min_overlap: options.min_overlap,

@@ -162,9 +162,10 @@ test "decisions from several files all apply" with scenarios {
         + "approved,Alternate Universe,narrower,Unused\napproved,Coffee Shop AU,broader,Unused\n",
     )
     expect headlines("stories -d one") == [narrower]
-    expect headlines("stories -d two") == [synonym]
-    expect run_command("stories -d one -d two")
-      == CommandResult { stdout: "There's nothing to review.\n" }
+    stderr = "story-tags: two: line 2: warning: no story has the tag \"Unused\"\n"
+    stdout = sample_queue.cut_text("\n2. ").0
+    expect run_command("stories -d two") == CommandResult { stdout, stderr }
+    expect run_command("stories -d one -d two") == CommandResult { ..nothing, stderr }
   })
 }
 
@@ -244,6 +245,13 @@ test "a tag can't run as a formula" with scenarios {
 
 fn refusal(exit_code: u8, message: Str) -> CommandResult {
   CommandResult { exit_code, stderr: "story-tags: {message}\n" }
+}
+
+test "a run that stops for a mistake gives no warnings" with scenarios {
+  with_tool(() => {
+    expect run_on([], "rejected,Cofee,,AU\nmaybe,Tea,,AU\n")
+      == refusal(1, "sheet: line 3: decision: must be approved, rejected or blank")
+  })
 }
 
 test "bad input is refused, and no queue is printed" with scenarios {
