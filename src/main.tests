@@ -153,6 +153,27 @@ test "a typo in a decision gets a warning, and the queue is still printed" with 
   })
 }
 
+test "invisible characters don't bring a rejected pair back" with scenarios {
+  tags = "Cof\u{200b}fee ☕\u{fe0f}, AU"
+  batches = [batch(6, "F", tags), batch(3, "F", "AU"), batch(11, "F", "")]
+  with_tool(() => {
+    expect run_on(batches, "rejected,Coffee ☕,narrower,AU\n") == nothing
+  })
+}
+
+test "invisible characters don't split a tag, or make one by themselves" with scenarios {
+  batches = [
+    batch(3, "F", "Coffee, AU"),
+    batch(3, "F", "Cof\u{ad}fee \u{200e}, AU, \u{200b}"),
+    batch(3, "F", "AU"),
+    batch(11, "F", ""),
+  ]
+
+  with_tool(() => {
+    expect run_on(batches) == CommandResult { stdout: coffee_queue }
+  })
+}
+
 test "decisions from several files all apply" with scenarios {
   with_tool(() => {
     write_file("one", "decision,tag,relation,other\nrejected,hurt/comfort,narrower,h/c\n")
