@@ -23,3 +23,24 @@ test "a name is the same when it's marked for a spreadsheet" {
 }
 
 expect key_of("We're") != key_of("Were")
+
+const invisible = "\u{ad}\u{200b}\u{200e}\u{200f}\u{2060}\u{fe0e}\u{fe0f}\u{feff}"
+
+fn through_a_sheet(spelling: Str) -> Text {
+  var writer = csv.Writer.for_people(',', [:codes])
+  writer.write_row([spelling])
+  csv.rows(writer.take_text(), ',')[0][0]
+}
+
+test "an invisible character makes no difference anywhere in a name, or once it's on a sheet" {
+  pieces = ["{each(invisible.char_list())}", " ", "'", ",", "=", "E", "\u{301}"]
+  for at in 0..pieces.size.pow(4) {
+    typed = List.filled_by(4, n => pieces[at / pieces.size.pow(n) % pieces.size]).join("")
+    var names = Names()
+    number = names.number(typed)
+    expect names.number(typed.replace(pieces[0], "")) == number
+    if number is some(tag) {
+      expect names.number(through_a_sheet(names.spellings[tag])) == tag
+    }
+  }
+}
