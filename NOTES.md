@@ -1,7 +1,7 @@
 # Notes
 
 ## Open questions
-- **Should invisible characters make a different tag?** A zero-width space or an emoji's variation selector does, so a pair that looks just like a rejected one can be proposed.
+None.
 
 ## Rules that must always hold
 1. However much an author writes, in however many fandoms, at most one of their stories is a use of any pair.
@@ -18,6 +18,8 @@
 - A story has one fandom, so one that's listed twice is refused. Give a crossover a fandom of its own.
 - Stories are in order of their ids, shorter ones first, so numbers are in numeric order. The order of the rows makes no difference.
 - Tags, and fandoms, are the same if they differ only in case, spacing, Unicode composition or apostrophes at the start or straight after a comma, semicolon or double quote, which is where a sheet has them to stop formulas. Control characters count as spaces. A tag is shown as its first story spells it.
+- In matching tags or fandoms, U+00AD, U+200B, U+200E, U+200F, U+2060, U+FE0E, U+FE0F and U+FEFF count as never typed, and a name with only those and spaces is blank. The joiners U+200C and U+200D do count. This doesn't apply to stories' ids, headings or the tag separator.
+- A tag is shown with those characters, except for the direction marks U+200E and U+200F, which aren't safe to print. Whatever is printed on a sheet reads back as the same tag.
 - On a printed sheet, a tag gets an apostrophe in front if a spreadsheet could run or change it. That includes any tag with a digit, except a plain whole number, so "October 31" doesn't come back as a date.
 - A story with no tags still makes its author part of the fandom, unless it's set aside for the pair.
 - Whether a tag has enough authors to count in the correction goes by all of the stories.

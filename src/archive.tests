@@ -22,6 +22,11 @@ test "spaces and tabs around a cell make no difference" {
   expect archive.tags.spellings == ["Fluff"]
 }
 
+test "invisible characters don't make a new fandom" {
+  stories = read(header + "1,Trek,7,a\n2,Tr\u{200e}ek\u{2060},8,a\n").stories
+  expect stories.map(story => story.fandom) == [0, 0]
+}
+
 test "a separator with spaces isn't taken for part of the first or last tag" {
   expect read(header + "1,Trek,7,\"Fluff, Angst, \"\n", ", ").tags.spellings == ["Fluff", "Angst"]
   expect read(header + "1,Trek,7, | Fluff | Angst\n", " | ").tags.spellings == ["Fluff", "Angst"]
@@ -53,6 +58,7 @@ expect mistake_in("story,fandom,tags\n") == "1: there's no column named author"
 expect mistake_in(header + "1,Trek,1,a\n2,Trek,1,a\n1,Wars,1,a") == "4: story 1 is listed twice"
 expect mistake_in(header + " ,Trek,1,a") == "2: story: can't be blank"
 expect mistake_in(header + "1,,1,a") == "2: fandom: can't be blank"
+expect mistake_in(header + "1,\u{200b} \u{feff},1,a") == "2: fandom: can't be blank"
 expect mistake_in(header + "1,Trek,Ann,a") == "2: author: must be a whole number, 0 or more"
 
 expect mistake_in(header + "1,Trek,,a")

@@ -29,6 +29,7 @@ fn mistake_in(rows: [Str]) -> Text {
 expect mistake_in(["no,a,synonym,b"]) == "2: decision: must be approved, rejected or blank"
 expect mistake_in(["approved,a,,b"]) == "2: relation: must be synonym, narrower or broader"
 expect mistake_in(["rejected,,,b"]) == "2: tag: can't be blank"
+expect mistake_in(["rejected,\u{200b} \u{ad},,b"]) == "2: tag: can't be blank"
 expect mistake_in(["rejected,a,,"]) == "2: other: can't be blank"
 expect mistake_in(["approved,a,narrower,b", "approved,a,narrower,b", "rejected,a,,b"]) == "none"
 

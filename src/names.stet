@@ -17,7 +17,7 @@ pub fn Names.new() -> Names { Names {} }
 
 // Whether what someone typed is a way to write the name that has this tidy spelling.
 pub spec fn is_spelling_of(typed: Str, spelling: Str) -> Bool {
-  key_of(tidy(typed)) == key_of(spelling)
+  key_of(spelling_of(typed)) == key_of(spelling)
 }
 
 pub spec fn Names.means(self, typed: Str, number: Size) -> Bool {
@@ -31,18 +31,24 @@ pub proof fn has_one_meaning(names: Names, typed: Str, a: Size, b: Size) {
 
 // Returns the name's number, adding it if it's new, or none if it's blank.
 pub fn Names.number(edit self, typed: Str) -> Size? {
-  claim if result is some(number) { @means(typed, number) } else { tidy(typed).is_empty() }
+  claim if result is some(number) { @means(typed, number) } else { visible(typed).is_empty() }
   claim (old @spellings).is_prefix_of(@spellings)
 
   if @by_typed.get(typed) is some(known) { return known }
 
-  spelling = tidy(typed)
-  if spelling.is_empty() { return none }
+  if visible(typed).is_empty() { return none }
 
+  spelling = spelling_of(typed)
   number = @by_key.get_or_insert(key_of(spelling), @spellings.size)
   if number == @spellings.size { @spellings.push(spelling) }
   @by_typed[typed] = number
   number
+}
+
+// Returns the name as it's shown. It keeps its invisible characters, since some change how an emoji
+// looks, except for the direction marks, which `tidy` would turn into spaces that split a word.
+fn spelling_of(typed: Str) -> Text {
+  tidy(without(typed, c => is_invisible(c) and c.is_unsafe_to_print()))
 }
 
 // Returns what all of a name's tidy spellings have in common.
@@ -51,12 +57,24 @@ pub fn Names.number(edit self, typed: Str) -> Size? {
 // spreadsheet may add or drop one. Nothing tells those from a name's own, so none of them count.
 fn key_of(spelling: Str) -> Text {
   var unmarked = ""
-  for c in unicode.split_prefix_where(spelling, c => c is '\'' | ' ').1.chars {
+  for c in unicode.split_prefix_where(visible(spelling), c => c is '\'' | ' ').1.chars {
     is_mark = c == '\'' and unmarked.bytes.last() is some(',' | ';' | '"')
     if not is_mark { unmarked.push_char(c) }
   }
 
   unicode.name_key(unmarked)
+}
+
+fn visible(typed: Str) -> Text { tidy(without(typed, is_invisible)) }
+
+// The joiners U+200C and U+200D aren't here, since they change how words and emoji look.
+fn is_invisible(c: Char) -> Bool {
+  c is '\u{ad}' | '\u{200b}' | '\u{200e}' | '\u{200f}' | '\u{2060}' | '\u{fe0e}' | '\u{fe0f}'
+    | '\u{feff}'
+}
+
+fn without(text: Str, is_dropped: pure fn(Char) -> Bool) -> Text {
+  unicode.split_where(text, is_dropped).join("")
 }
 
 // Returns the text's words with one space between them. Control characters count as spaces, so the

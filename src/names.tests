@@ -44,3 +44,13 @@ test "an invisible character makes no difference anywhere in a name, or once it'
     }
   }
 }
+
+test "a name is shown with its invisible characters, except those that aren't safe to print" {
+  var names = Names()
+  expect names.number("\u{200f}Cof\u{200e}fee Sh\u{ad}op ☕\u{fe0f}") == 0
+  expect names.spellings == ["Coffee Sh\u{ad}op ☕\u{fe0f}"]
+}
+
+test "a joiner makes a new name" {
+  expect key_of("a{each("\u{200c}", "\u{200d}")}b") != key_of("ab")
+}
