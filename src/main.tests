@@ -275,6 +275,13 @@ test "a run that stops for a mistake gives no warnings" with scenarios {
   })
 }
 
+test "a missing column is reported on the line that the headings are on" with scenarios {
+  with_tool(() => {
+    write_file("late", "\n\nstory,fandom,tags\n1,F,Fluff\n")
+    expect run_command("late") == refusal(1, "late: line 3: there's no column named author")
+  })
+}
+
 test "bad input is refused, and no queue is printed" with scenarios {
   with_tool(() => {
     write_file("latin", concat(["caf", [0xe9]]))
