@@ -35,3 +35,18 @@ test "a column that's needed can't be repeated, since either could be meant" {
   expect read("name,kind,{each("name", " NAME")}\nTom,cat,Rex\n")
     == "1: two columns have the same name"
 }
+
+test "any mistake in the headings is reported on their line" {
+  blanks = each(0..4)
+  (headings, message) = each(
+    ("name", "there's no column named kind"),
+    ("\"two\nlines\",kind", "there's no column named name"),
+    ("name,kind,name", "two columns have the same name"),
+    ("name,kind,NAME", "two columns have the same name"),
+  )
+
+  start = "{each("", "\u{feff}")}{each("\n", "\r\n").repeat(blanks)}"
+  expect read("{start}{headings}{each("", "\n\nTom\n")}") == "{blanks + 1}: {message}"
+}
+
+expect read("\n\n") == "1: there's no column named name"
