@@ -29,4 +29,5 @@ None.
 - Approved links that make a loop by themselves are refused, with the line that closes it.
 - Decisions may name tags that no story has, and loops through those still count. Their warnings come before the queue, in the order read, with a row's `tag` before its `other`.
 - If a pair is both approved and rejected, perhaps in different relations, the approved link stands and the pair isn't proposed.
+- A missing column is reported on the line where the headings start, or on line 1 if there are none.
 - The first mistake that's found in any file stops the run, and no queue is printed.

@@ -38,7 +38,7 @@ fn read_rows<Row: csv.Csv + Owned>(
   reader.rename_columns(heading => column_name(heading))
   for column in needed {
     if not reader.names.has(column) {
-      fail Mistake { line: 1, message: "there's no column named {column}" }
+      fail Mistake { line: reader.line, message: "there's no column named {column}" }
     }
   }
 
