@@ -115,10 +115,5 @@ pub proof fn a_habit_counts_once(stories: [Story], prolific: Author, a: Tag, b: 
   claim authors(stories).count(author => author.supports(stories, a, b)) <= 1
 
   supporting = authors(stories).filter(author => author.supports(stories, a, b))
-  lists.filter_stays_distinct(
-    authors(stories),
-    author => author,
-    author => author.supports(stories, a, b),
-  )
   pigeonhole(supporting, author => author, [prolific])
 }

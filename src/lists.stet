@@ -45,8 +45,6 @@ pub proof fn runs_are_groups<T: Exact, K: Equal + Exact>(items: [T], key: fn(T) 
     prove every run in items.chunks_by(key) {
       identical(run, items.filter(item => key(item) == key(run[0])))
     } by {
-      filter_join(head, rest, item => key(item) == key(run[0]))
-
       // A key's items are all in the first run, or all after it.
       if key(run[0]) == key(items[0]) {
         filter_all(head, item => key(item) == key(run[0]))
@@ -120,19 +118,4 @@ pub proof fn counts_agree<T: Exact, K: Equal + Exact>(
   filter_stays_distinct(items, key, item => counts(key(item)))
   filter_stays_distinct(keys, each => each, counts)
   pair_off(items.filter(item => counts(key(item))), key, keys.filter(counts))
-}
-
-pub proof fn occurs_once(items: [Size], item: Size) {
-  require items.all_distinct(each => each)
-  claim items.count_of(item) == Int(items.has(item))
-
-  if items.size > 0 { occurs_once(items[..items.size - 1], item) }
-}
-
-pub proof fn count_splits<T: Exact>(items: [T], wider: fn(T) -> Bool, narrower: fn(T) -> Bool) {
-  require every item in items { wider(item) or not narrower(item) }
-  claim items.count(wider)
-    == items.count(narrower) + items.count(item => wider(item) and not narrower(item))
-
-  if items.size > 0 { count_splits(items[..items.size - 1], wider, narrower) }
 }

@@ -59,8 +59,8 @@ fn add_one(edit counts: Counts, key: Size) {
 pub type Observations {
   voices: List<Voice>,
   uses_by_tag: List<List<FirstUse>>,
-  new_tags_by_story: List<List<Tag>>,  // The tags that its author hadn't used before.
-  pub readonly authors_by_fandom: Map<Size, Int>,
+  new_tags_by_story: List<List<Tag>>,              // The tags that its author hadn't used before.
+  pub readonly authors_by_fandom: Map<Size, Int>,  // With no stories set aside.
   pub readonly stories: [Story],
 }
   claim are_voices_of(@voices, @stories)
@@ -150,7 +150,6 @@ fn add_works(
   }
 
   for done, Work { story, .. } in works {
-    invariant uses_by_tag.size == (old uses_by_tag).size and new_tags_by_story.size == stories.size
     invariant every tag, uses in uses_by_tag {
       if author.first_use(stories, tag) is some(at) and done > 0 and at <= works[done - 1].story {
         is_added((old uses_by_tag)[tag], uses, voice, at)
@@ -167,21 +166,8 @@ fn add_works(
       }
     }
 
-    prove every at in 0..story {
-      if author.wrote(stories[at]) { done > 0 and at <= works[done - 1].story }
-    }
-
-    prove every tag, uses in uses_by_tag {
-      (uses.last()?.voice == voice) == (author.first_use(stories, tag) is some(at) and at < story)
-    }
-
-    new_tags = add_first_uses(FirstUse { voice, story }, stories[story].tags, edit uses_by_tag)
-    prove every tag: Tag {
-      new_tags.has(tag) == (author.first_use(stories, tag) == story)
-    }
-
-    prove are_new_tags(new_tags, story, stories)
-    new_tags_by_story[story] = new_tags
+    use = FirstUse { voice, story }
+    new_tags_by_story[story] = add_first_uses(use, stories[story].tags, edit uses_by_tag)
   }
 }
 
@@ -202,15 +188,7 @@ fn add_first_uses(use: FirstUse, tags: [Tag], edit uses_by_tag: List<List<FirstU
 
   var added = List<Tag>()
   added.reserve(tags.size)
-  for done, tag in tags {
-    invariant added.all_distinct(each => each)
-    invariant every each: Tag {
-      added.has(each)
-        == (tags[..done].has(each)
-          and each < uses_by_tag.size
-          and (old uses_by_tag)[each].last()?.voice != use.voice)
-    }
-
+  for tag in tags {
     invariant every each, uses in uses_by_tag {
       uses
         == if added.has(each) { (old uses_by_tag)[each] + [use] } else { (old uses_by_tag)[each] }
@@ -236,7 +214,6 @@ fn Voice.new(works: [Work], stories: [Story]) -> Voice {
 
     fandom = stories[work.story].fandom
     if debuts.has(fandom) { continue }
-    prove author.debut(stories, fandom) == work.story
     debuts[fandom] = work.story
   }
 
@@ -623,7 +600,6 @@ fn Observations.uses_by_fandom(self, tag: Tag, other: FirstStories) -> Counts {
 
   var counts: Counts = Map()
   for done, use in @uses_by_tag[tag] {
-    invariant every _, count in counts { count > 0 }
     invariant every fandom: Size {
       count_in(counts, fandom) == @uses_of(tag)[..done]
         .count(each => not each.is_behind(other) and @is_in(each.story, fandom))

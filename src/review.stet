@@ -106,7 +106,6 @@ proof fn one_more_suggestion(links: [Link], link: Link, decided: Decisions) {
   claim keeps_rejections(links + [link], decided)
     == not synonyms.joins_rejected(before, link, decided.rejected)
 
-  prove decided.approved.links + (links + [link]) == before + [link]
   prove every (a, b) in decided.rejected {
     are_synonyms(decided.approved.links, a, b) == are_synonyms(before, a, b)
   } by {

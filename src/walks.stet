@@ -73,19 +73,12 @@ pub proof fn leads_onward(links: [Link], start: Tag, from: Tag, to: Tag) {
 proof fn still_leads(links: [Link], added: [Link], from: Tag, to: Tag) {
   require leads(links, from, to)
   claim leads(links + added, from, to)
-
-  prove every walk: Walk {
-    if is_route(links, walk.tags, from, to) { leads(links + added, from, to) }
-  } by {
-    route_leads(links + added, walk, from, to)
-  }
 }
 
 pub proof fn stay_synonyms(links: [Link], added: [Link], a: Tag, b: Tag) {
   claim if are_synonyms(links, a, b) { are_synonyms(links + added, a, b) }
 
   before = links.filter(link => link.relation is :synonym)
-  filter_join(links, added, link => link.relation is :synonym)
   if leads(before, a, b) {
     still_leads(before, added.filter(link => link.relation is :synonym), a, b)
   }

@@ -161,10 +161,6 @@ proof fn new_once(index: Observations, tag: Tag, use: FirstUse, other: Tag) {
   require index.uses_of(tag).has(use)
   claim index.new_tags_by_story.get(use.story) is some(tags)
     and tags.count_of(other) == Int(index.also_used(use, other) == use.story)
-
-  prove are_new_tags(index.new_tags_by_story[use.story], use.story, index.stories)
-
-  lists.occurs_once(index.new_tags_by_story[use.story], other)
 }
 
 spec fn Observations.are_first_stories(self, stories: FirstStories, tag: Tag) -> Bool {
@@ -194,7 +190,6 @@ proof fn strays_add_up(index: Observations, first: Tag, second: Tag, other: Firs
       - uses.size
       + uses.count(use => use.is_behind(other) or not other.has(use.voice))
 
-  one_use_each(index, first)
   one_use_each(index, second)
   uses_count_authors(
     index,
@@ -295,7 +290,6 @@ proof fn uses_count_losses(
     == authors(index.stories).count(before) - index.uses_of(tag).count(loses)
 
   uses_count_authors(index, tag, loses, author => before(author) and not after(author))
-  lists.count_splits(authors(index.stories), before, after)
 }
 
 spec fn Voice.arrives(self, fandom: Size, start: Int, end: Int) -> Bool {
