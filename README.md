@@ -12,6 +12,8 @@ The stories are a UTF-8 CSV file, or `-` for standard input. Each has an id, a f
     story,fandom,author,tags
     103,Starfall,12,"Coffee Shop AU, Alternate Universe"
 
+Tags are the same if they differ only in case, spacing or invisible characters such as a zero-width space, and so are fandoms. NOTES.md has the details.
+
 The queue starts with the strongest evidence. This is one of the sample's suggestions:
 
     2. "Coffee Shop AU" may be narrower than "Alternate Universe"
@@ -38,7 +40,7 @@ If an approved or rejected row names a tag that no story has, you get a warning 
 
 `--help` lists the options. The exit code is 1 for a bad or unreadable file, 2 for a wrong option, and 3 if output was lost.
 
-A million stories with 50,000 tags take about 12 seconds and 850 MB. A very low `--min-overlap` can take minutes.
+A million stories with 50,000 tags take about 6 seconds and 700 MB. A very low `--min-overlap` can take minutes.
 
 ## How it decides
 1. **Each author counts once in the whole archive.** For each pair, the story that counts is their first that has either tag. Their later stories are set aside, in every fandom, and they only add to a fandom's size if one of their stories remains there. The queue's "uses" are the stories that count, so a tag's count varies from pair to pair, and "different authors" always equals "together".
