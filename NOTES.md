@@ -7,10 +7,12 @@ None.
 1. However much an author writes, in however many fandoms, at most one of their stories is a use of any pair.
 2. Two tags aren't suggested just because both are common in the same fandom.
 3. The more pairs there are to test, the stronger the evidence that a suggestion needs.
-4. We can approve everything in the queue, and no tag ends up as its own ancestor, even through synonyms or the links that we approved before.
+4. We can approve everything in the queue, look-alikes included, and no tag ends up as its own ancestor, even through synonyms or the links that we approved before.
 5. A pair that we've rejected is never proposed again, and a finding is left out only for a reason that README.md gives.
-6. We can approve the whole queue, and no rejected pair becomes synonyms that weren't already.
-7. A story that's shown as support has both tags, and a counterexample has one and lacks the other.
+6. We can approve the whole queue, look-alikes included, and no rejected pair becomes synonyms that weren't already.
+7. A story that's shown as support has both tags, and a counterexample has one and lacks the other. In a counted suggestion, any of a tag's wordings will do. In a look-alike, each wording stands alone.
+8. With approved synonyms, the counts, chances and example stories of counted suggestions are just as if every author had typed the same wording.
+9. `--wordings` only adds to the end of the queue.
 
 ## Other rules
 - For each pair, the story of an author's that counts is their first with either tag, even if their later ones contradict it.
@@ -22,7 +24,12 @@ None.
 - A tag is shown with those characters, except for the direction marks U+200E and U+200F, which aren't safe to print. Whatever is printed on a sheet reads back as the same tag.
 - On a printed sheet, a tag gets an apostrophe in front if a spreadsheet could run or change it. That includes any tag with a digit, except a plain whole number, so "October 31" doesn't come back as a date.
 - A story with no tags still makes its author part of the fandom, unless it's set aside for the pair.
-- Whether a tag has enough authors to count in the correction goes by all of the stories.
+- Whether a tag has enough authors to count in the correction goes by all of the stories, and all of its wordings together.
+- Which wording is commoner goes by all of the stories too.
+- Counted suggestions with equal chances go by when their tags were first used, in any wording. A counted synonym names the tag with fewer authors first, or if they have as many, the one that was used first.
+- Look-alikes are compared without case and the rest that matching ignores. Only the listed marks split words, so "C++" isn't like "C". Runs of digits end at a mark too, so "1,000" isn't like "1000".
+- A look-alike's story with only the rarer wording may have an approved synonym of the commoner.
+- The sheet's `tag_includes` and `other_includes` aren't read back, so like its lists of stories, they only get an apostrophe if a spreadsheet could run them or take them for a number.
 - Columns can be in any order and case, and extra ones are ignored. Only the extra ones may share a name.
 - A corrected chance that's exactly at the limit is accepted. To allow for rounding, so is one that's above it by up to a millionth of the limit.
 - Example stories come from all of the stories, and not just the counted ones. Each list has the first few by different authors.
