@@ -1,0 +1,32 @@
+// How many authors use each wording of a tag, as they typed it, and so which is commoner.
+import ./archive { Story, Tag }
+
+pub data Usage {
+  authors: List<Size>,         // How many different authors use each.
+  commonest_first: List<Tag>,  // Just those that are in the stories.
+}
+
+pub fn Usage.new(stories: [Story], tag_count: Size) -> Usage {
+  authors = author_counts(stories, tag_count)
+  var used = List<Tag>.filled_by(tag_count, tag => tag).filter(tag => authors[tag] > 0)
+
+  // Tags are numbered as they're first used, and ties stay in that order.
+  used.sort_by(tag => (-authors[tag], tag))
+  Usage { authors, commonest_first: used }
+}
+
+fn author_counts(stories: [Story], tag_count: Size) -> List<Size> {
+  // With each author's stories together, a tag only has to remember its latest author.
+  var order = List.filled_by(stories.size, at => (stories[at].author, at))
+  order.sort()
+  var counts = List<Size>.filled(tag_count, 0), latest = List<u64?>.filled(tag_count, none)
+  for (author, at) in order {
+    for tag in stories[at].tags {
+      if latest[tag] == author { continue }
+      latest[tag] = author
+      counts[tag] += 1
+    }
+  }
+
+  counts
+}
