@@ -11,6 +11,8 @@ import ./evidence { Catalog }
 import ./findings { Thresholds }
 import ./report
 import ./sheet { BadInput }
+import ./usage { Usage }
+import ./wordings { Wordings }
 
 type ExampleCount = Int where it >= 1
 type Separator = Text where not it.is_empty(), "can't be empty"
@@ -87,23 +89,24 @@ fn warn(tag: UnknownTag) {
 
 fn build_report(options: Options) -> Text {
   // The queue is checked against the rows of all the sheets that were passed.
-  claim before entries.build(_, decided, tags, _, _) {
+  claim before entries.build(decided: decided, tags: tags) {
     any read_sheets(files) returned rows {
       identical(files, options.decisions) and decided.are_from(rows, tags)
     }
   }
 
-  // Its names and examples come from the stories that were read.
-  claim before entries.build(_, _, tags, examples, _) {
+  // Its names and examples come from the stories that were read, with approved synonyms as one tag.
+  claim before entries.build(tags: tags, catalog: examples, wordings: wordings) {
     any read_stories returned given {
-      examples.stories == given.stories and given.tags.spellings.is_prefix_of(tags.spellings)
+      wordings.are_merged(given.stories, examples.stories)
+        and given.tags.spellings.is_prefix_of(tags.spellings)
     }
   }
 
   // All of those stories are searched.
   claim before findings.find(searched, _) {
     any read_stories returned given {
-      searched.stories == given.stories
+      (any Wordings.new returned wordings { wordings.are_merged(given.stories, searched.stories) })
         and given.tags.spellings.is_prefix_of(searched.tags.spellings)
     }
   }
@@ -115,15 +118,15 @@ fn build_report(options: Options) -> Text {
       and identical(thresholds.false_discovery_rate, options.false_discovery_rate)
   }
 
-  claim before entries.build(_, _, _, _, limit) { limit == options.examples }
+  claim before entries.build(limit: limit) { limit == options.examples }
 
   // The queue is built from all that was found.
-  claim before entries.build(checked, _, _, _, _) {
+  claim before entries.build(found: checked) {
     any findings.find returned all { identical(checked, all) }
   }
 
   // Every suggestion counts each of those stories' authors once.
-  claim before entries.build(checked, _, _, examples, _) {
+  claim before entries.build(found: checked, catalog: examples) {
     every finding in checked { finding.counts_authors_once(examples.stories) }
   }
 
@@ -141,14 +144,17 @@ fn build_report(options: Options) -> Text {
   // All the files have been read, so no mistake can stop the run now.
   for tag in decided.unknown_tags { warn(tag) }
 
+  tag_count = supplied.tags.spellings.size
+  wordings = Wordings(decided.approved.links, Usage(supplied.stories, tag_count))
+  wordings.merge(edit supplied.stories)
   found = findings.find(supplied, Thresholds {
     min_authors: options.min_authors,
     min_overlap: options.min_overlap,
     false_discovery_rate: options.false_discovery_rate,
   })
 
-  catalog = Catalog(supplied.stories, supplied.tags.spellings.size)
-  queue = entries.build(found, decided, supplied.tags, catalog, options.examples)
+  catalog = Catalog(supplied.stories, tag_count)
+  queue = entries.build(found, decided, supplied.tags, catalog, options.examples, wordings)
   if options.csv { report.as_csv(queue) } else { report.as_text(queue) }
 }
 

@@ -96,6 +96,19 @@ def synonyms(links):
     return paths([link for link in links if len(link.starts) == 2])
 
 
+def commonest_first(stories):
+    """Returns how many authors use each tag. Ties stay in the order of first use."""
+    used = [tag for _, _, tags in stories for tag in sorted(tags)]
+    authors = {tag: len({author for _, author, tags in stories if tag in tags}) for tag in used}
+    return dict(sorted(authors.items(), key=lambda item: -item[1]))
+
+
+def wordings_of(stories, approved):
+    """Returns all the wordings of each tag that the stories have, commonest first."""
+    same, ranked = synonyms(approved), commonest_first(stories)
+    return {tag: [other for other in ranked if (tag, other) in same] for tag in ranked}
+
+
 def expected_queue(found, approved, rejected):
     implied, same = paths(approved), synonyms(approved)
     queue = []
@@ -232,10 +245,13 @@ def check_run(rng, stories, chosen_options, review):
     rows = list(csv.DictReader(printed.splitlines()))
     pairs = [tuple(sorted([row["tag"], row["other"]])) for row in rows]
     options = DEFAULTS | chosen_options
-    expected = expected_queue(find(stories, options, pairs), review.approved, review.rejected)
+    wordings = wordings_of(stories, review.approved)
+    merged = [(fandom, author, {wordings[t][0] for t in tags}) for fandom, author, tags in stories]
+    expected = expected_queue(find(merged, options, pairs), review.approved, review.rejected)
     assert pairs == [finding.link.pair for finding in expected], (pairs, expected)
     for row, finding in zip(rows, expected):
-        check_row(row, finding, stories, options["examples"])
+        check_row(row, finding, merged, options["examples"])
+        seen["has other wordings"] += any(wordings[tag][1:] for tag in finding.link.pair)
     assert run() == (0, as_text(rows), warnings)
     return rows
 
@@ -256,7 +272,7 @@ def make_decision(rng):
     return decision, tag, rng.choice(["synonym", "narrower", "broader"]), other
 
 
-for seed in range(100):
+for seed in range(200):
     print("seed", seed)
     rng = random.Random(seed)
     stories, review = make_stories(rng), Review()
@@ -272,4 +288,4 @@ for seed in range(100):
             for row in queue
         ])
 
-assert len(seen) == 10 and min(seen.values()) >= 10, seen
+assert len(seen) == 11 and min(seen.values()) >= 10, seen
