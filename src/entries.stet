@@ -59,5 +59,7 @@ pub fn build(
     other: spellings[finding.link.other],
     finding,
     evidence: catalog.evidence(wordings.as_counted(finding.link), limit),
+    tag_includes: wordings.others(finding.link.tag, limit).map(tag => spellings[tag][..]),
+    other_includes: wordings.others(finding.link.other, limit).map(tag => spellings[tag][..]),
   })
 }

@@ -193,11 +193,29 @@ test "approved synonyms count as one tag, under its commonest wording" with scen
        corrected chance: 2.2e-4
        stories with both: 1; 2; 3
        counterexamples with only "Coffee": none
+       "AU" includes: "Alternate Universe"; "A.U."
 
     """
   with_tool(() => {
     expect run_on(split_link).stdout.starts_with(`1. "Alternate Universe" may be narrower`)
     expect run_on(split_link, au_synonyms) == CommandResult { stdout }
+  })
+}
+
+test "a sheet lists a tag's other wordings without quotes, and still reads back" with scenarios {
+  with_tool(() => {
+    printed = run_on(split_link, au_synonyms, "--csv").stdout
+    expect csv.rows(printed, ',')[1][12..] == ["", "Alternate Universe; A.U."]
+    write_file("filled", printed.replace("\n\"\",", "\nrejected,"))
+    expect run_on(split_link, au_synonyms, "-d filled") == nothing
+  })
+}
+
+test "another wording can't run as a formula" with scenarios {
+  batches = [batch(4, "F", "a, b"), batch(1, "F", "=1+1, =2+2, b"), batch(9, "F", "")]
+  with_tool(() => {
+    printed = run_on(batches, "approved,a,synonym,=1+1\napproved,a,synonym,=2+2\n", "--csv").stdout
+    expect csv.rows(printed, ',')[1][12..] == ["'=1+1; =2+2", ""]
   })
 }
 
@@ -230,6 +248,8 @@ test "an author's one story is their first with any wording, through any chain" 
        corrected chance: 3.7e-3
        stories with both: 1
        counterexamples with only "Coffee": 3
+       "Coffee" includes: "Cafe"
+       "AU" includes: "Alt Universe"
 
     """
   stderr = "story-tags: sheet: line 2: warning: no story has the tag \"Coffee Shop\"\n"
@@ -260,7 +280,8 @@ test "ties fall as if every author had typed the commonest wording" with scenari
   with_tool(() => {
     same = run_on([batch(1, "F", "a, b")] + rest)
     expect same.stdout.starts_with(`1. "a" may be a synonym of "b"`)
-    expect run_on([batch(1, "F", "x, b")] + rest, "approved,a,synonym,x\n") == same
+    expect run_on([batch(1, "F", "x, b")] + rest, "approved,a,synonym,x\n").stdout
+      == same.stdout.replace("\n\n", "\n   \"a\" includes: \"x\"\n\n")
   })
 }
 
@@ -294,10 +315,11 @@ test "the sample's queue as a sheet, which decides nothing until it's filled in"
     expect printed.starts_with("\u{feff}")
     expect printed.lines() == [
       "decision,tag,relation,other,together,tag_uses,other_uses,authors,corrected_chance,"
-        + "stories_with_both,only_tag,only_other",
-      `"","H/C","synonym","Hurt/Comfort","5","5","6","5","6.4e-4","101; 113; 137","none","140"`,
+        + "stories_with_both,only_tag,only_other,tag_includes,other_includes",
+      `"","H/C","synonym","Hurt/Comfort","5","5","6","5","6.4e-4",`
+        + `"101; 113; 137","none","140","",""`,
       `"","Coffee Shop AU","narrower","Alternate Universe","6","7","10","6","8.4e-3",`
-        + `"103; 119; 121","112",""`,
+        + `"103; 119; 121","112","","",""`,
     ]
 
     write_file("sheet", printed)

@@ -4,8 +4,15 @@ import ./archive { Story }
 import ./evidence { Evidence }
 import ./findings { Finding }
 
-// `tag` and `other` are the names of the finding's tags.
-pub data Entry { tag: Str, other: Str, finding: Finding, evidence: Evidence }
+// `tag` and `other` are the names of the finding's tags, and each includes some other wordings.
+pub data Entry {
+  tag: Str,
+  other: Str,
+  finding: Finding,
+  evidence: Evidence,
+  tag_includes: List<Str>,
+  other_includes: List<Str>,
+}
 
 pub fn as_text(entries: [Entry]) -> Text {
   // There's a numbered paragraph for each entry, and nothing else.
@@ -48,6 +55,10 @@ fn Entry.details(self) -> List<Text> {
     lines.push("counterexamples with only {other}: {ids(@evidence.only_other)}")
   }
 
+  for (name, wordings) in [(tag[..], @tag_includes[..]), (other[..], @other_includes[..])] {
+    if not wordings.is_empty() { lines.push("{name} includes: \"{wordings.join("\"; \"")}\"") }
+  }
+
   lines
 }
 
@@ -66,6 +77,8 @@ data Row {
   stories_with_both: Text,
   only_tag: Text,
   only_other: Text,
+  tag_includes: Text,
+  other_includes: Text,
 }
 
 Row is csv.Csv
@@ -109,6 +122,8 @@ fn Entry.row(self) -> Row {
     stories_with_both: ids(@evidence.supporting),
     only_tag: ids(@evidence.only_tag),
     only_other: if @finding.link.relation is :synonym { ids(@evidence.only_other) } else { "" },
+    tag_includes: @tag_includes.join("; "),
+    other_includes: @other_includes.join("; "),
   }
 }
 

@@ -48,4 +48,7 @@ pub fn Wordings.as_shown(self, link: Link) -> Link {
   Link { ..link, tag: @all_of(link.tag)[0], other: @all_of(link.other)[0] }
 }
 
+// Returns up to `limit` of the tag's wordings besides the one that it's shown under.
+pub fn Wordings.others(self, tag: Tag, limit: Int) -> [Tag] { @all_of(tag)[1..].first_items(limit) }
+
 fn Wordings.all_of(self, tag: Tag) -> [Tag] { @by_number[@numbers[tag]] }

@@ -141,7 +141,7 @@ def examples(stories, limit, present, absent=None):
     return "; ".join(list(first_by_author.values())[:limit]) or "none"
 
 
-def check_row(row, finding, stories, limit):
+def check_row(row, finding, stories, wordings, limit):
     tag, other = row["tag"], row["other"]
     is_synonym = len(finding.link.starts) == 2
     assert tag in finding.link.starts, row
@@ -162,6 +162,8 @@ def check_row(row, finding, stories, limit):
         "stories_with_both": examples(stories, limit, {tag, other}),
         "only_tag": examples(stories, limit, {tag}, other),
         "only_other": examples(stories, limit, {other}, tag) if is_synonym else "",
+        "tag_includes": "; ".join(wordings[tag][1:][:limit]),
+        "other_includes": "; ".join(wordings[other][1:][:limit]),
     }, (row, finding)
     seen[row["relation"]] += 1
 
@@ -182,6 +184,10 @@ def as_text(rows):
         if row["relation"] == "synonym":
             phrase = "a synonym of"
             lines.append('counterexamples with only "{other}": {only_other}')
+        for side in ("tag", "other"):
+            if included := row[f"{side}_includes"]:
+                quoted = "; ".join(f'"{wording}"' for wording in included.split("; "))
+                lines.append(f'"{row[side]}" includes: {quoted}')
         paragraphs.append("\n   ".join(lines).format(number=number, phrase=phrase, **row) + "\n")
     return "\n".join(paragraphs) or "There's nothing to review.\n"
 
@@ -250,7 +256,7 @@ def check_run(rng, stories, chosen_options, review):
     expected = expected_queue(find(merged, options, pairs), review.approved, review.rejected)
     assert pairs == [finding.link.pair for finding in expected], (pairs, expected)
     for row, finding in zip(rows, expected):
-        check_row(row, finding, merged, options["examples"])
+        check_row(row, finding, merged, wordings, options["examples"])
         seen["has other wordings"] += any(wordings[tag][1:] for tag in finding.link.pair)
     assert run() == (0, as_text(rows), warnings)
     return rows
