@@ -45,6 +45,9 @@ pub fn Names.number(edit self, typed: Str) -> Size? {
   number
 }
 
+// Returns the name as it's matched.
+pub fn Names.key(self, number: Size) -> Text { key_of(@spellings[number]) }
+
 // Returns the name as it's shown. It keeps its invisible characters, since some change how an emoji
 // looks, except for the direction marks, which `tidy` would turn into spaces that split a word.
 fn spelling_of(typed: Str) -> Text {

@@ -7,13 +7,14 @@ pub data Usage {
 }
 
 pub fn Usage.new(stories: [Story], tag_count: Size) -> Usage {
-  authors = author_counts(stories, tag_count)
-  var used = List<Tag>.filled_by(tag_count, tag => tag).filter(tag => authors[tag] > 0)
-
-  // Tags are numbered as they're first used, and ties stay in that order.
-  used.sort_by(tag => (-authors[tag], tag))
-  Usage { authors, commonest_first: used }
+  var usage = Usage { authors: author_counts(stories, tag_count), commonest_first: [] }
+  used = List<Tag>.filled_by(tag_count, tag => tag).filter(tag => usage.authors[tag] > 0)
+  usage.commonest_first = used.sorted_by(tag => usage.rank(tag))
+  usage
 }
+
+// A commoner wording has a lower rank. Ties go to the first used, which has the lower number.
+pub fn Usage.rank(self, tag: Tag) -> (Int, Tag) { (-@authors[tag], tag) }
 
 fn author_counts(stories: [Story], tag_count: Size) -> List<Size> {
   // With each author's stories together, a tag only has to remember its latest author.

@@ -1,0 +1,81 @@
+// Finds the tags that are worded alike. Here each wording stands alone.
+import unicode
+import ./archive { Tag }
+import ./names { Names }
+import ./usage { Usage }
+
+// A tag's place in a group of look-alikes, which has the commonest first. It stands for the pairs
+// of that tag with each rarer one, since a large group has too many to list.
+pub data Place { group: Frozen<List<Tag>>, at: Size }
+
+pub fn Place.tag(self) -> Tag { @group[@at] }
+pub fn Place.commoner(self) -> [Tag] { @group[..@at] }
+pub fn Place.rarer(self) -> [Tag] { @group[@at + 1..] }
+
+// Returns the places of the tags that have enough authors and a rarer look-alike: those by spacing,
+// and then those by order, with the commonest first in each. A pair may be there both ways.
+pub fn find(tags: Names, usage: Usage, min_authors: Int) -> List<Place> {
+  places(tags, usage, min_authors, words => words.join(""))
+    + places(tags, usage, min_authors, words => words.sorted().join(" "))
+}
+
+// Tags are alike if `pattern_of` makes the same of their words, and they have the same digits.
+fn places(
+  tags: Names,
+  usage: Usage,
+  min_authors: Int,
+  pattern_of: fn([Str]) -> Text,
+) -> List<Place> {
+  var groups = Map<(Text, Text), List<Tag>>()
+  for tag in usage.commonest_first {
+    key = tags.key(tag)
+    words = words_of(key)
+    if words.is_empty() { continue }
+
+    pattern = (pattern_of(words), digits_of(key))
+    if edit groups.get(pattern) is some(group) {
+      group.push(tag)
+    } else if usage.authors[tag] >= min_authors {
+      groups[pattern] = [tag]
+    }
+  }
+
+  var found = List<Place>()
+  for members in take groups.values() {
+    group = Frozen.of(members)
+    for at in 0..group.size - 1 {
+      if usage.authors[group[at]] >= min_authors { found.push(Place { group, at }) }
+    }
+  }
+
+  found.sort_by(place => usage.rank(place.tag()))
+  found
+}
+
+fn words_of(key: Str) -> List<Str> {
+  var words = List<Str>(), start = 0, at = 0
+  for c in key.chars {
+    end = at + c.utf8_size()
+    is_word = c is '/' | '&'
+    if is_word or is_dropped(c) {
+      if start < at { words.push(key[start..at]) }
+      if is_word { words.push(key[at..end]) }
+      start = end
+    }
+
+    at = end
+  }
+
+  if start < key.size { words.push(key[start..]) }
+  words
+}
+
+fn is_dropped(c: Char) -> Bool {
+  c is ' ' | '-' | '_' | '.' | ',' | ':' | ';' | '!' | '?' | '\'' | '"' | '(' | ')' | '’' | '–'
+    | '—'
+}
+
+// Returns the runs of digits, with a space between them.
+fn digits_of(key: Str) -> Text {
+  unicode.split_where(key, c => c is not '0'..='9').filter(run => not run.is_empty()).join(" ")
+}
