@@ -54,12 +54,13 @@ pub fn build(
   }
 
   spellings = tags.spellings
-  review.queue(reworded(found, wordings), decided, spellings.size).map(finding => Entry {
-    tag: spellings[finding.link.tag],
-    other: spellings[finding.link.other],
-    finding,
-    evidence: catalog.evidence(wordings.as_counted(finding.link), limit),
-    tag_includes: wordings.others(finding.link.tag, limit).map(tag => spellings[tag][..]),
-    other_includes: wordings.others(finding.link.other, limit).map(tag => spellings[tag][..]),
-  })
+  review.queue(reworded(found, wordings), [], decided, spellings.size).findings
+    .map(finding => Entry {
+      tag: spellings[finding.link.tag],
+      other: spellings[finding.link.other],
+      finding,
+      evidence: catalog.evidence(wordings.as_counted(finding.link), limit),
+      tag_includes: wordings.others(finding.link.tag, limit).map(tag => spellings[tag][..]),
+      other_includes: wordings.others(finding.link.other, limit).map(tag => spellings[tag][..]),
+    })
 }

@@ -1,8 +1,10 @@
-// Chooses which findings volunteers are asked to review.
+// Chooses which findings and look-alikes volunteers are asked to review.
 import ./archive { Tag }
 import ./decisions { Decisions }
 import ./findings { Finding }
+import ./hierarchy { Hierarchy }
 import ./links { Link }
+import ./look_alikes { Place }
 import ./synonyms { Synonyms }
 import ./walks { Walk, are_synonyms, has_loop, is_loop, leads }
 
@@ -25,76 +27,136 @@ pub spec fn keeps_rejections(links: [Link], decided: Decisions) -> Bool {
   }
 }
 
-// The findings that aren't rejected or implied by approved links, and don't join a rejected pair or
-// close a loop.
+// Whether the link is rejected or implied by approved links, or would join a rejected pair or close
+// a loop if it came after those above it.
+pub spec fn is_left_out(link: Link, above: [Link], decided: Decisions) -> Bool {
+  approved = decided.approved.links
+  is_rejected(link, decided)
+    or leads(approved, link.tag, link.other)
+    or not keeps_rejections(above + [link], decided)
+    or has_loop(approved + above + [link])
+}
+
+// The findings that aren't left out.
 pub spec fn still_open(found: [Finding], decided: Decisions) -> List<Finding> {
   claim every finding in result { not is_rejected(finding.link, decided) }
 
   last = found.last() else return []
   stronger = still_open(found[..found.size - 1], decided)
-  approved = decided.approved.links
-  is_left_out = is_rejected(last.link, decided)
-    or leads(approved, last.link.tag, last.link.other)
-    or not keeps_rejections(stronger.map(finding => finding.link) + [last.link], decided)
-    or has_loop(approved + stronger.map(finding => finding.link) + [last.link])
-  if is_left_out { stronger } else { stronger + [last] }
+  above = stronger.map(finding => finding.link)
+  if is_left_out(last.link, above, decided) { stronger } else { stronger + [last] }
 }
 
-// Returns the findings that are still open, in the same order. Where some would form a loop or
-// join a rejected pair, the last of them is left out, so pass the strongest first.
-pub fn queue(found: [Finding], decided: Decisions, tag_count: Size) -> List<Finding> {
-  // Volunteers can approve the whole queue, and no tag becomes its own ancestor.
-  claim every walk: List<Tag> {
-    not is_loop(decided.approved.links + result.map(finding => finding.link), walk)
-  }
+pub data Queue { findings: List<Finding>, look_alikes: List<Link> }
 
-  claim not has_loop(decided.approved.links + result.map(finding => finding.link))
+pub spec fn Queue.links(self) -> List<Link> {
+  @findings.map(finding => finding.link) + @look_alikes
+}
+
+// Returns the findings that are still open, in the same order, and then the look-alikes. Where some
+// would form a loop or join a rejected pair, the last of them is left out, so pass the strongest
+// first.
+pub fn queue(found: [Finding], alike: [Place], decided: Decisions, tag_count: Size) -> Queue {
+  // Volunteers can approve the whole queue, and no tag becomes its own ancestor.
+  claim every walk: List<Tag> { not is_loop(decided.approved.links + result.links(), walk) }
+  claim not has_loop(decided.approved.links + result.links())
 
   // No rejected pair comes back, in any relation or direction.
-  claim every finding in result {
-    every (a, b) in decided.rejected { not finding.link.joins(a, b) }
+  claim every link in result.links() {
+    every (a, b) in decided.rejected { not link.joins(a, b) }
   }
 
   // Nor does it come back under an approved synonym of either tag.
-  claim every finding in result { not is_rejected(finding.link, decided) }
+  claim every link in result.links() { not is_rejected(link, decided) }
 
   // Volunteers can approve the whole queue, and no rejected pair becomes synonyms.
-  claim keeps_rejections(result.map(finding => finding.link), decided)
+  claim keeps_rejections(result.links(), decided)
 
-  // Nothing else is left out, and nothing is added or changed.
-  claim identical(result, still_open(found, decided))
+  // No other finding is left out, and none is added or changed, whatever look-alikes there are.
+  claim identical(result.findings, still_open(found, decided))
 
-  var merged = Synonyms(decided.approved.links, decided.rejected)
+  claim every link in result.look_alikes { link.relation is :synonym }
+  claim if alike.is_empty() { result.look_alikes.is_empty() }
+
+  var draft = Draft(decided, tag_count), queued = List<Finding>()
+  for at, finding in found {
+    invariant identical(draft.decided, decided)
+    invariant identical(queued, still_open(found[..at], decided))
+    invariant draft.links == queued.map(each => each.link)
+
+    if draft.offer(finding.link) { queued.push(finding) }
+  }
+
+  for place in alike { draft.offer_look_alikes(place) }
+
+  prove every walk: List<Tag> { not is_loop(draft.proposed.links, walk) } by {
+    walks.loop_is_found(draft.proposed.links, Walk { tags: walk })
+  }
+
+  Queue { look_alikes: draft.links[queued.size..], findings: queued }
+}
+
+// The queue so far, and what would follow from approving it.
+type Draft {
+  decided: read Decisions,
+  meanings: List<Size>,         // Approved synonyms have the same one.
+  rejected: Set<(Size, Size)>,  // The rejected pairs of meanings.
+  links: List<Link>,
+  proposed: Hierarchy,
+  merged: Synonyms,
+}
+  claim @proposed.links == @decided.approved.links + @links
+  claim @merged.links == @proposed.links and @merged.rejected == @decided.rejected
+  claim keeps_rejections(@links, @decided)
+  claim every link in @links { not is_rejected(link, @decided) }
+  claim every link: Link {
+    if link.tag < @meanings.size and link.other < @meanings.size {
+      @rejected.has(unordered(@meanings[link.tag], @meanings[link.other]))
+        == is_rejected(link, @decided)
+    }
+  }
+
+fn Draft.new(decided: Decisions, tag_count: Size) -> Draft {
+  claim identical(result.decided, decided) and result.links == []
+
+  merged = Synonyms(decided.approved.links, decided.rejected)
   meanings = merged.labels(tag_count)
   rejected = Set.of(decided.rejected.map(((a, b)) => unordered(meanings[a], meanings[b])))
-  var queued = List<Finding>(), proposed = copy decided.approved
-  for at, finding in found {
-    invariant identical(queued, still_open(found[..at], decided))
-    invariant proposed.links == decided.approved.links + queued.map(each => each.link)
-    invariant merged.links == proposed.links and merged.rejected == decided.rejected
-    invariant keeps_rejections(queued.map(each => each.link), decided)
+  Draft { decided, meanings, rejected, links: [], proposed: decided.approved, merged }
+}
 
-    link = finding.link
-    prove if link.tag < tag_count and link.other < tag_count {
-      rejected.has(unordered(meanings[link.tag], meanings[link.other]))
-        == is_rejected(link, decided)
-    }
+// Adds the link and returns true, unless it's left out.
+fn Draft.offer(edit self, link: Link) -> Bool {
+  claim identical(@decided, old @decided)
+  claim result == not is_left_out(link, old @links, @decided)
+  claim @links == if result { old @links + [link] } else { old @links }
 
-    if rejected.has(unordered(meanings[link.tag], meanings[link.other])) { continue }
-    if decided.approved.leads(link.tag, link.other) { continue }
-    proof one_more_suggestion(queued.map(each => each.link), link, decided)
-    if merged.would_join_rejected(link) { continue }
-    if not proposed.add(link) { continue }
+  if @rejected.has(unordered(@meanings[link.tag], @meanings[link.other])) { return false }
+  if @decided.approved.leads(link.tag, link.other) { return false }
+  proof one_more_suggestion(@links, link, @decided)
+  if @merged.would_join_rejected(link) { return false }
+  if not @proposed.add(link) { return false }
 
-    merged.add(link)
-    queued.push(finding)
+  @merged.add(link)
+  @links.push(link)
+  true
+}
+
+// Offers each rarer look-alike as a synonym of this tag, unless the two are joined already.
+fn Draft.offer_look_alikes(edit self, place: Place) {
+  claim identical(@decided, old @decided) and (old @links).is_prefix_of(@links)
+  claim every link in @links[(old @links).size..] { link.relation is :synonym }
+
+  // A commoner tag has been offered all of these. If it's joined to this one, each of them is too,
+  // or can't be. So a large group takes one pass, and not one for each of its tags.
+  other = place.tag()
+  for commoner in place.commoner() {
+    if @merged.are_joined(commoner, other) { return }
   }
 
-  prove every walk: List<Tag> { not is_loop(proposed.links, walk) } by {
-    walks.loop_is_found(proposed.links, Walk { tags: walk })
+  for tag in place.rarer() {
+    if not @merged.are_joined(tag, other) { _ = @offer(Link { tag, relation: :synonym, other }) }
   }
-
-  queued
 }
 
 fn unordered(a: Size, b: Size) -> (Size, Size) { (min(a, b), max(a, b)) }

@@ -9,12 +9,21 @@ fn parse(text: Str) -> List<Link> {
   })
 }
 
-fn queued(found: Str, approved: Str = "", rejected: Str = "") -> List<Link> {
+// Each word is a group of look-alikes, with the commonest first.
+fn places(groups: Str) -> List<Place> {
+  groups.words().list().flat_map(word => {
+    group = Frozen.of(word.bytes.map(tag => Size(tag)))
+    List.filled_by(word.size, at => Place { group, at })
+  })
+}
+
+fn queued(found: Str, approved: Str = "", rejected: Str = "", alike: Str = "") -> List<Link> {
   var decided = Decisions { rejected: parse(rejected).map(link => (link.tag, link.other)) }
   for link in parse(approved) { expect decided.approved.add(link) }
   overlap = Overlap { both: 3, only_first: 0, only_second: 0 }
   findings = parse(found).map(link => Finding { link, overlap, log_chance: -9.0 })
-  queue(findings, decided, 128).map(finding => finding.link)
+  open = queue(findings, places(alike), decided, 128)
+  open.findings.map(finding => finding.link) + open.look_alikes
 }
 
 test "the weakest link of a loop is left out" {
@@ -68,4 +77,47 @@ test "parent links may lead from one tag of a rejected pair to the other" {
 test "a synonym that's left out doesn't block another" {
   expect queued("a<x x<c a=c b=c", rejected: "a=b") == parse("a<x x<c b=c")
   expect queued("a=c b=c b<x x<c", rejected: "a=b") == parse("a=c b<x x<c")
+}
+
+test "look-alikes follow the findings, and aren't joined twice" {
+  expect queued("x<y", alike: "abc cab") == parse("x<y b=a c=a")
+  expect queued("b=x x=a", approved: "c=y y=a", alike: "abcd") == parse("b=x x=a d=a")
+}
+
+test "a finding is still asked about if those above it join its tags" {
+  expect queued("a=b b=c a=c", alike: "abc") == parse("a=b b=c a=c")
+}
+
+test "a look-alike is left out if it would close a loop or join a rejected pair" {
+  expect queued("b<a", alike: "abc") == parse("b<a c=a")
+  expect queued("", approved: "a<x x<b", alike: "abc") == parse("c=a")
+  expect queued("b=x", rejected: "x=c", alike: "abc") == parse("b=x b=a")
+  expect queued("", rejected: "a=b a=c", alike: "abcd") == parse("d=a c=b")
+}
+
+type Letter = u8 where 'a' <= it <= 'f'
+
+test "passing over a look-alike's pairs changes nothing" (
+  given: List<(Letter, Letter, Letter)>,
+  groups: List<Set<Letter>>,
+) {
+  var decided = Decisions {}
+  for (kind, tag, other) in given.first_items(each(2, 4, 8)) {
+    match kind {
+      'a' | 'b' => _ = decided.approved.add(Link { tag, relation: :narrower, other })
+      'c' => _ = decided.approved.add(Link { tag, relation: :synonym, other })
+      else => decided.rejected.push((tag, other))
+    }
+  }
+
+  alike = places(groups.map(group => group.map(tag => "{Char(tag)}").join("")).join(" "))
+  var plain = Draft(decided, 128)
+  for place in alike {
+    for tag in place.rarer() {
+      if plain.merged.are_joined(tag, place.tag()) { continue }
+      _ = plain.offer(Link { tag, relation: :synonym, other: place.tag() })
+    }
+  }
+
+  expect queue([], alike, decided, 128).look_alikes == plain.links
 }

@@ -62,6 +62,13 @@ pub fn Synonyms.labels(self, tag_count: Size) -> List<Size> {
   @groups.labels(tag_count)
 }
 
+pub fn Synonyms.are_joined(edit self, a: Tag, b: Tag) -> Bool {
+  claim @links == old @links and @rejected == old @rejected
+  claim result == are_synonyms(@links, a, b)
+
+  @groups.find(a) == @groups.find(b)
+}
+
 // Whether adding the link would make a rejected pair synonyms that weren't already.
 pub spec fn joins_rejected(links: [Link], link: Link, rejected: [(Tag, Tag)]) -> Bool {
   opaque
