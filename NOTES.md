@@ -29,6 +29,7 @@ None.
 - Counted suggestions with equal chances go by when their tags were first used, in any wording. A counted synonym names the tag with fewer authors first, or if they have as many, the one that was used first.
 - Look-alikes are compared without case and the rest that matching ignores. Only the listed marks split words, so "C++" isn't like "C". Runs of digits end at a mark too, so "1,000" isn't like "1000".
 - A look-alike's story with only the rarer wording may have an approved synonym of the commoner.
+- Every cell below a printed sheet's headings is in double quotes.
 - The sheet's `tag_includes` and `other_includes` aren't read back, so like its lists of stories, they only get an apostrophe if a spreadsheet could run them or take them for a number.
 - Columns can be in any order and case, and extra ones are ignored. Only the extra ones may share a name.
 - A corrected chance that's exactly at the limit is accepted. To allow for rounding, so is one that's above it by up to a millionth of the limit.

@@ -2,8 +2,10 @@
 import ./decisions { Decisions, Row, rejections }
 import ./evidence { Catalog }
 import ./findings { Finding }
+import ./links { Link }
+import ./look_alikes { LookAlikes }
 import ./names { Names, is_spelling_of }
-import ./report { Entry }
+import ./report { Counted, Entry, Grounds, WordedAlike }
 import ./review
 import ./walks { has_loop }
 import ./wordings { Wordings }
@@ -19,29 +21,38 @@ fn reworded(found: [Finding], wordings: Wordings) -> List<Finding> {
   found.map(finding => Finding { ..finding, link: wordings.as_shown(finding.link) })
 }
 
-// Returns an entry for each open finding, with up to `limit` stories of each kind. The findings and
-// the catalog are those of the merged stories.
+// Returns an entry for each open finding and then each open look-alike, with up to `limit` stories
+// of each kind. The findings go with the `merged` stories, and the look-alikes with the `typed`.
 pub fn build(
   found: [Finding],
+  alike: LookAlikes,
   decided: Decisions,
   tags: Names,
-  catalog: Catalog,
-  limit: Int,
   wordings: Wordings,
+  merged: Catalog,
+  typed: Catalog,
+  limit: Int,
 ) -> List<Entry> {
-  claim identical(
-    result.map(entry => entry.finding),
-    review.still_open(reworded(found, wordings), decided),
-  )
-  claim not has_loop(decided.approved.links + result.map(entry => entry.finding.link))
-  claim review.keeps_rejections(result.map(entry => entry.finding.link), decided)
+  claim not has_loop(decided.approved.links + result.map(entry => entry.link))
+  claim review.keeps_rejections(result.map(entry => entry.link), decided)
+
+  // The open findings come first, and look-alikes make no difference to them.
+  spec open = review.still_open(reworded(found, wordings), decided)
+  claim result.size >= open.size and every at, finding in open { shows(result[at], finding) }
+  claim every entry in result[open.size..] { entry.grounds is :worded_alike(_) }
+  claim if alike.places.is_empty() { result.size == open.size }
 
   // The names and stories are those of the link that was checked.
   claim every entry in result {
-    link = entry.finding.link
+    link = entry.link
     tags.spellings.get(link.tag) == entry.tag
       and tags.spellings.get(link.other) == entry.other
-      and entry.evidence.is_for(wordings.as_counted(link), catalog.stories, limit)
+      and match entry.grounds {
+        :counted(counted) =>
+          counted.evidence.is_for(wordings.as_counted(link), merged.stories, limit)
+        :worded_alike(worded) => alike.rarer.has(link.tag)
+          and worded.only_tag == evidence.only_with(typed.stories, link.tag, link.other, limit)
+      }
   }
 
   // No entry has the names on a rejected row.
@@ -54,13 +65,35 @@ pub fn build(
   }
 
   spellings = tags.spellings
-  review.queue(reworded(found, wordings), [], decided, spellings.size).findings
-    .map(finding => Entry {
-      tag: spellings[finding.link.tag],
-      other: spellings[finding.link.other],
-      finding,
-      evidence: catalog.evidence(wordings.as_counted(finding.link), limit),
-      tag_includes: wordings.others(finding.link.tag, limit).map(tag => spellings[tag][..]),
-      other_includes: wordings.others(finding.link.other, limit).map(tag => spellings[tag][..]),
-    })
+  queue = review.queue(reworded(found, wordings), alike.places, decided, spellings.size)
+  counted = queue.findings.map(finding => {
+    link = finding.link
+    named(link, spellings, :counted(Counted {
+      overlap: finding.overlap,
+      log_chance: finding.log_chance,
+      evidence: merged.evidence(wordings.as_counted(link), limit),
+      tag_includes: wordings.others(link.tag, limit).map(tag => spellings[tag][..]),
+      other_includes: wordings.others(link.other, limit).map(tag => spellings[tag][..]),
+    }))
+  })
+
+  counted + queue.look_alikes.map(link => {
+    if not alike.rarer.has(link.tag) { panic("a look-alike's stories were kept") }
+    named(link, spellings, :worded_alike(WordedAlike {
+      tag_authors: wordings.usage.authors[link.tag],
+      other_authors: wordings.usage.authors[link.other],
+      only_tag: typed.counterexamples(link.tag, link.other, limit),
+    }))
+  })
+}
+
+fn named(link: Link, spellings: [Text], take grounds: Grounds) -> Entry {
+  Entry { tag: spellings[link.tag], other: spellings[link.other], link, grounds }
+}
+
+spec fn shows(entry: Entry, finding: Finding) -> Bool {
+  entry.link == finding.link
+    and entry.grounds is :counted(counted)
+    and counted.overlap == finding.overlap
+    and identical(counted.log_chance, finding.log_chance)
 }

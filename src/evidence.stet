@@ -25,15 +25,19 @@ spec fn sample(stories: [Story], limit: Int) -> List<Story> {
   if is_shown or before.size >= limit { before } else { before + [last] }
 }
 
+// The stories to show that have the tag and lack the other.
+pub spec fn only_with(stories: [Story], tag: Tag, other: Tag, limit: Int) -> List<Story> {
+  with_tag = stories.filter(story => story.tags.has(tag))
+  sample(with_tag.filter(story => not story.tags.has(other)), limit)
+}
+
 // Whether these are the stories to show for the link.
 pub spec fn Evidence.is_for(self, link: Link, stories: [Story], limit: Int) -> Bool {
   with_tag = stories.filter(story => story.tags.has(link.tag))
-  with_other = stories.filter(story => story.tags.has(link.other))
   @supporting == sample(with_tag.filter(story => story.tags.has(link.other)), limit)
-    and @only_tag == sample(with_tag.filter(story => not story.tags.has(link.other)), limit)
+    and @only_tag == only_with(stories, link.tag, link.other, limit)
     and match link.relation {
-      :synonym =>
-        @only_other == sample(with_other.filter(story => not story.tags.has(link.tag)), limit)
+      :synonym => @only_other == only_with(stories, link.other, link.tag, limit)
       :narrower => @only_other.is_empty()
     }
 }
@@ -85,12 +89,19 @@ pub fn Catalog.evidence(self, link: Link, limit: Int) -> Evidence {
 
   Evidence {
     supporting: @examples(link.tag, limit, story => story.tags.has(link.other)),
-    only_tag: @examples(link.tag, limit, story => not story.tags.has(link.other)),
+    only_tag: @counterexamples(link.tag, link.other, limit),
     only_other: match link.relation {
-      :synonym => @examples(link.other, limit, story => not story.tags.has(link.tag))
+      :synonym => @counterexamples(link.other, link.tag, limit)
       :narrower => []
     },
   }
+}
+
+pub fn Catalog.counterexamples(self, tag: Tag, other: Tag, limit: Int) -> List<read Story> {
+  claim result == only_with(@stories, tag, other, limit)
+  claim every story in result { story.tags.has(tag) and not story.tags.has(other) }
+
+  @examples(tag, limit, story => not story.tags.has(other))
 }
 
 // Returns the first stories that have the tag and are wanted, each by a different author.

@@ -1,6 +1,6 @@
 // Finds the tags that are worded alike. Here each wording stands alone.
 import unicode
-import ./archive { Tag }
+import ./archive { Archive, Story, Tag }
 import ./names { Names }
 import ./usage { Usage }
 
@@ -12,15 +12,36 @@ pub fn Place.tag(self) -> Tag { @group[@at] }
 pub fn Place.commoner(self) -> [Tag] { @group[..@at] }
 pub fn Place.rarer(self) -> [Tag] { @group[@at + 1..] }
 
-// Returns the places of the tags that have enough authors and a rarer look-alike: those by spacing,
-// and then those by order, with the commonest first in each. A pair may be there both ways.
-pub fn find(tags: Names, usage: Usage, min_authors: Int) -> List<Place> {
-  places(tags, usage, min_authors, words => words.join(""))
-    + places(tags, usage, min_authors, words => words.sorted().join(" "))
+pub data LookAlikes {
+  places: List<Place> = [],   // Those by spacing, then those by order. A pair may be in both.
+  rarer: Set<Tag> = Set(),    // Each tag that's the rarer of some pair.
+  stories: List<Story> = [],  // Those tags' stories, copied before their wordings are merged.
 }
 
+// Whether it has just the same stories as these, for each rarer tag.
+pub spec fn LookAlikes.are_from(self, typed: [Story]) -> Bool {
+  every tag in @rarer {
+    @stories.filter(story => story.tags.has(tag)) == typed.filter(story => story.tags.has(tag))
+  }
+}
+
+pub fn find(archive: Archive, usage: Usage, min_authors: Int) -> LookAlikes {
+  claim result.are_from(archive.stories)
+
+  places = places_by(archive.tags, usage, min_authors, words => words.join(""))
+    + places_by(archive.tags, usage, min_authors, words => words.sorted().join(" "))
+  var rarer = Set<Tag>()
+  for place in places {
+    if place.at == 0 { rarer.extend(place.rarer()) }
+  }
+
+  stories = archive.stories.filter(story => story.tags.any(tag => rarer.has(tag)))
+  LookAlikes { places, rarer, stories }
+}
+
+// Returns the places of the tags that have enough authors and a rarer look-alike, commonest first.
 // Tags are alike if `pattern_of` makes the same of their words, and they have the same digits.
-fn places(
+fn places_by(
   tags: Names,
   usage: Usage,
   min_authors: Int,

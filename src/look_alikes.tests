@@ -4,7 +4,7 @@ import ./samples { Batch, batch, stories_csv }
 fn pairs(batches: [Batch], min_authors: Int = 3) -> List<Text> {
   read = archive.read(stories_csv(batches), "|")
   spellings = read.tags.spellings
-  find(read.tags, Usage(read.stories, spellings.size), min_authors).flat_map(place => {
+  find(read, Usage(read.stories, spellings.size), min_authors).places.flat_map(place => {
     place.rarer().map(tag => "{spellings[tag]} = {spellings[place.tag()]}")
   })
 }

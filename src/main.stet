@@ -9,6 +9,7 @@ import ./decisions { Decisions, Row, UnknownTag }
 import ./entries
 import ./evidence { Catalog }
 import ./findings { Thresholds }
+import ./look_alikes { LookAlikes }
 import ./report
 import ./sheet { BadInput }
 import ./usage { Usage }
@@ -22,6 +23,7 @@ data Options {
   stories: cli.FileOrDash,  // CSV with the columns story, fandom, author and tags
   decisions: List<cli.File>,  // CSV with the columns decision, tag, relation and other
   csv: Bool,  // print a sheet that can be filled in and passed to --decisions
+  wordings: Bool,  // also suggest tags that are spelled alike as synonyms
   min_authors: findings.AuthorCount = 3,  // how many different authors must use a pair
   min_overlap: findings.Percent = 80,  // how often a tag must come with its parent or synonym
   false_discovery_rate: findings.Rate = 0.05,  // the highest corrected chance to accept
@@ -96,7 +98,7 @@ fn build_report(options: Options) -> Text {
   }
 
   // Its names and examples come from the stories that were read, with approved synonyms as one tag.
-  claim before entries.build(tags: tags, catalog: examples, wordings: wordings) {
+  claim before entries.build(tags: tags, merged: examples, wordings: wordings) {
     any read_stories returned given {
       wordings.are_merged(given.stories, examples.stories)
         and given.tags.spellings.is_prefix_of(tags.spellings)
@@ -126,7 +128,7 @@ fn build_report(options: Options) -> Text {
   }
 
   // Every suggestion counts each of those stories' authors once.
-  claim before entries.build(found: checked, catalog: examples) {
+  claim before entries.build(found: checked, merged: examples) {
     every finding in checked { finding.counts_authors_once(examples.stories) }
   }
 
@@ -146,6 +148,12 @@ fn build_report(options: Options) -> Text {
 
   tag_count = supplied.tags.spellings.size
   wordings = Wordings(decided.approved.links, Usage(supplied.stories, tag_count))
+  alike = if options.wordings {
+    look_alikes.find(supplied, wordings.usage, options.min_authors)
+  } else {
+    LookAlikes {}
+  }
+
   wordings.merge(edit supplied.stories)
   found = findings.find(supplied, Thresholds {
     min_authors: options.min_authors,
@@ -153,8 +161,10 @@ fn build_report(options: Options) -> Text {
     false_discovery_rate: options.false_discovery_rate,
   })
 
-  catalog = Catalog(supplied.stories, tag_count)
-  queue = entries.build(found, decided, supplied.tags, catalog, options.examples, wordings)
+  merged = Catalog(supplied.stories, tag_count)
+  typed = Catalog(alike.stories, tag_count)
+  queue =
+    entries.build(found, alike, decided, supplied.tags, wordings, merged, typed, options.examples)
   if options.csv { report.as_csv(queue) } else { report.as_text(queue) }
 }
 
