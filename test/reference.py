@@ -3,14 +3,15 @@
 import csv
 import os
 import random
+import re
 import subprocess
 from collections import Counter, namedtuple
 from fractions import Fraction
 from itertools import combinations
 from math import comb
 
-TAGS = "abcdefgh"
-ALL_TAGS = TAGS + "xy"  # Only decisions name the last two.
+TAGS = sorted(["a b", "a-b", "ab", "b a", "b a!", "a/b", "b / a", "c"])
+ALL_TAGS = TAGS + ["ba", "x"]  # Only decisions name the last two.
 DEFAULTS = {"min-authors": 3, "min-overlap": 80, "false-discovery-rate": "0.05", "examples": 3}
 
 # `starts` has those of the pair's tags that lead to the other: both, for synonyms.
@@ -109,6 +110,21 @@ def wordings_of(stories, approved):
     return {tag: [other for other in ranked if (tag, other) in same] for tag in ranked}
 
 
+def find_look_alikes(stories, least):
+    """Returns a finding with no chance for each pair that's worded alike, rarer tag first."""
+    authors, kinds = commonest_first(stories), {"spacing": [], "order": []}
+    for commoner, rarer in combinations(authors, 2):
+        first, second = (re.findall(r"[/&]|[^-_.,:;!?'\"()’–— /&]+", t) for t in (commoner, rarer))
+        link = Link((rarer, commoner), {rarer, commoner})
+        if authors[commoner] < least:
+            continue
+        if "".join(first) == "".join(second):
+            kinds["spacing"].append(Finding(link, authors, None, None, None))
+        elif Counter(first) == Counter(second):
+            kinds["order"].append(Finding(link, authors, None, None, None))
+    return kinds["spacing"] + kinds["order"]
+
+
 def expected_queue(found, approved, rejected):
     implied, same = paths(approved), synonyms(approved)
     queue = []
@@ -116,18 +132,21 @@ def expected_queue(found, approved, rejected):
         pair, starts = finding.link
         directions = [pair, pair[::-1]]
         if_approved = approved + [earlier.link for earlier in queue] + [finding.link]
-        if any(direction in rejected for direction in directions):
-            seen["rejected"] += 1
+        kind = "look-alike" if finding.chance is None else "counted"
+        if kind == "look-alike" and pair in synonyms(if_approved[:-1]) - same:
+            seen[kind, "joined by those above"] += 1
+        elif any(direction in rejected for direction in directions):
+            seen[kind, "rejected"] += 1
         elif any({(a, c), (b, d)} <= same for a, b in directions for c, d in rejected):
-            seen["rejected as a synonym"] += 1
+            seen[kind, "rejected as a synonym"] += 1
         elif all((a, b) in implied for a, b in directions if a in starts):
-            seen["implied"] += 1
+            seen[kind, "implied"] += 1
         elif has_loop(approved + [finding.link]):
-            seen["loop with approvals"] += 1
+            seen[kind, "loop with approvals"] += 1
         elif has_loop(if_approved):
-            seen["loop with suggestions"] += 1
+            seen[kind, "loop with suggestions"] += 1
         elif (synonyms(if_approved) - same) & set(rejected):
-            seen["would join a rejected pair"] += 1
+            seen[kind, "would join a rejected pair"] += 1
         else:
             queue.append(finding)
     return queue
@@ -168,6 +187,19 @@ def check_row(row, finding, stories, wordings, limit):
     seen[row["relation"]] += 1
 
 
+def check_look_alike(row, finding, stories, limit):
+    tag, other = finding.link.pair
+    assert row == dict.fromkeys(row, "") | {
+        "tag": tag,
+        "relation": "synonym",
+        "other": other,
+        "tag_uses": str(finding.uses[tag]),
+        "other_uses": str(finding.uses[other]),
+        "only_tag": examples(stories, limit, {tag}, other),
+    }, (row, finding)
+    seen["look-alike"] += 1
+
+
 def as_text(rows):
     paragraphs = []
     for number, row in enumerate(rows, 1):
@@ -184,6 +216,11 @@ def as_text(rows):
         if row["relation"] == "synonym":
             phrase = "a synonym of"
             lines.append('counterexamples with only "{other}": {only_other}')
+        if not row["corrected_chance"]:
+            lines[1:] = [
+                "worded alike; authors of each: {tag_uses} and {other_uses}",
+                'stories with only "{tag}": {only_tag}',
+            ]
         for side in ("tag", "other"):
             if included := row[f"{side}_includes"]:
                 quoted = "; ".join(f'"{wording}"' for wording in included.split("; "))
@@ -221,7 +258,7 @@ class Review:
 
 
 def check_run(rng, stories, chosen_options, review):
-    """Runs the program for a sheet and for text, and returns the sheet's rows."""
+    """Runs the program for sheets and for text, and returns the rows that --wordings gives."""
     separator = rng.choice([",", "|", " // "])
     lines = [
         f'{at},{fandom},{author},"{separator.join(sorted(tags))}"\n'
@@ -253,12 +290,22 @@ def check_run(rng, stories, chosen_options, review):
     options = DEFAULTS | chosen_options
     wordings = wordings_of(stories, review.approved)
     merged = [(fandom, author, {wordings[t][0] for t in tags}) for fandom, author, tags in stories]
-    expected = expected_queue(find(merged, options, pairs), review.approved, review.rejected)
-    assert pairs == [finding.link.pair for finding in expected], (pairs, expected)
-    for row, finding in zip(rows, expected):
+    found = find(merged, options, pairs) + find_look_alikes(stories, options["min-authors"])
+    expected = expected_queue(found, review.approved, review.rejected)
+    counted = [finding for finding in expected if finding.chance is not None]
+    assert pairs == [finding.link.pair for finding in counted], (pairs, counted)
+    for row, finding in zip(rows, counted):
         check_row(row, finding, merged, wordings, options["examples"])
         seen["has other wordings"] += any(wordings[tag][1:] for tag in finding.link.pair)
     assert run() == (0, as_text(rows), warnings)
+
+    code, longer, errors = run("--csv", "--wordings")
+    assert (code, errors) == (0, warnings) and longer.startswith(printed), (errors, longer)
+    rows = list(csv.DictReader(longer.splitlines()))
+    assert len(rows) == len(expected), (rows, expected)
+    for row, finding in list(zip(rows, expected))[len(counted):]:
+        check_look_alike(row, finding, stories, options["examples"])
+    assert run("--wordings") == (0, as_text(rows), warnings)
     return rows
 
 
@@ -294,4 +341,4 @@ for seed in range(200):
             for row in queue
         ])
 
-assert len(seen) == 11 and min(seen.values()) >= 10, seen
+assert len(seen) == 19 and min(seen.values()) >= 10, seen
