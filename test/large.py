@@ -4,7 +4,7 @@ import csv
 import os
 import random
 import subprocess
-from itertools import accumulate
+from itertools import accumulate, product
 
 rng = random.Random(1)
 popularity = list(accumulate(1 / rank for rank in range(1, 5001)))
@@ -32,8 +32,18 @@ with open("stories.csv", "w", newline="") as file:
             tags += [f"habit {author}", f"quirk {author}"]
         writer.writerow([story, fandom, author, ", ".join(tags)])
 
-printed = subprocess.check_output([os.environ["PROGRAM"], "stories.csv", "--csv"])
-rows = list(csv.DictReader(printed.decode("utf-8-sig").splitlines()))
+    # These 3,000 ways to punctuate one tag make millions of pairs of look-alikes.
+    ways = ["slow burn" + "".join(marks) for marks in product("-_.:;!?(", repeat=4)][:3000]
+    writer.writerows([100_000 + n, "new", n, ways[n % 3000]] for n in range(9000))
+
+
+def run(*arguments):
+    ran = subprocess.run([os.environ["PROGRAM"], "--csv", *arguments], capture_output=True)
+    assert ran.returncode == 0, ran.stderr
+    return list(csv.DictReader(ran.stdout.decode("utf-8-sig").splitlines()))
+
+
+rows = run("stories.csv")
 
 
 def pairs(relation):
@@ -45,3 +55,19 @@ def pairs(relation):
 
 assert sorted(pairs("narrower")) == sorted(parents.items()), pairs("narrower")
 assert sorted(map(sorted, pairs("synonym"))) == sorted(map(sorted, synonyms.items())), pairs("synonym")
+
+# Now a fifth of the stories use other wordings, which are all approved.
+with open("stories.csv") as given, open("reworded.csv", "w") as file:
+    file.write(next(given))
+    file.writelines(line.replace("tag", "term") if rng.random() < 0.2 else line for line in given)
+with open("approved.csv", "w") as file:
+    file.write("decision,tag,relation,other\n")
+    file.writelines(f"approved,tag {n},synonym,term {n}\n" for n in range(5000))
+
+longer = run("reworded.csv", "--decisions", "approved.csv", "--wordings")
+assert any(row["tag_includes"] for row in longer)
+assert [row | {"tag_includes": "", "other_includes": ""} for row in longer[: len(rows)]] == rows
+
+# The sheet may mark a sign after a semicolon with an apostrophe.
+alike = [(row["tag"].replace("'", ""), row["other"]) for row in longer[len(rows) :]]
+assert alike == [(way, ways[0]) for way in ways[1:]], alike[:10]
