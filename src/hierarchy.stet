@@ -8,12 +8,14 @@ type Steps = Map<Tag, List<Tag>>
 
 pub type Hierarchy {
   steps: Steps = Map(),
+  linked: Set<Tag> = Set(),
   pub readonly links: List<Link> = [],
   levels: ProofOnly<Levels> = proof_only(Levels { raises: [] }),
 }
   claim not has_loop(@links)
   claim never_descends(@steps, @levels)
   claim every link in @links { fits(@levels, link) }
+  claim every link in @links { @linked.has(link.tag) and @linked.has(link.other) }
   // The steps only follow links, and lead wherever the links do.
   claim are_along(@steps, @links)
   claim every tags: Set<Tag> {
@@ -39,6 +41,19 @@ pub fn Hierarchy.leads(self, from: Tag, to: Tag) -> Bool {
 pub fn Hierarchy.add(edit self, link: Link) -> Bool {
   claim @links == if result { old @links + [link] } else { old @links }
   claim result == not has_loop(old @links + [link])
+
+  // A synonym can't close a loop through a tag that has no other link. That saves going through all
+  // of the other tag's synonyms, which may be thousands.
+  _ = @linked.add(link.other)
+  is_new = @linked.add(link.tag)
+  if is_new and link.relation is :synonym {
+    add_step(edit @steps, link.tag, link.other)
+    add_step(edit @steps, link.other, link.tag)
+    @levels = proof_only(moving_beside(@levels, link.tag, link.other))
+    @links.push(link)
+    proof has_no_loop(@links, @levels)
+    return true
+  }
 
   from_tag = @reach(link.tag)
   from_other = @reach(link.other)
@@ -179,6 +194,10 @@ spec fn making_room(
       raised(levels, from_tag, -gap)
     }
   }
+}
+
+spec fn moving_beside(levels: Levels, tag: Tag, other: Tag) -> Levels {
+  raised(levels, Set.of([tag]), level(levels, other) - level(levels, tag))
 }
 
 spec fn fits(levels: Levels, link: Link) -> Bool {

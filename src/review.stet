@@ -154,8 +154,11 @@ fn Draft.offer_look_alikes(edit self, place: Place) {
     if @merged.are_joined(commoner, other) { return }
   }
 
+  // Likewise, if one tag can't be joined to this one, then nor can its synonyms.
+  var tried = Set<Tag>()
   for tag in place.rarer() {
-    if not @merged.are_joined(tag, other) { _ = @offer(Link { tag, relation: :synonym, other }) }
+    if @merged.are_joined(tag, other) or not tried.add(@merged.group_of(tag)) { continue }
+    _ = @offer(Link { tag, relation: :synonym, other })
   }
 }
 

@@ -62,6 +62,13 @@ pub fn Synonyms.labels(self, tag_count: Size) -> List<Size> {
   @groups.labels(tag_count)
 }
 
+// Returns the smallest of the tag and its synonyms.
+pub fn Synonyms.group_of(edit self, tag: Tag) -> Tag {
+  claim @links == old @links and @rejected == old @rejected
+
+  @groups.find(tag)
+}
+
 pub fn Synonyms.are_joined(edit self, a: Tag, b: Tag) -> Bool {
   claim @links == old @links and @rejected == old @rejected
   claim result == are_synonyms(@links, a, b)

@@ -10,12 +10,19 @@ import ./usage { Usage }
 pub type Wordings {
   pub readonly usage: Usage,
   numbers: List<Tag>,              // What each wording is counted under.
-  by_number: Map<Tag, List<Tag>>,  // The wordings that are in the stories, commonest first.
+  by_number: Map<Tag, List<Tag>>,  // Those in the stories, commonest first, if a tag has synonyms.
 }
 
 pub fn Wordings.new(approved: [Link], take usage: Usage) -> Wordings {
   numbers = Synonyms(approved, []).labels(usage.authors.size)
-  by_number = usage.commonest_first.group_by(wording => numbers[wording])
+  var shared = Set<Tag>()
+  for wording, number in numbers {
+    if number != wording { shared.add(number) }
+  }
+
+  by_number = usage.commonest_first
+    .filter(wording => shared.has(numbers[wording]))
+    .group_by(wording => numbers[wording])
   Wordings { usage, numbers, by_number }
 }
 
@@ -45,10 +52,15 @@ pub fn Wordings.as_counted(self, link: Link) -> Link {
 
 // Returns the link between the same tags, under their commonest wordings.
 pub fn Wordings.as_shown(self, link: Link) -> Link {
-  Link { ..link, tag: @all_of(link.tag)[0], other: @all_of(link.other)[0] }
+  Link { ..link, tag: @commonest(link.tag), other: @commonest(link.other) }
+}
+
+fn Wordings.commonest(self, tag: Tag) -> Tag {
+  if @by_number.get(@numbers[tag]) is some(all) { all[0] } else { tag }
 }
 
 // Returns up to `limit` of the tag's wordings besides the one that it's shown under.
-pub fn Wordings.others(self, tag: Tag, limit: Int) -> [Tag] { @all_of(tag)[1..].first_items(limit) }
-
-fn Wordings.all_of(self, tag: Tag) -> [Tag] { @by_number[@numbers[tag]] }
+pub fn Wordings.others(self, tag: Tag, limit: Int) -> [Tag] {
+  all = @by_number.get(@numbers[tag]) else return []
+  all[1..].first_items(limit)
+}
