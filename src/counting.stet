@@ -105,6 +105,11 @@ pub proof fn support_is_mutual(stories: [Story], a: Tag, b: Tag) {
     == authors(stories).count(author => author.supports(stories, b, a))
 }
 
+pub proof fn has_a_story(stories: [Story], a: Tag, b: Tag) {
+  require authors(stories).count(author => author.supports(stories, a, b)) > 0
+  claim any story in stories { story.tags.has(a) and story.tags.has(b) }
+}
+
 // If only one author uses two tags together, however often and in however many fandoms, that counts
 // once at most.
 pub proof fn a_habit_counts_once(stories: [Story], prolific: Author, a: Tag, b: Tag) {

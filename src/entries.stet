@@ -42,6 +42,11 @@ pub fn build(
   claim every entry in result[open.size..] { entry.grounds is :worded_alike(_) }
   claim if alike.places.is_empty() { result.size == open.size }
 
+  // Each counted suggestion is shown under its tags' commonest wordings.
+  claim every entry in result[..open.size] {
+    wordings.is_commonest(entry.link.tag) and wordings.is_commonest(entry.link.other)
+  }
+
   // The names and stories are those of the link that was checked.
   claim every entry in result {
     link = entry.link
@@ -51,6 +56,8 @@ pub fn build(
         :counted(counted) =>
           counted.evidence.is_for(wordings.as_counted(link), merged.stories, limit)
         :worded_alike(worded) => alike.rarer.has(link.tag)
+          and wordings.usage.authors.get(link.tag) == worded.tag_authors
+          and wordings.usage.authors.get(link.other) == worded.other_authors
           and worded.only_tag == evidence.only_with(typed.stories, link.tag, link.other, limit)
       }
   }

@@ -49,7 +49,9 @@ pub fn Hierarchy.add(edit self, link: Link) -> Bool {
   if is_new and link.relation is :synonym {
     add_step(edit @steps, link.tag, link.other)
     add_step(edit @steps, link.other, link.tag)
-    @levels = proof_only(moving_beside(@levels, link.tag, link.other))
+    alone = Set.of([link.tag])
+    spec gap = level(@levels, link.other) - level(@levels, link.tag)
+    @levels = proof_only(raised(@levels, alone, gap))
     @links.push(link)
     proof has_no_loop(@links, @levels)
     return true
@@ -194,10 +196,6 @@ spec fn making_room(
       raised(levels, from_tag, -gap)
     }
   }
-}
-
-spec fn moving_beside(levels: Levels, tag: Tag, other: Tag) -> Levels {
-  raised(levels, Set.of([tag]), level(levels, other) - level(levels, tag))
 }
 
 spec fn fits(levels: Levels, link: Link) -> Bool {

@@ -119,3 +119,11 @@ pub proof fn counts_agree<T: Exact, K: Equal + Exact>(
   filter_stays_distinct(keys, each => each, counts)
   pair_off(items.filter(item => counts(key(item))), key, keys.filter(counts))
 }
+
+// A filter makes no difference before a stricter one.
+pub proof fn filter_within<T: Exact>(items: [T], loose: fn(T) -> Bool, strict: fn(T) -> Bool) {
+  require every item in items { loose(item) or not strict(item) }
+  claim identical(items.filter(loose).filter(strict), items.filter(strict))
+
+  if items.size > 0 { filter_within(items[..items.size - 1], loose, strict) }
+}

@@ -1,8 +1,9 @@
 // Finds the tags that are worded alike. Here each wording stands alone.
 import unicode
 import ./archive { Archive, Story, Tag }
+import ./lists
 import ./names { Names }
-import ./usage { Usage }
+import ./usage { Usage, rank }
 
 // A tag's place in a group of look-alikes, which has the commonest first. It stands for the pairs
 // of that tag with each rarer one, since a large group has too many to list.
@@ -36,6 +37,17 @@ pub fn find(archive: Archive, usage: Usage, min_authors: Int) -> LookAlikes {
   }
 
   stories = archive.stories.filter(story => story.tags.any(tag => rarer.has(tag)))
+  prove every tag in rarer {
+    stories.filter(story => story.tags.has(tag))
+      == archive.stories.filter(story => story.tags.has(tag))
+  } by {
+    lists.filter_within(
+      archive.stories,
+      story => story.tags.any(each => rarer.has(each)),
+      story => story.tags.has(tag),
+    )
+  }
+
   LookAlikes { places, rarer, stories }
 }
 
@@ -69,7 +81,7 @@ fn places_by(
     }
   }
 
-  found.sort_by(place => usage.rank(place.tag()))
+  found.sort_by(place => rank(usage.authors, place.tag()))
   found
 }
 

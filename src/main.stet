@@ -5,6 +5,7 @@ import cli
 import io
 import system
 import ./archive { Archive }
+import ./counting
 import ./decisions { Decisions, Row, UnknownTag }
 import ./entries
 import ./evidence { Catalog }
@@ -13,7 +14,7 @@ import ./look_alikes { LookAlikes }
 import ./report
 import ./sheet { BadInput }
 import ./usage { Usage }
-import ./wordings { Wordings }
+import ./wordings { Wordings, is_counted_as_itself }
 
 type ExampleCount = Int where it >= 1
 type Separator = Text where not it.is_empty(), "can't be empty"
@@ -105,6 +106,19 @@ fn build_report(options: Options) -> Text {
     }
   }
 
+  // Those synonyms are the ones on the sheets, and their authors are counted as they were typed.
+  claim before entries.build(decided: decided, wordings: wordings) {
+    wordings.approved == decided.approved.links
+      and any read_stories returned given { wordings.usage.is_of(given.stories) }
+  }
+
+  // Look-alikes have to be asked for, and their examples are as they were typed too.
+  claim before entries.build(alike: alike, typed: examples) {
+    (options.wordings or alike.places.is_empty())
+      and examples.stories == alike.stories
+      and any read_stories returned given { alike.are_from(given.stories) }
+  }
+
   // All of those stories are searched.
   claim before findings.find(searched, _) {
     any read_stories returned given {
@@ -128,8 +142,11 @@ fn build_report(options: Options) -> Text {
   }
 
   // Every suggestion counts each of those stories' authors once.
-  claim before entries.build(found: checked, merged: examples) {
-    every finding in checked { finding.counts_authors_once(examples.stories) }
+  claim before entries.build(found: checked, merged: examples, wordings: wordings) {
+    every finding in checked {
+      finding.counts_authors_once(examples.stories)
+        and wordings.as_counted(finding.link) == finding.link
+    }
   }
 
   // The report is written from that queue.
@@ -154,12 +171,18 @@ fn build_report(options: Options) -> Text {
     LookAlikes {}
   }
 
+  spec as_typed = supplied.stories
   wordings.merge(edit supplied.stories)
   found = findings.find(supplied, Thresholds {
     min_authors: options.min_authors,
     min_overlap: options.min_overlap,
     false_discovery_rate: options.false_discovery_rate,
   })
+
+  prove every finding in found { wordings.as_counted(finding.link) == finding.link } by {
+    counting.has_a_story(supplied.stories, finding.link.tag, finding.link.other)
+    is_counted_as_itself(wordings, as_typed, supplied.stories, finding.link)
+  }
 
   merged = Catalog(supplied.stories, tag_count)
   typed = Catalog(alike.stories, tag_count)

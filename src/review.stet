@@ -40,11 +40,22 @@ pub spec fn is_left_out(link: Link, above: [Link], decided: Decisions) -> Bool {
 // The findings that aren't left out.
 pub spec fn still_open(found: [Finding], decided: Decisions) -> List<Finding> {
   claim every finding in result { not is_rejected(finding.link, decided) }
+  claim every finding in result {
+    any given in found { identical(given, finding) }
+  }
 
   last = found.last() else return []
   stronger = still_open(found[..found.size - 1], decided)
   above = stronger.map(finding => finding.link)
   if is_left_out(last.link, above, decided) { stronger } else { stronger + [last] }
+}
+
+// Whether each of the last `count` links makes two tags synonyms that those before it didn't.
+spec fn only_joins(links: [Link], count: Int) -> Bool {
+  every at, link in links {
+    at < links.size - count
+      or link.relation is :synonym and not are_synonyms(links[..at], link.tag, link.other)
+  }
 }
 
 pub data Queue { findings: List<Finding>, look_alikes: List<Link> }
@@ -75,7 +86,8 @@ pub fn queue(found: [Finding], alike: [Place], decided: Decisions, tag_count: Si
   // No other finding is left out, and none is added or changed, whatever look-alikes there are.
   claim identical(result.findings, still_open(found, decided))
 
-  claim every link in result.look_alikes { link.relation is :synonym }
+  // A look-alike is a synonym whose tags aren't joined by approvals and the links above it.
+  claim only_joins(decided.approved.links + result.links(), result.look_alikes.size)
   claim if alike.is_empty() { result.look_alikes.is_empty() }
 
   var draft = Draft(decided, tag_count), queued = List<Finding>()
@@ -145,7 +157,7 @@ fn Draft.offer(edit self, link: Link) -> Bool {
 // Offers each rarer look-alike as a synonym of this tag, unless the two are joined already.
 fn Draft.offer_look_alikes(edit self, place: Place) {
   claim identical(@decided, old @decided) and (old @links).is_prefix_of(@links)
-  claim every link in @links[(old @links).size..] { link.relation is :synonym }
+  claim only_joins(@proposed.links, @links.size - (old @links).size)
 
   // A commoner tag has been offered all of these. If it's joined to this one, each of them is too,
   // or can't be. So a large group takes one pass, and not one for each of its tags.

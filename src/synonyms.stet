@@ -59,6 +59,9 @@ pub fn Synonyms.labels(self, tag_count: Size) -> List<Size> {
     every b in 0..tag_count { (result[a] == result[b]) == are_synonyms(@links, a, b) }
   }
 
+  // The number is the smallest of those tags.
+  claim every tag, label in result { label <= tag and result[label] == label }
+
   @groups.labels(tag_count)
 }
 
