@@ -92,7 +92,6 @@ pub fn queue(found: [Finding], alike: [Place], decided: Decisions, tag_count: Si
 
   var draft = Draft(decided, tag_count), queued = List<Finding>()
   for at, finding in found {
-    invariant identical(draft.decided, decided)
     invariant identical(queued, still_open(found[..at], decided))
     invariant draft.links == queued.map(each => each.link)
 

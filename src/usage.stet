@@ -51,7 +51,6 @@ fn author_counts(stories: [Story], tag_count: Size) -> List<Size> {
   order.sort()
   var counts = List<Size>.filled(tag_count, 0), latest = List<u64?>.filled(tag_count, none)
   for done, (author, at) in order {
-    invariant counts.size == tag_count and latest.size == tag_count
     invariant every tag, count in counts {
       count == users(order[..done], stories, tag).size
         and latest[tag] == users(order[..done], stories, tag).last()
@@ -61,7 +60,6 @@ fn author_counts(stories: [Story], tag_count: Size) -> List<Size> {
     spec before = latest
     tags = stories[at].tags
     for next, tag in tags {
-      invariant counts.size == tag_count and latest.size == tag_count
       invariant every each, count in counts {
         if tags[..next].has(each) and before[each] != author {
           count == counted[each] + 1 and latest[each] == author

@@ -97,12 +97,7 @@ pub proof fn is_counted_as_itself(wordings: Wordings, typed: [Story], merged: [S
 pub fn Wordings.merge(self, edit stories: [Story]) {
   claim @are_merged(old stories, stories)
 
-  for at in 0..stories.size {
-    invariant every done in 0..at { @is_merged((old stories)[done], stories[done]) }
-    invariant every later in at..stories.size { stories[later] == (old stories)[later] }
-
-    @merge_one(edit stories[at])
-  }
+  for at in 0..stories.size { @merge_one(edit stories[at]) }
 }
 
 fn Wordings.merge_one(self, edit story: Story) {

@@ -24,12 +24,7 @@ proof fn users_rise(order: [(u64, Int)], stories: [Story], tag: Tag) {
   require lists.is_in_order(order, (a, b) => a.0 <= b.0)
   claim lists.is_in_order(users(order, stories, tag), (a, b) => a < b)
 
-  if order.size > 0 {
-    users_rise(order[..order.size - 1], stories, tag)
-    prove every author in users(order[..order.size - 1], stories, tag) {
-      author <= order[order.size - 1].0
-    }
-  }
+  if order.size > 0 { users_rise(order[..order.size - 1], stories, tag) }
 }
 
 proof fn users_are_authors(order: [(u64, Int)], stories: [Story], tag: Tag) {
@@ -50,10 +45,5 @@ proof fn users_are_authors(order: [(u64, Int)], stories: [Story], tag: Tag) {
     prove with_tag.has(Author { number })
   }
 
-  lists.filter_stays_distinct(
-    all,
-    author => author,
-    author => author.first_use(stories, tag) is not none,
-  )
   lists.pair_off(with_tag, author => author.number, users(order, stories, tag))
 }
