@@ -38,48 +38,75 @@ You can write such a file by hand too. The relation says what `tag` is to `other
 
 If an approved or rejected row names a tag that no story has, you get a warning on standard error, with the file and line of the first such row. The decision still counts, but check it for a typo.
 
+**Approved synonyms count as one tag** in every run, through any chain of approvals. They're its wordings, and it's shown under the commonest. One wording is commoner than another if more different authors use it, and ties go to the first used. A counted suggestion ends with up to `--examples` of each tag's other wordings, which a sheet has in `tag_includes` and `other_includes`:
+
+       "AU" includes: "Alternate Universe"; "A.U."
+
+**`--wordings` also suggests tags that look alike** as synonyms, at the end of the queue and with the rarer first:
+
+    2. "Coffeeshop AU" may be a synonym of "Coffee Shop AU"
+       worded alike; authors of each: 1 and 7
+       stories with only "Coffeeshop AU": 12
+
+**These rest on spelling alone,** so "Lovers to Enemies" looks like "Enemies to Lovers". They have no chance figure. On a sheet, their authors are in `tag_uses` and `other_uses`, and their stories in `only_tag`.
+
 `--help` lists the options. The exit code is 1 for a bad or unreadable file, 2 for a wrong option, and 3 if output was lost.
 
-A million stories with 50,000 tags take about 6 seconds and 700 MB. A very low `--min-overlap` can take minutes.
+A million stories with 50,000 tags take about 6 seconds and 700 MB, even with `--wordings` and thousands of approved synonyms. A very low `--min-overlap` can take minutes.
 
 ## How it decides
-1. **Each author counts once in the whole archive.** For each pair, the story that counts is their first that has either tag. Their later stories are set aside, in every fandom, and they only add to a fandom's size if one of their stories remains there. The queue's "uses" are the stories that count, so a tag's count varies from pair to pair, and "different authors" always equals "together".
+1. **Each author counts once in the whole archive.** For each pair, the story that counts is their first that has either tag, in any wording. Their later stories are set aside, in every fandom, and they only add to a fandom's size if one of their stories remains there. The queue's "uses" are the stories that count, so a tag's count varies from pair to pair, and "different authors" always equals "together".
 2. **A tag is narrower** than one that comes with it 80% of the time (`--min-overlap`). If that's mutual, they're synonyms. At least 3 different authors have to use the two together (`--min-authors`).
 3. **The chance** of so much overlap by accident comes from Fisher's exact test, with tags shuffled only within each fandom. It uses the C library's `lgamma` and `log1p`, in a sandbox.
 4. **The correction** is Benjamini and Hochberg's, over every pair of tags that have enough authors, whether or not they overlap. Pairs that fail step 2 count as having a chance of 1. A corrected chance has to be at most 0.05 (`--false-discovery-rate`).
-5. **The queue leaves out** only these:
+5. **Look-alikes** follow, with `--wordings`. Here each wording stands alone, with its own authors and stories. Both must be in the stories, and the commoner needs `--min-authors` authors. They don't affect the correction.
+   - A tag's words are split at spaces and at these marks, which are dropped: `- _ . , : ; ! ? ' " ( ) ’ – —`. Each `/` and `&` is a word by itself. A tag with no words is like no other.
+   - Two tags are alike in *spacing* if their words, run together, are the same. Otherwise they're alike in *order* if they have the same words, each as often. Either way, their runs of the digits 0 to 9 must match, in order.
+   - Those alike in spacing come first. Each kind goes by the commoner tag and then by the rarer, commonest first.
+6. **The queue leaves out** only these:
    - a rejected pair, in any relation, and under any approved synonym of either tag
    - a link that approved ones already imply
    - a link that would close a loop with approved links and those above it in the queue
    - a synonym that, with the approved synonyms and those above it in the queue, would make the two tags of a rejected pair synonyms, unless approved synonyms already join them
+   - a look-alike whose tags are already joined by approved synonyms and those above it in the queue
 
-It can't find synonyms that authors only ever use in place of each other.
+It can't find synonyms that authors only ever use in place of each other, unless they look alike.
 
 ## What's proved
 The proofs start from the stories and the sheets' rows as they were read, and cover any run that prints a queue. They don't show that a run always gets that far.
 
+A *finding* is a pair that steps 1 to 4 pick, and is a counted suggestion unless it's left out.
+
+**Approved synonyms count as one tag** (src/wordings.stet, src/usage.stet, src/entries.stet and src/main.stet).
+- The findings and their example stories come from the stories that were read, with one tag in place of all the wordings that any chain of approved synonyms joins, and nothing else changed.
+- Each wording's authors are counted once each, from the stories as they were typed. A counted suggestion is shown under the wordings that have the most.
+
 **Each author counts once** (src/counting.stet defines it, and src/findings.stet claims it).
-- A suggestion's counts come from at most one story by each author in the whole archive: their first that has either tag. So do the counts for each fandom that its chance is worked out from, and a fandom's size is its number of authors with a story that isn't set aside.
-- Every suggestion has as many different authors and as much overlap as your options ask for, and is a synonym just if the overlap is mutual.
+- A finding's counts come from at most one story by each author in the whole archive: their first that has either tag. So do the counts for each fandom that its chance is worked out from, and a fandom's size is its number of authors with a story that isn't set aside.
+- Every finding has as many different authors and as much overlap as your options ask for, and is a synonym just if the overlap is mutual.
 - Every pair that has enough of both is a finding, unless its corrected chance is judged too high. That judgment is only tested.
 
 **Decisions hold** (src/decisions.stet, src/review.stet and src/entries.stet).
 - Each approved or rejected row that the CSV reader finds, in every sheet that you pass, is among the decisions that the queue is checked against, and no other decision is. A misspelled decision stops the run.
-- You can approve the whole queue, and no tag becomes its own ancestor, even through synonyms and earlier approvals.
+- You can approve the whole queue, look-alikes included, and no tag becomes its own ancestor, even through synonyms and earlier approvals.
 - No rejected pair is in the queue, in any relation or direction, or under any chain of approved synonyms.
-- You can approve the whole queue, and no rejected pair becomes synonyms that weren't already.
+- You can approve the whole queue, look-alikes included, and no rejected pair becomes synonyms that weren't already.
 - A finding is left out only if it's rejected, approved links already lead from its tag to the other, or it would close a loop or make a rejected pair synonyms. The rest stay in their order.
+- Look-alikes come after all of those, whichever there are, and only with `--wordings`. Each is a synonym whose tags aren't already joined by approved synonyms and those above it.
 
 **What's shown is what was checked** (src/entries.stet, src/evidence.stet, src/report.stet and src/main.stet).
 - Each suggestion is printed under the names and the relation of the link that was checked. With `--csv`, the proof ends where its row is passed to the CSV writer.
-- Each story that's picked as support has both tags, and each counterexample has one and lacks the other. Each list is exactly the first such stories by different authors, up to the limit, so it's empty only if there are none.
+- Each story that's picked as support has both tags, and each counterexample has one and lacks the other. Each list is exactly the first such stories by different authors, up to the limit, so it's empty only if there are none. A look-alike's stories are picked in the same way, by its two wordings alone.
 
 ## What's only tested
 - The chances, their correction, the cut at `--false-discovery-rate`, that the strongest evidence comes first, and that no pair is listed twice. The C library's answers are trusted.
+- Which tags look alike, their order, and that none is left out except for step 6's reasons.
+- The lists of a tag's other wordings, and that a tie between wordings goes to the first used.
+- That `--wordings` changes nothing that's printed above the look-alikes.
 - Reading the options and the files, and splitting a story's tags.
 - Which spellings count as the same tag or fandom. The proofs take that rule as given, and show that a decision's tags are matched by it.
 - Printing a suggestion's counts, its chance and its stories' ids, and that a printed sheet reads back with the same tags. No test uses a real spreadsheet.
 - The warnings about tags that no story has.
 - That valid input is accepted, and the messages and exit codes for the rest.
 
-test/reference.py compares all that's printed with a slow version that uses exact fractions, through rounds of review with random options and decisions. It lets exact ties come in any order. test/large.py tries 100,000 stories with planted links and coincidences. To check everything, run `stet prove --thorough` and `stet test --thorough --scripts`, which needs Python 3.
+test/reference.py compares all that's printed with a slow version that uses exact fractions, through rounds of review with random options and decisions. It lets exact ties come in any order. test/large.py tries 100,000 stories with planted links and coincidences, and then with 5,000 approved synonyms and 3,000 look-alikes. To check everything, run `stet prove --thorough` and `stet test --thorough --scripts`, which needs Python 3.
