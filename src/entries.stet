@@ -42,6 +42,12 @@ pub fn build(
   claim every entry in result[open.size..] { entry.grounds is :worded_alike(_) }
   claim if alike.places.is_empty() { result.size == open.size }
 
+  // The rest are synonyms whose tags weren't joined yet.
+  claim review.only_joins(
+    decided.approved.links + result.map(entry => entry.link),
+    result.size - open.size,
+  )
+
   // Each counted suggestion is shown under its tags' commonest wordings.
   claim every entry in result[..open.size] {
     wordings.is_commonest(entry.link.tag) and wordings.is_commonest(entry.link.other)

@@ -51,7 +51,7 @@ pub spec fn still_open(found: [Finding], decided: Decisions) -> List<Finding> {
 }
 
 // Whether each of the last `count` links makes two tags synonyms that those before it didn't.
-spec fn only_joins(links: [Link], count: Int) -> Bool {
+pub spec fn only_joins(links: [Link], count: Int) -> Bool {
   every at, link in links {
     at < links.size - count
       or link.relation is :synonym and not are_synonyms(links[..at], link.tag, link.other)
