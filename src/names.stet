@@ -36,7 +36,7 @@ pub fn Names.number(edit self, typed: Str) -> Size? {
 
   if @by_typed.get(typed) is some(known) { return known }
 
-  if visible(typed).is_empty() { return none }
+  if is_blank(typed) { return none }
 
   spelling = spelling_of(typed)
   number = @by_key.get_or_insert(key_of(spelling), @spellings.size)
@@ -47,6 +47,10 @@ pub fn Names.number(edit self, typed: Str) -> Size? {
 
 // Returns the name as it's matched.
 pub fn Names.key(self, number: Size) -> Text { key_of(@spellings[number]) }
+
+pub fn is_blank(typed: Str) -> Bool { visible(typed).is_empty() }
+
+pub fn matches(typed: Str, spelling: Str) -> Bool { key_of(spelling_of(typed)) == key_of(spelling) }
 
 // Returns the name as it's shown. It keeps its invisible characters, since some change how an emoji
 // looks, except for the direction marks, which `tidy` would turn into spaces that split a word.
