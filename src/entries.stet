@@ -5,6 +5,7 @@ import ./findings { Finding }
 import ./links { Link }
 import ./look_alikes { LookAlikes }
 import ./names { Names, is_spelling_of }
+import ./pairings
 import ./report { Counted, Entry, Grounds, WordedAlike }
 import ./review
 import ./walks { has_loop }
@@ -16,9 +17,13 @@ spec fn is_about(entry: Entry, a: Str, b: Str) -> Bool {
     or is_spelling_of(b, entry.tag) and is_spelling_of(a, entry.other)
 }
 
-// Returns the findings under their tags' commonest wordings.
-fn reworded(found: [Finding], wordings: Wordings) -> List<Finding> {
-  found.map(finding => Finding { ..finding, link: wordings.as_shown(finding.link) })
+// Returns the findings under their tags' commonest wordings, and with pairings under their members.
+// This has to come before the queue's checks, since it changes which links would close a loop.
+fn as_suggested(found: [Finding], wordings: Wordings, spellings: [Text]) -> List<Finding> {
+  found.map(finding => {
+    reworded = Finding { ..finding, link: wordings.as_shown(finding.link) }
+    pairings.put_under_member(reworded, spellings)
+  })
 }
 
 // Returns an entry for each open finding and then each open look-alike, with up to `limit` stories
@@ -37,7 +42,7 @@ pub fn build(
   claim review.keeps_rejections(result.map(entry => entry.link), decided)
 
   // The open findings come first, and look-alikes make no difference to them.
-  spec open = review.still_open(reworded(found, wordings), decided)
+  spec open = review.still_open(as_suggested(found, wordings, tags.spellings), decided)
   claim result.size >= open.size and every at, finding in open { shows(result[at], finding) }
   claim every entry in result[open.size..] { entry.grounds is :worded_alike(_) }
   claim if alike.places.is_empty() { result.size == open.size }
@@ -78,7 +83,8 @@ pub fn build(
   }
 
   spellings = tags.spellings
-  queue = review.queue(reworded(found, wordings), alike.places, decided, spellings.size)
+  queue =
+    review.queue(as_suggested(found, wordings, spellings), alike.places, decided, spellings.size)
   counted = queue.findings.map(finding => {
     link = finding.link
     named(link, spellings, :counted(Counted {
