@@ -10,7 +10,7 @@ from fractions import Fraction
 from itertools import combinations
 from math import comb
 
-TAGS = sorted(["a b", "a-b", "ab", "b a", "b a!", "a/b", "b / a", "c"])
+TAGS = sorted(["a b", "a-b", "ab", "b a", "b a!", "a/b", "b / a", "c", "a", "ab&&c", "c/"])
 ALL_TAGS = TAGS + ["ba", "x"]  # Only decisions name the last two.
 DEFAULTS = {"min-authors": 3, "min-overlap": 80, "false-discovery-rate": "0.05", "examples": 3}
 
@@ -91,6 +91,20 @@ def find(stories, options, printed_pairs):
     scaled = [c.chance * comb(len(testable), 2) / rank for rank, c in enumerate(candidates, 1)]
     corrected = [c._replace(chance=min(scaled[at:] + [1])) for at, c in enumerate(candidates)]
     return [c for c in corrected if c.chance <= Fraction(options["false-discovery-rate"])]
+
+
+def members(tag):
+    parts = [part.strip() for part in re.split("[/&]", tag) if part.strip()]
+    return parts if len(parts) >= 2 else []
+
+
+def put_under_member(finding):
+    pair, starts = finding.link
+    for pairing, member in (pair, pair[::-1]):
+        if len(starts) == 2 and member in members(pairing):
+            seen["pairing has more uses", finding.uses[pairing] > finding.uses[member]] += 1
+            return finding._replace(link=Link(pair, {pairing}))
+    return finding
 
 
 def synonyms(links):
@@ -290,7 +304,8 @@ def check_run(rng, stories, chosen_options, review):
     options = DEFAULTS | chosen_options
     wordings = wordings_of(stories, review.approved)
     merged = [(fandom, author, {wordings[t][0] for t in tags}) for fandom, author, tags in stories]
-    found = find(merged, options, pairs) + find_look_alikes(stories, options["min-authors"])
+    found = [put_under_member(finding) for finding in find(merged, options, pairs)]
+    found += find_look_alikes(stories, options["min-authors"])
     expected = expected_queue(found, review.approved, review.rejected)
     counted = [finding for finding in expected if finding.chance is not None]
     assert pairs == [finding.link.pair for finding in counted], (pairs, counted)
@@ -306,6 +321,8 @@ def check_run(rng, stories, chosen_options, review):
     for row, finding in list(zip(rows, expected))[len(counted):]:
         check_look_alike(row, finding, stories, options["examples"])
     assert run("--wordings") == (0, as_text(rows), warnings)
+    for tag, other in [(row["tag"], row["other"]) for row in rows if row["relation"] == "synonym"]:
+        assert tag not in members(other) and other not in members(tag), (tag, other)
     return rows
 
 
@@ -341,4 +358,4 @@ for seed in range(200):
             for row in queue
         ])
 
-assert len(seen) == 19 and min(seen.values()) >= 10, seen
+assert len(seen) == 21 and min(seen.values()) >= 10, seen
