@@ -5,7 +5,7 @@ import ./findings { Finding }
 import ./links { Link }
 import ./look_alikes { LookAlikes }
 import ./names { Names, is_spelling_of }
-import ./pairings
+import ./pairings { has_member, is_member }
 import ./report { Counted, Entry, Grounds, WordedAlike }
 import ./review
 import ./walks { has_loop }
@@ -73,6 +73,13 @@ pub fn build(
       }
   }
 
+  // No entry names a pairing and one of its members as synonyms.
+  claim every entry in result {
+    if entry.link.relation is :synonym {
+      not is_member(entry.tag, entry.other) and not is_member(entry.other, entry.tag)
+    }
+  }
+
   // No entry has the names on a rejected row.
   claim every rows: List<Row> {
     if decided.are_from(rows, tags) {
@@ -98,6 +105,11 @@ pub fn build(
 
   counted + queue.look_alikes.map(link => {
     if not alike.rarer.has(link.tag) { panic("a look-alike's stories were kept") }
+    (tag, other) = (spellings[link.tag][..], spellings[link.other][..])
+    if has_member(tag, other) or has_member(other, tag) {
+      panic("a pairing has a / or an & that its member lacks, so they never look alike")
+    }
+
     named(link, spellings, :worded_alike(WordedAlike {
       tag_authors: wordings.usage.authors[link.tag],
       other_authors: wordings.usage.authors[link.other],

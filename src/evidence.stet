@@ -2,6 +2,7 @@
 // just the ones that were counted, so that an author's later counterexample isn't hidden.
 import ./archive { Story, Tag }
 import ./links { Link }
+import ./lists
 
 pub data Evidence {
   supporting: List<read Story>,
@@ -25,6 +26,11 @@ spec fn sample(stories: [Story], limit: Int) -> List<Story> {
   if is_shown or before.size >= limit { before } else { before + [last] }
 }
 
+// The stories to show that have both tags.
+pub spec fn with_both(stories: [Story], a: Tag, b: Tag, limit: Int) -> List<Story> {
+  sample(stories.filter(story => story.tags.has(a)).filter(story => story.tags.has(b)), limit)
+}
+
 // The stories to show that have the tag and lack the other.
 pub spec fn only_with(stories: [Story], tag: Tag, other: Tag, limit: Int) -> List<Story> {
   with_tag = stories.filter(story => story.tags.has(tag))
@@ -33,8 +39,7 @@ pub spec fn only_with(stories: [Story], tag: Tag, other: Tag, limit: Int) -> Lis
 
 // Whether these are the stories to show for the link.
 pub spec fn Evidence.is_for(self, link: Link, stories: [Story], limit: Int) -> Bool {
-  with_tag = stories.filter(story => story.tags.has(link.tag))
-  @supporting == sample(with_tag.filter(story => story.tags.has(link.other)), limit)
+  @supporting == with_both(stories, link.tag, link.other, limit)
     and @only_tag == only_with(stories, link.tag, link.other, limit)
     and match link.relation {
       :synonym => @only_other == only_with(stories, link.other, link.tag, limit)
@@ -131,6 +136,13 @@ fn Catalog.examples(
   }
 
   chosen
+}
+
+// A link has the same supporting stories, whichever of its tags comes first.
+pub proof fn support_has_no_direction(stories: [Story], a: Tag, b: Tag, limit: Int) {
+  claim with_both(stories, a, b, limit) == with_both(stories, b, a, limit)
+
+  lists.filters_commute(stories, story => story.tags.has(a), story => story.tags.has(b))
 }
 
 proof fn positions_lead_to_stories(stories: [Story], tag: Tag) {

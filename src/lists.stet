@@ -127,3 +127,9 @@ pub proof fn filter_within<T: Exact>(items: [T], loose: fn(T) -> Bool, strict: f
 
   if items.size > 0 { filter_within(items[..items.size - 1], loose, strict) }
 }
+
+pub proof fn filters_commute<T: Exact>(items: [T], first: fn(T) -> Bool, second: fn(T) -> Bool) {
+  claim identical(items.filter(first).filter(second), items.filter(second).filter(first))
+
+  if items.size > 0 { filters_commute(items[..items.size - 1], first, second) }
+}

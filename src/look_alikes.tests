@@ -39,6 +39,12 @@ expect not are_alike("Part 1.11", "Part 11.1") and not are_alike("1,000", "1000"
 expect are_alike("Part ١ ٢", "Part ٢ ١")
 expect not are_alike("!!!", "???") and are_alike("/", "(/)")
 
+test "a pairing never looks like its member, even if the other member has no words" {
+  mark = each("/", "&")
+  (pairing, member) = each(("Spock{mark}?", "Spock"), ("-{mark}Spock", "Spock"), ("?{mark}?", "?"))
+  expect not are_alike(pairing, member) and not are_alike(member, pairing)
+}
+
 test "only the commoner tag needs enough authors" {
   batches = [batch(1, "F", "a-b"), batch(2, "G", "a.b"), batch(9, "H", "ab", author: 1)]
   expect pairs(batches).is_empty()

@@ -50,7 +50,11 @@ pub fn Names.key(self, number: Size) -> Text { key_of(@spellings[number]) }
 
 pub fn is_blank(typed: Str) -> Bool { visible(typed).is_empty() }
 
-pub fn matches(typed: Str, spelling: Str) -> Bool { key_of(spelling_of(typed)) == key_of(spelling) }
+pub fn matches(typed: Str, spelling: Str) -> Bool {
+  claim result == is_spelling_of(typed, spelling)
+
+  key_of(spelling_of(typed)) == key_of(spelling)
+}
 
 // Returns the name as it's shown. It keeps its invisible characters, since some change how an emoji
 // looks, except for the direction marks, which `tidy` would turn into spaces that split a word.
