@@ -5,6 +5,7 @@ import ./findings { Finding }
 import ./links { Link }
 import ./look_alikes { LookAlikes }
 import ./names { Names, is_spelling_of }
+import ./observations { Overlap }
 import ./pairings { has_member, is_member }
 import ./report { Counted, Entry, Grounds, WordedAlike }
 import ./review
@@ -17,9 +18,24 @@ spec fn is_about(entry: Entry, a: Str, b: Str) -> Bool {
     or is_spelling_of(b, entry.tag) and is_spelling_of(a, entry.other)
 }
 
+// Whether the links have the same two tags, in either order, and each tag has the same counts.
+spec fn has_same_counts(a: Link, of_a: Overlap, b: Link, of_b: Overlap) -> Bool {
+  b.tag == a.tag and b.other == a.other and of_b == of_a
+    or b.tag == a.other and b.other == a.tag and of_b == of_a.swapped()
+}
+
 // Returns the findings under their tags' commonest wordings, and with pairings under their members.
 // This has to come before the queue's checks, since it changes which links would close a loop.
 fn as_suggested(found: [Finding], wordings: Wordings, spellings: [Text]) -> List<Finding> {
+  // Each keeps its place, its counts and its chance.
+  claim result.size == found.size
+  claim every at, finding in found {
+    given = wordings.as_counted(finding.link)
+    shown = wordings.as_counted(result[at].link)
+    has_same_counts(given, finding.overlap, shown, result[at].overlap)
+      and identical(result[at].log_chance, finding.log_chance)
+  }
+
   found.map(finding => {
     reworded = Finding { ..finding, link: wordings.as_shown(finding.link) }
     pairings.put_under_member(reworded, spellings)
@@ -78,6 +94,23 @@ pub fn build(
     if entry.link.relation is :synonym {
       not is_member(entry.tag, entry.other) and not is_member(entry.other, entry.tag)
     }
+  }
+
+  // A counted entry has a finding's counts, chance and supporting stories, even if it's turned
+  // round.
+  claim every entry in result {
+    if entry.grounds is :counted(counted) {
+      any finding in found {
+        given = wordings.as_counted(finding.link)
+        has_same_counts(given, finding.overlap, wordings.as_counted(entry.link), counted.overlap)
+          and identical(counted.log_chance, finding.log_chance)
+          and counted.evidence.supporting
+            == evidence.with_both(merged.stories, given.tag, given.other, limit)
+      }
+    }
+  } by {
+    link = wordings.as_counted(entry.link)
+    evidence.support_has_no_direction(merged.stories, link.tag, link.other, limit)
   }
 
   // No entry has the names on a rejected row.
