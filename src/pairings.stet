@@ -41,8 +41,6 @@ pub fn put_under_member(finding: Finding, spellings: [Text]) -> Finding {
   claim result.link.joins(finding.link.tag, finding.link.other)
   claim every stories: List<Story> {
     if finding.counts_authors_once(stories) { result.counts_authors_once(stories) }
-  } by {
-    counting.support_is_mutual(stories, finding.link.tag, finding.link.other)
   }
 
   claim identical(result.log_chance, finding.log_chance)

@@ -23,9 +23,7 @@ pub fn Synonyms.new(links: [Link], rejected: [(Tag, Tag)]) -> Synonyms {
 
   groups = UnionFind()
   var rivals: Rivals = Map()
-  for done, (a, b) in rejected {
-    invariant are_rivals_of(rivals, groups, rejected[..done])
-
+  for (a, b) in rejected {
     add_rival(edit rivals, a, b)
     add_rival(edit rivals, b, a)
   }

@@ -84,11 +84,6 @@ proof fn is_listed(
   claim are_opposed(groups, rejected, group, other)
     == (rivals.get(group) is some(tags)
       and any tag in tags { groups.smallest_in_set(tag) == other })
-
-  prove every (a, b) in rejected {
-    (groups.smallest_in_set(a) != group or has_rival(rivals, group, b))
-      and (groups.smallest_in_set(b) != group or has_rival(rivals, group, a))
-  }
 }
 
 proof fn joins_by_groups(links: [Link], groups: UnionFind, link: Link, rejected: [(Tag, Tag)]) {
