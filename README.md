@@ -42,6 +42,12 @@ If an approved or rejected row names a tag that no story has, you get a warning 
 
        "AU" includes: "Alternate Universe"; "A.U."
 
+**A pairing goes under its members.** Split a tag at each `/` and `&`. If at least two of the parts aren't blank, it's a *pairing*, and a tag that's the same as one whole part is a *member*. Only the wordings that the tags are shown under count. Where the two would be suggested as synonyms, the pairing is suggested as narrower, whichever has more authors:
+
+    1. "Kirk/Spock" may be narrower than "Spock"
+
+**This goes by spelling alone,** so "Hurt/Comfort" counts as a pairing of "Hurt" and "Comfort". You can still approve such a synonym by hand.
+
 **`--wordings` also suggests tags that look alike** as synonyms, at the end of the queue and with the rarer first:
 
     2. "Coffeeshop AU" may be a synonym of "Coffee Shop AU"
@@ -56,7 +62,7 @@ A million stories with 50,000 tags take about 6 seconds and 700 MB, even with `-
 
 ## How it decides
 1. **Each author counts once in the whole archive.** For each pair, the story that counts is their first that has either tag, in any wording. Their later stories are set aside, in every fandom, and they only add to a fandom's size if one of their stories remains there. The queue's "uses" are the stories that count, so a tag's count varies from pair to pair, and "different authors" always equals "together".
-2. **A tag is narrower** than one that comes with it 80% of the time (`--min-overlap`). If that's mutual, they're synonyms. At least 3 different authors have to use the two together (`--min-authors`).
+2. **A tag is narrower** than one that comes with it 80% of the time (`--min-overlap`). If that's mutual, they're synonyms, except that a pairing is then narrower than its member. At least 3 different authors have to use the two together (`--min-authors`).
 3. **The chance** of so much overlap by accident comes from Fisher's exact test, with tags shuffled only within each fandom. It uses the C library's `lgamma` and `log1p`, in a sandbox.
 4. **The correction** is Benjamini and Hochberg's, over every pair of tags that have enough authors, whether or not they overlap. Pairs that fail step 2 count as having a chance of 1. A corrected chance has to be at most 0.05 (`--false-discovery-rate`).
 5. **Look-alikes** follow, with `--wordings`. Here each wording stands alone, with its own authors and stories. Both must be in the stories, and the commoner needs `--min-authors` authors. They don't affect the correction.
@@ -83,8 +89,12 @@ A *finding* is a pair that steps 1 to 4 pick, and is a counted suggestion unless
 
 **Each author counts once** (src/counting.stet defines it, and src/findings.stet claims it).
 - A finding's counts come from at most one story by each author in the whole archive: their first that has either tag. So do the counts for each fandom that its chance is worked out from, and a fandom's size is its number of authors with a story that isn't set aside.
-- Every finding has as many different authors and as much overlap as your options ask for, and is a synonym just if the overlap is mutual.
+- Every finding has as many different authors and as much overlap as your options ask for, and is a synonym just if the overlap is mutual, until pairings are put under their members.
 - Every pair that has enough of both is a finding, unless its corrected chance is judged too high. That judgment is only tested.
+
+**A pairing goes under its members** (src/pairings.stet and src/entries.stet).
+- No counted suggestion names a pairing and one of its members as synonyms. Nor does a look-alike, but there the rule is checked on each one as the queue is built.
+- Such a finding becomes one that the pairing is narrower, before the queue's checks. It keeps its counts, its chance, its supporting stories and its place among the findings. No other finding is changed.
 
 **Decisions hold** (src/decisions.stet, src/review.stet and src/entries.stet).
 - Each approved or rejected row that the CSV reader finds, in every sheet that you pass, is among the decisions that the queue is checked against, and no other decision is. A misspelled decision stops the run.
@@ -101,10 +111,11 @@ A *finding* is a pair that steps 1 to 4 pick, and is a counted suggestion unless
 ## What's only tested
 - The chances, their correction, the cut at `--false-discovery-rate`, that the strongest evidence comes first, and that no pair is listed twice. The C library's answers are trusted.
 - Which tags look alike, their order, and that none is left out except for step 6's reasons.
+- That a pairing never looks like its member, so that the check above never stops a run.
 - The lists of a tag's other wordings, and that a tie between wordings goes to the first used.
 - That `--wordings` changes nothing that's printed above the look-alikes.
 - Reading the options and the files, and splitting a story's tags.
-- Which spellings count as the same tag or fandom. The proofs take that rule as given, and show that a decision's tags are matched by it.
+- Which spellings count as the same tag or fandom, or as blank. The proofs take that rule as given, and show that a decision's tags and a pairing's parts are matched by it. They also take as given which marks split a pairing.
 - Printing a suggestion's counts, its chance and its stories' ids, and that a printed sheet reads back with the same tags. No test uses a real spreadsheet.
 - The warnings about tags that no story has.
 - That valid input is accepted, and the messages and exit codes for the rest.
