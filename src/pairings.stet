@@ -1,6 +1,5 @@
 // A pairing is a tag such as "Kirk/Spock" or "Kirk & Spock". This goes by spelling alone.
 import ./archive { Story }
-import ./counting
 import ./findings { Finding }
 import ./links { Link }
 import ./names
