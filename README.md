@@ -79,36 +79,39 @@ A million stories with 50,000 tags take about 6 seconds and 700 MB, even with `-
 It can't find synonyms that authors only ever use in place of each other, unless they look alike.
 
 ## What's proved
-The proofs start from the stories and the sheets' rows as they were read, and cover any run that prints a queue. They don't show that a run always gets that far.
+The proofs start from the stories and the sheets' rows as they were read, and cover any run that prints a queue. They don't show that a run always gets that far. They take the stories' order as given, so that "first" means the lowest id is only tested.
 
-A *finding* is a pair that steps 1 to 4 pick, and is a counted suggestion unless it's left out.
+A *finding* is a pair that steps 1 to 4 pick. Unless step 6 leaves it out, it becomes a *counted suggestion*, which is any suggestion but a look-alike.
 
 **Approved synonyms count as one tag** (src/wordings.stet, src/usage.stet, src/entries.stet and src/main.stet).
-- The findings and their example stories come from the stories that were read, with one tag in place of all the wordings that any chain of approved synonyms joins, and nothing else changed.
-- Each wording's authors are counted once each, from the stories as they were typed. A counted suggestion is shown under the wordings that have the most.
+- For the findings and their examples, a story has a tag if it has any of its wordings, through any chain of approved synonyms. Nothing else in the stories is changed.
+- A counted suggestion shows each tag under the wording that the most different authors typed.
 
-**Each author counts once** (src/counting.stet defines it, and src/findings.stet claims it).
-- A finding's counts come from at most one story by each author in the whole archive: their first that has either tag. So do the counts for each fandom that its chance is worked out from, and a fandom's size is its number of authors with a story that isn't set aside.
-- Every finding has as many different authors and as much overlap as your options ask for, and is a synonym just if the overlap is mutual, until pairings are put under their members.
+**Each author counts once** (src/counting.stet and src/findings.stet).
+- A finding's counts come from at most one story by each author in the whole archive: their first that has either tag.
+- So do the counts for each fandom, which its chance is worked out from. A fandom's size is its number of authors with a story that isn't set aside.
+- Every finding has as many different authors and as much overlap as your options ask for.
 - Every pair that has enough of both is a finding, unless its corrected chance is judged too high. That judgment is only tested.
 
-**A pairing goes under its members** (src/pairings.stet and src/entries.stet).
-- No counted suggestion names a pairing and one of its members as synonyms. Nor does a look-alike, but there the rule is checked on each one as the queue is built.
-- Such a finding becomes one that the pairing is narrower, before the queue's checks. It keeps its counts, its chance, its supporting stories and its place among the findings. No other finding is changed.
+**A pairing and its member are never suggested as synonyms** (src/pairings.stet and src/entries.stet).
+- That's proved for counted suggestions. Each look-alike is checked as the queue is built.
+- A suggestion that's changed for this reason keeps its counts, its chance, its supporting stories and its place, though step 6 can still leave it out.
+- This covers one suggestion at a time. **Approving two can still merge a pairing with its member,** if each is suggested as a synonym of a third tag.
 
 **Decisions hold** (src/decisions.stet, src/review.stet and src/entries.stet).
-- Each approved or rejected row that the CSV reader finds, in every sheet that you pass, is among the decisions that the queue is checked against, and no other decision is. A misspelled decision stops the run.
+- The queue is checked against every approved or rejected row that's read from your sheets, and no other decision. A misspelled decision stops the run.
 - You can approve the whole queue, look-alikes included, and no tag becomes its own ancestor, even through synonyms and earlier approvals.
 - No rejected pair is in the queue, in any relation or direction, or under any chain of approved synonyms.
-- You can approve the whole queue, look-alikes included, and no rejected pair becomes synonyms that weren't already.
-- A finding is left out only if it's rejected, approved links already lead from its tag to the other, or it would close a loop or make a rejected pair synonyms. The rest stay in their order.
-- Look-alikes come after all of those, whichever there are, and only with `--wordings`. Each is a synonym whose tags aren't already joined by approved synonyms and those above it.
+- You can approve the whole queue, look-alikes included, and no rejected pair becomes synonyms. But a rejection doesn't undo an approval, so tags that are already synonyms stay so.
+- A finding is left out only if it's rejected, approved links already imply it, or it would close a loop or make a rejected pair synonyms. The rest stay in their order.
+- Look-alikes come only with `--wordings`, and after all the counted suggestions. Each is a synonym whose tags aren't already joined by approved synonyms and those above it.
 
-**What's shown is what was checked** (src/entries.stet, src/evidence.stet, src/report.stet and src/main.stet).
-- Each suggestion is printed under the names and the relation of the link that was checked. With `--csv`, the proof ends where its row is passed to the CSV writer.
-- Each story that's picked as support has both tags, and each counterexample has one and lacks the other. Each list is exactly the first such stories by different authors, up to the limit, so it's empty only if there are none. A look-alike's stories are picked in the same way, by its two wordings alone.
+**Names and examples match what was checked** (src/entries.stet, src/evidence.stet, src/report.stet and src/main.stet).
+- Each suggestion is printed with the tags and the relation that were checked against your decisions. With `--csv`, turning its row into text is only tested.
+- Each story that's picked as support has both tags, and each counterexample has one and lacks the other. Each list is exactly the first such stories by different authors, up to `--examples`, so it's empty only if there are none. A look-alike's stories are picked in the same way, by its two wordings alone.
 
 ## What's only tested
+- That a counted suggestion has the right relation and direction, as with a pairing under its member. Step 2's rules are each proved, but not that their answer reaches the queue unchanged.
 - The chances, their correction, the cut at `--false-discovery-rate`, that the strongest evidence comes first, and that no pair is listed twice. The C library's answers are trusted.
 - Which tags look alike, their order, and that none is left out except for step 6's reasons.
 - That a pairing never looks like its member, so that the check above never stops a run.
