@@ -596,6 +596,50 @@ test "if putting a pairing under its member would make a loop, the last link is 
   })
 }
 
+test "a third tag isn't offered as a synonym of both a pairing and its member" with scenarios {
+  batches = [batch(5, "F", "Spirk, Kirk/Spock, Spock"), batch(20, "F", "Other")]
+  stdout = """
+    1. "Spirk" may be a synonym of "Kirk/Spock"
+       together: 5 of 5 uses of "Spirk", and 5 of 5 of "Kirk/Spock"
+       different authors: 5
+       corrected chance: 3.8e-5
+       stories with both: 1; 2; 3
+       counterexamples with only "Spirk": none
+       counterexamples with only "Kirk/Spock": none
+
+    2. "Kirk/Spock" may be narrower than "Spock"
+       together: 5 of 5 uses of "Kirk/Spock", and 5 of 5 of "Spock"
+       different authors: 5
+       corrected chance: 3.8e-5
+       stories with both: 1; 2; 3
+       counterexamples with only "Kirk/Spock": none
+
+    """
+  with_tool(() => { expect run_on(batches) == CommandResult { stdout } })
+}
+
+test "no look-alike joins a pairing to its member, even if they never come together"
+    with scenarios {
+  batches = [
+    batch(5, "F", "Mr Spock, Kirk/Mr. Spock"),
+    batch(1, "F", "Mr. Spock"),
+    batch(20, "F", "Other"),
+  ]
+  stdout = """
+    1. "Mr Spock" may be a synonym of "Kirk/Mr. Spock"
+       together: 5 of 5 uses of "Mr Spock", and 5 of 5 of "Kirk/Mr. Spock"
+       different authors: 5
+       corrected chance: 4.6e-5
+       stories with both: 1; 2; 3
+       counterexamples with only "Mr Spock": none
+       counterexamples with only "Kirk/Mr. Spock": none
+
+    """
+  with_tool(() => {
+    expect run_on(batches, options: "--wordings") == CommandResult { stdout }
+  })
+}
+
 test "a pairing can go under both tags of a rejected pair" with scenarios {
   with_tool(() => {
     expect headlines_among("Kirk, Spock, Kirk/Spock", "rejected,Kirk,synonym,Spock\n") == [
