@@ -9,7 +9,7 @@ import ./observations { Overlap }
 import ./pairings { has_member, is_member }
 import ./report { Counted, Entry, Grounds, WordedAlike }
 import ./review
-import ./walks { has_loop }
+import ./walks { are_synonyms, has_loop }
 import ./wordings { Wordings }
 
 // Whether these are the entry's two names, in either order and any spelling.
@@ -93,6 +93,18 @@ pub fn build(
   claim every entry in result {
     if entry.link.relation is :synonym {
       not is_member(entry.tag, entry.other) and not is_member(entry.other, entry.tag)
+    }
+  }
+
+  // Nor does approving them all make one a synonym of the other, whichever of the stories' tags the
+  // two are.
+  claim every pairing, spelling in tags.spellings {
+    every member, part in tags.spellings {
+      if wordings.is_shown(pairing) and wordings.is_shown(member) and is_member(part, spelling) {
+        approved = decided.approved.links
+        are_synonyms(approved, pairing, member)
+          or not are_synonyms(approved + result.map(entry => entry.link), pairing, member)
+      }
     }
   }
 

@@ -130,6 +130,11 @@ pub spec fn Wordings.is_commonest(self, wording: Tag) -> Bool {
   }
 }
 
+// Whether one of the stories' tags is shown under this wording.
+pub spec fn Wordings.is_shown(self, wording: Tag) -> Bool {
+  @usage.commonest_first.has(wording) and @is_commonest(wording)
+}
+
 fn Wordings.commonest(self, tag: Tag) -> Tag {
   claim result < @numbers.size and @numbers[result] == @numbers[tag]
   claim @is_commonest(result)

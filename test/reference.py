@@ -139,7 +139,7 @@ def find_look_alikes(stories, least):
     return kinds["spacing"] + kinds["order"]
 
 
-def expected_queue(found, approved, rejected):
+def expected_queue(found, approved, rejected, pairings):
     implied, same = paths(approved), synonyms(approved)
     queue = []
     for finding in found:
@@ -161,6 +161,8 @@ def expected_queue(found, approved, rejected):
             seen[kind, "loop with suggestions"] += 1
         elif (synonyms(if_approved) - same) & set(rejected):
             seen[kind, "would join a rejected pair"] += 1
+        elif synonyms(if_approved) & pairings:
+            seen[kind, "would join a pairing to its member"] += 1
         else:
             queue.append(finding)
     return queue
@@ -306,7 +308,9 @@ def check_run(rng, stories, chosen_options, review):
     merged = [(fandom, author, {wordings[t][0] for t in tags}) for fandom, author, tags in stories]
     found = [put_under_member(finding) for finding in find(merged, options, pairs)]
     found += find_look_alikes(stories, options["min-authors"])
-    expected = expected_queue(found, review.approved, review.rejected)
+    shown = {each[0] for each in wordings.values()}
+    pairings = {(tag, member) for tag in shown for member in members(tag) if member in shown}
+    expected = expected_queue(found, review.approved, review.rejected, pairings)
     counted = [finding for finding in expected if finding.chance is not None]
     assert pairs == [finding.link.pair for finding in counted], (pairs, counted)
     for row, finding in zip(rows, counted):
