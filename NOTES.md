@@ -1,9 +1,7 @@
 # Notes
 
 ## Open questions
-- Putting a pairing under its member should leave the other suggestions as they are, but that can clash with rules 4 and 5. The rules win, so the queue's checks go by the narrower link, and not the synonym that it replaces. Is that what's wanted?
-  - If "Kirk/Spock" and "Spock" may both be synonyms of "Spirk", then all three suggestions would make a loop. The last of them is left out, whichever it is.
-  - A finding that was only left out because of that synonym is now shown. If "Kirk" and "Spock" are a rejected pair, "Kirk/Spock" can be suggested under each.
+- A look-alike can name a wording that its tag isn't shown under. Such a wording doesn't count as a pairing or a member in rule 10. So if "Kirk/Spock" is shown under "Spirk", the queue can still join it to "Spock". Is that what's wanted?
 
 ## Rules that must always hold
 1. However much an author writes, in however many fandoms, at most one of their stories is a use of any pair.
@@ -15,7 +13,7 @@
 7. A story that's shown as support has both tags, and a counterexample has one and lacks the other. In a counted suggestion, any of a tag's wordings will do. In a look-alike, each wording stands alone.
 8. With approved synonyms, the counts, chances and example stories of counted suggestions are just as if every author had typed the same wording.
 9. `--wordings` only adds to the end of the queue.
-10. No suggestion names a pairing and one of its members as synonyms.
+10. No suggestion names a pairing and one of its members as synonyms. We can approve the whole queue, look-alikes included, and no pairing becomes a synonym of its member, going by the wordings that they're shown under in that run.
 11. A suggestion that's changed to put a pairing under its member has the same counts, chance and supporting stories as before.
 
 ## Other rules
@@ -32,6 +30,7 @@
 - Which wording is commoner goes by all of the stories too.
 - Counted suggestions with equal chances go by when their tags were first used, in any wording. A counted synonym names the tag with fewer authors first, or if they have as many, the one that was used first.
 - Each part of a pairing is read as if it were a tag by itself. So a part with only spaces and invisible characters is blank, and an apostrophe at its start doesn't count in matching it. The parts needn't differ, so "Spock/Spock" is a pairing.
+- The queue's checks go by the link that puts a pairing under its member, and not the synonym that it replaces. So if "Kirk" and "Spock" are a rejected pair, "Kirk/Spock" can be suggested under each.
 - Look-alikes are compared without case and the rest that matching ignores. Only the listed marks split words, so "C++" isn't like "C". Runs of digits end at a mark too, so "1,000" isn't like "1000".
 - A look-alike's story with only the rarer wording may have an approved synonym of the commoner.
 - Every cell below a printed sheet's headings is in double quotes.

@@ -74,6 +74,7 @@ A million stories with 50,000 tags take about 6 seconds and 700 MB, even with `-
    - a link that approved ones already imply
    - a link that would close a loop with approved links and those above it in the queue
    - a synonym that, with the approved synonyms and those above it in the queue, would make the two tags of a rejected pair synonyms, unless approved synonyms already join them
+   - a synonym that, in the same way, would join a pairing to one of its members. That covers all the stories' tags, even two that never come together
    - a look-alike whose tags are already joined by approved synonyms and those above it in the queue
 
 It can't find synonyms that authors only ever use in place of each other, unless they look alike.
@@ -96,14 +97,14 @@ A *finding* is a pair that steps 1 to 4 pick. Unless step 6 leaves it out, it be
 **A pairing and its member are never suggested as synonyms** (src/pairings.stet and src/entries.stet).
 - That's proved for counted suggestions. Each look-alike is checked as the queue is built.
 - A suggestion that's changed for this reason keeps its counts, its chance, its supporting stories and its place, though step 6 can still leave it out.
-- This covers one suggestion at a time. **Approving two can still merge a pairing with its member,** if each is suggested as a synonym of a third tag.
+- You can approve the whole queue, look-alikes included, and no pairing becomes a synonym of its member. That goes by the wordings that the stories' tags are shown under in that run.
 
 **Decisions hold** (src/decisions.stet, src/review.stet and src/entries.stet).
 - The queue is checked against every approved or rejected row that's read from your sheets, and no other decision. A misspelled decision stops the run.
 - You can approve the whole queue, look-alikes included, and no tag becomes its own ancestor, even through synonyms and earlier approvals.
 - No rejected pair is in the queue, in any relation or direction, or under any chain of approved synonyms.
 - You can approve the whole queue, look-alikes included, and no rejected pair becomes synonyms. But a rejection doesn't undo an approval, so tags that are already synonyms stay so.
-- A finding is left out only if it's rejected, approved links already imply it, or it would close a loop or make a rejected pair synonyms. The rest stay in their order.
+- A finding is left out only if it's rejected, approved links already imply it, or it would close a loop, make a rejected pair synonyms or join a pairing to its member. The rest stay in their order.
 - Look-alikes come only with `--wordings`, and after all the counted suggestions. Each is a synonym whose tags aren't already joined by approved synonyms and those above it.
 
 **Names and examples match what was checked** (src/entries.stet, src/evidence.stet, src/report.stet and src/main.stet).

@@ -55,10 +55,14 @@ pub fn build(
   limit: Int,
 ) -> List<Entry> {
   claim not has_loop(decided.approved.links + result.map(entry => entry.link))
-  claim review.keeps_rejections(result.map(entry => entry.link), decided)
+  claim review.keeps_apart(result.map(entry => entry.link), decided.rejected, decided)
 
   // The open findings come first, and look-alikes make no difference to them.
-  spec open = review.still_open(as_suggested(found, wordings, tags.spellings), decided)
+  spec open = review.still_open(
+    as_suggested(found, wordings, tags.spellings),
+    decided,
+    pairings.with_members(wordings, tags),
+  )
   claim result.size >= open.size and every at, finding in open { shows(result[at], finding) }
   claim every entry in result[open.size..] { entry.grounds is :worded_alike(_) }
   claim if alike.places.is_empty() { result.size == open.size }
@@ -135,8 +139,9 @@ pub fn build(
   }
 
   spellings = tags.spellings
-  queue =
-    review.queue(as_suggested(found, wordings, spellings), alike.places, decided, spellings.size)
+  suggested = as_suggested(found, wordings, spellings)
+  members = pairings.with_members(wordings, tags)
+  queue = review.queue(suggested, alike.places, decided, members, spellings.size)
   counted = queue.findings.map(finding => {
     link = finding.link
     named(link, spellings, :counted(Counted {

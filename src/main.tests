@@ -585,14 +585,14 @@ fn headlines_among(tags: Str, rows: Str = "") -> List<Text> {
   headlines("together -d sheet")
 }
 
-test "if putting a pairing under its member would make a loop, the last link is left out"
+test "a pairing goes under its member, wherever a synonym of both comes in the queue"
     with scenarios {
   with_tool(() => {
     expect headlines_among("Spock, Kirk/Spock, Spirk")
       == [`1. "Kirk/Spock" may be narrower than "Spock"`, `2. "Spock" may be a synonym of "Spirk"`]
 
     expect headlines_among("Spirk, Spock, Kirk/Spock")
-      == [`1. "Spirk" may be a synonym of "Spock"`, `2. "Spirk" may be a synonym of "Kirk/Spock"`]
+      == [`1. "Spirk" may be a synonym of "Spock"`, `2. "Kirk/Spock" may be narrower than "Spock"`]
   })
 }
 
@@ -653,6 +653,18 @@ test "a pairing and its member count as one tag if they're approved as synonyms"
   with_tool(() => {
     expect headlines_among("Spock, Kirk/Spock, Vulcan", "approved,Kirk/Spock,synonym,Spock\n")
       == [`1. "Spock" may be a synonym of "Vulcan"`]
+  })
+}
+
+test "a pairing is only kept from a member that a story's tag is shown under" with scenarios {
+  with_tool(() => {
+    rows = "approved,Mr Spock,synonym,Spock\n"
+    batches = [
+      batch(8, "F", "Mr Spock, Kirk/Spock"),
+      batch(each(0, 1), "F", "Spock"),
+      batch(12, "F", ""),
+    ]
+    expect run_on(batches, rows).stdout.contains("may be a synonym of")
   })
 }
 

@@ -45,6 +45,13 @@ pub fn Names.number(edit self, typed: Str) -> Size? {
   number
 }
 
+// Returns the name's number, if it has one.
+pub fn Names.find(self, typed: Str) -> Size? {
+  claim every number: Size { (result == number) == @means(typed, number) }
+
+  @by_key.get(key_of(spelling_of(typed)))
+}
+
 // Returns the name as it's matched.
 pub fn Names.key(self, number: Size) -> Text { key_of(@spellings[number]) }
 

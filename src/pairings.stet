@@ -1,8 +1,9 @@
 // A pairing is a tag such as "Kirk/Spock" or "Kirk & Spock". This goes by spelling alone.
-import ./archive { Story }
+import ./archive { Story, Tag }
 import ./findings { Finding }
 import ./links { Link }
-import ./names
+import ./names { Names }
+import ./wordings { Wordings }
 
 const separators = ascii_set("/&")
 
@@ -17,8 +18,46 @@ pub spec fn is_member(tag: Str, pairing: Str) -> Bool {
 pub fn has_member(pairing: Str, tag: Str) -> Bool {
   claim result == is_member(tag, pairing)
 
-  members = pairing.split_in(separators).filter(part => not names.is_blank(part))
-  members.size >= 2 and members.any(member => names.matches(member, tag))
+  members(pairing).any(member => names.matches(member, tag))
+}
+
+// A tag that isn't a pairing has none.
+fn members(tag: Str) -> List<Str> {
+  parts = tag.split_in(separators).filter(part => not names.is_blank(part))
+  if parts.size >= 2 { parts } else { [] }
+}
+
+// Returns each pairing with each of its members, going by the wordings that tags are shown under.
+pub fn with_members(wordings: Wordings, tags: Names) -> List<(Tag, Tag)> {
+  claim every a: Tag, b: Tag { result.has((a, b)) == is_shown_member(b, a, wordings, tags) }
+
+  var pairs = List<(Tag, Tag)>()
+  for pairing, spelling in tags.spellings {
+    invariant every a: Tag, b: Tag {
+      pairs.has((a, b)) == (a < pairing and is_shown_member(b, a, wordings, tags))
+    }
+
+    if not wordings.shows(pairing) { continue }
+    found = member_tags(spelling, tags).filter(member => wordings.shows(member))
+    pairs.append(found.map(member => (pairing, member)))
+  }
+
+  pairs
+}
+
+fn member_tags(pairing: Str, tags: Names) -> List<Tag> {
+  claim every tag: Tag {
+    result.has(tag) == (tag < tags.spellings.size and is_member(tags.spellings[tag], pairing))
+  }
+
+  members(pairing).filter_map(member => tags.find(member))
+}
+
+spec fn is_shown_member(member: Tag, pairing: Tag, wordings: Wordings, tags: Names) -> Bool {
+  wordings.is_shown(member)
+    and wordings.is_shown(pairing)
+    and max(member, pairing) < tags.spellings.size
+    and is_member(tags.spellings[member], tags.spellings[pairing])
 }
 
 // If the finding has a pairing and its member as synonyms, returns it with the pairing as the

@@ -17,37 +17,46 @@ pub spec fn is_rejected(link: Link, decided: Decisions) -> Bool {
   }
 }
 
-// Whether approving these links would make no rejected pair synonyms that weren't already.
-pub spec fn keeps_rejections(links: [Link], decided: Decisions) -> Bool {
+// Whether approving these links would make none of the pairs synonyms that weren't already.
+pub spec fn keeps_apart(links: [Link], pairs: [(Tag, Tag)], decided: Decisions) -> Bool {
   opaque
 
   approved = decided.approved.links
-  every (a, b) in decided.rejected {
+  every (a, b) in pairs {
     are_synonyms(approved, a, b) or not are_synonyms(approved + links, a, b)
   }
 }
 
-// Whether the link is rejected or implied by approved links, or would join a rejected pair or close
-// a loop if it came after those above it.
-pub spec fn is_left_out(link: Link, above: [Link], decided: Decisions) -> Bool {
+// Whether the link is rejected or implied by approved links, or if it came after those above it,
+// would join a rejected pair, join a pairing to its member or close a loop.
+pub spec fn is_left_out(
+  link: Link,
+  above: [Link],
+  decided: Decisions,
+  members: [(Tag, Tag)],
+) -> Bool {
   approved = decided.approved.links
   is_rejected(link, decided)
     or leads(approved, link.tag, link.other)
-    or not keeps_rejections(above + [link], decided)
+    or not keeps_apart(above + [link], decided.rejected + members, decided)
     or has_loop(approved + above + [link])
 }
 
 // The findings that aren't left out.
-pub spec fn still_open(found: [Finding], decided: Decisions) -> List<Finding> {
+pub spec fn still_open(
+  found: [Finding],
+  decided: Decisions,
+  members: [(Tag, Tag)],
+) -> List<Finding> {
   claim every finding in result { not is_rejected(finding.link, decided) }
   claim every finding in result {
     any given in found { identical(given, finding) }
   }
 
   last = found.last() else return []
-  stronger = still_open(found[..found.size - 1], decided)
+  stronger = still_open(found[..found.size - 1], decided, members)
   above = stronger.map(finding => finding.link)
-  if is_left_out(last.link, above, decided) { stronger } else { stronger + [last] }
+  if is_left_out(last.link, above, decided, members) { stronger } else { stronger + [last] }
 }
 
 // Whether each of the last `count` links makes two tags synonyms that those before it didn't.
@@ -64,10 +73,16 @@ pub spec fn Queue.links(self) -> List<Link> {
   @findings.map(finding => finding.link) + @look_alikes
 }
 
-// Returns the findings that are still open, in the same order, and then the look-alikes. Where some
-// would form a loop or join a rejected pair, the last of them is left out, so pass the strongest
-// first.
-pub fn queue(found: [Finding], alike: [Place], decided: Decisions, tag_count: Size) -> Queue {
+// Returns the findings that are still open, in the same order, and then the look-alikes. `members`
+// has each pairing with each of its members. Where some links would join one of those pairs or a
+// rejected one, or form a loop, the last of them is left out, so pass the strongest first.
+pub fn queue(
+  found: [Finding],
+  alike: [Place],
+  decided: Decisions,
+  members: [(Tag, Tag)],
+  tag_count: Size,
+) -> Queue {
   // Volunteers can approve the whole queue, and no tag becomes its own ancestor.
   claim every walk: List<Tag> { not is_loop(decided.approved.links + result.links(), walk) }
   claim not has_loop(decided.approved.links + result.links())
@@ -81,18 +96,21 @@ pub fn queue(found: [Finding], alike: [Place], decided: Decisions, tag_count: Si
   claim every link in result.links() { not is_rejected(link, decided) }
 
   // Volunteers can approve the whole queue, and no rejected pair becomes synonyms.
-  claim keeps_rejections(result.links(), decided)
+  claim keeps_apart(result.links(), decided.rejected, decided)
+
+  // Nor does a pairing become a synonym of its member.
+  claim keeps_apart(result.links(), members, decided)
 
   // No other finding is left out, and none is added or changed, whatever look-alikes there are.
-  claim identical(result.findings, still_open(found, decided))
+  claim identical(result.findings, still_open(found, decided, members))
 
   // A look-alike is a synonym whose tags aren't joined by approvals and the links above it.
   claim only_joins(decided.approved.links + result.links(), result.look_alikes.size)
   claim if alike.is_empty() { result.look_alikes.is_empty() }
 
-  var draft = Draft(decided, tag_count), queued = List<Finding>()
+  var draft = Draft(decided, members, tag_count), queued = List<Finding>()
   for at, finding in found {
-    invariant identical(queued, still_open(found[..at], decided))
+    invariant identical(queued, still_open(found[..at], decided, members))
     invariant draft.links == queued.map(each => each.link)
 
     if draft.offer(finding.link) { queued.push(finding) }
@@ -110,6 +128,7 @@ pub fn queue(found: [Finding], alike: [Place], decided: Decisions, tag_count: Si
 // The queue so far, and what would follow from approving it.
 type Draft {
   decided: read Decisions,
+  members: [(Tag, Tag)],
   meanings: List<Size>,         // Approved synonyms have the same one.
   rejected: Set<(Size, Size)>,  // The rejected pairs of meanings.
   links: List<Link>,
@@ -117,8 +136,8 @@ type Draft {
   merged: Synonyms,
 }
   claim @proposed.links == @decided.approved.links + @links
-  claim @merged.links == @proposed.links and @merged.rejected == @decided.rejected
-  claim keeps_rejections(@links, @decided)
+  claim @merged.links == @proposed.links and @merged.rejected == @decided.rejected + @members
+  claim keeps_apart(@links, @merged.rejected, @decided)
   claim every link in @links { not is_rejected(link, @decided) }
   claim every link: Link {
     if link.tag < @meanings.size and link.other < @meanings.size {
@@ -127,24 +146,24 @@ type Draft {
     }
   }
 
-fn Draft.new(decided: Decisions, tag_count: Size) -> Draft {
-  claim identical(result.decided, decided) and result.links == []
+fn Draft.new(decided: Decisions, members: [(Tag, Tag)], tag_count: Size) -> Draft {
+  claim identical(result.decided, decided) and result.members == members and result.links == []
 
-  merged = Synonyms(decided.approved.links, decided.rejected)
+  merged = Synonyms(decided.approved.links, decided.rejected + members)
   meanings = merged.labels(tag_count)
   rejected = Set.of(decided.rejected.map(((a, b)) => unordered(meanings[a], meanings[b])))
-  Draft { decided, meanings, rejected, links: [], proposed: decided.approved, merged }
+  Draft { decided, members, meanings, rejected, links: [], proposed: decided.approved, merged }
 }
 
 // Adds the link and returns true, unless it's left out.
 fn Draft.offer(edit self, link: Link) -> Bool {
-  claim identical(@decided, old @decided)
-  claim result == not is_left_out(link, old @links, @decided)
+  claim identical(@decided, old @decided) and @members == old @members
+  claim result == not is_left_out(link, old @links, @decided, @members)
   claim @links == if result { old @links + [link] } else { old @links }
 
   if @rejected.has(unordered(@meanings[link.tag], @meanings[link.other])) { return false }
   if @decided.approved.leads(link.tag, link.other) { return false }
-  proof one_more_suggestion(@links, link, @decided)
+  proof one_more_suggestion(@links, link, @merged.rejected, @decided)
   if @merged.would_join_rejected(link) { return false }
   if not @proposed.add(link) { return false }
 
@@ -155,7 +174,8 @@ fn Draft.offer(edit self, link: Link) -> Bool {
 
 // Offers each rarer look-alike as a synonym of this tag, unless the two are joined already.
 fn Draft.offer_look_alikes(edit self, place: Place) {
-  claim identical(@decided, old @decided) and (old @links).is_prefix_of(@links)
+  claim identical(@decided, old @decided) and @members == old @members
+  claim (old @links).is_prefix_of(@links)
   claim only_joins(@proposed.links, @links.size - (old @links).size)
 
   // A commoner tag has been offered all of these. If it's joined to this one, each of them is too,
@@ -175,14 +195,14 @@ fn Draft.offer_look_alikes(edit self, place: Place) {
 
 fn unordered(a: Size, b: Size) -> (Size, Size) { (min(a, b), max(a, b)) }
 
-proof fn one_more_suggestion(links: [Link], link: Link, decided: Decisions) {
-  require keeps_rejections(links, decided)
+proof fn one_more_suggestion(links: [Link], link: Link, pairs: [(Tag, Tag)], decided: Decisions) {
+  require keeps_apart(links, pairs, decided)
 
   spec before = decided.approved.links + links
-  claim keeps_rejections(links + [link], decided)
-    == not synonyms.joins_rejected(before, link, decided.rejected)
+  claim keeps_apart(links + [link], pairs, decided)
+    == not synonyms.joins_rejected(before, link, pairs)
 
-  prove every (a, b) in decided.rejected {
+  prove every (a, b) in pairs {
     are_synonyms(decided.approved.links, a, b) == are_synonyms(before, a, b)
   } by {
     walks.stay_synonyms(decided.approved.links, links, a, b)

@@ -17,12 +17,20 @@ fn places(groups: Str) -> List<Place> {
   })
 }
 
-fn queued(found: Str, approved: Str = "", rejected: Str = "", alike: Str = "") -> List<Link> {
-  var decided = Decisions { rejected: parse(rejected).map(link => (link.tag, link.other)) }
+fn pairs(text: Str) -> List<(Tag, Tag)> { parse(text).map(link => (link.tag, link.other)) }
+
+fn queued(
+  found: Str,
+  approved: Str = "",
+  rejected: Str = "",
+  alike: Str = "",
+  members: Str = "",
+) -> List<Link> {
+  var decided = Decisions { rejected: pairs(rejected) }
   for link in parse(approved) { expect decided.approved.add(link) }
   overlap = Overlap { both: 3, only_first: 0, only_second: 0 }
   findings = parse(found).map(link => Finding { link, overlap, log_chance: -9.0 })
-  open = queue(findings, places(alike), decided, 128)
+  open = queue(findings, places(alike), decided, pairs(members), 128)
   open.findings.map(finding => finding.link) + open.look_alikes
 }
 
@@ -79,6 +87,17 @@ test "a synonym that's left out doesn't block another" {
   expect queued("a=c b=c b<x x<c", rejected: "a=b") == parse("a=c b<x x<c")
 }
 
+test "the last synonym that would join a pairing to its member is left out" {
+  expect queued("x=p x=m p<m m=y", members: "p/m") == parse("x=p p<m m=y")
+  expect queued("p=x m=y x=y", members: "p/m") == parse("p=x m=y")
+  expect queued("x=y x<y", approved: "p=x m=y", members: "p/m") == parse("x<y")
+  expect queued("b=p", alike: "mbc", members: "p/m") == parse("b=p c=m")
+}
+
+test "a pairing's members may be joined to each other, and so may a member's pairings" {
+  expect queued("m=n p=q", members: "p/m p/n q/m") == parse("m=n p=q")
+}
+
 test "look-alikes follow the findings, and aren't joined twice" {
   expect queued("x<y", alike: "abc cab") == parse("x<y b=a c=a")
   expect queued("b=x x=a", approved: "c=y y=a", alike: "abcd") == parse("b=x x=a d=a")
@@ -101,17 +120,18 @@ test "passing over a look-alike's pairs changes nothing" (
   given: List<(Letter, Letter, Letter)>,
   groups: List<Set<Letter>>,
 ) {
-  var decided = Decisions {}
+  var decided = Decisions {}, members = List<(Tag, Tag)>()
   for (kind, tag, other) in given.first_items(each(2, 4, 8)) {
     match kind {
       'a' | 'b' => _ = decided.approved.add(Link { tag, relation: :narrower, other })
       'c' => _ = decided.approved.add(Link { tag, relation: :synonym, other })
+      'd' => members.push((tag, other))
       else => decided.rejected.push((tag, other))
     }
   }
 
   alike = places(groups.map(group => group.map(tag => "{Char(tag)}").join("")).join(" "))
-  var plain = Draft(decided, 128)
+  var plain = Draft(decided, members, 128)
   for place in alike {
     for tag in place.rarer() {
       if plain.merged.are_joined(tag, place.tag()) { continue }
@@ -119,5 +139,5 @@ test "passing over a look-alike's pairs changes nothing" (
     }
   }
 
-  expect queue([], alike, decided, 128).look_alikes == plain.links
+  expect queue([], alike, decided, members, 128).look_alikes == plain.links
 }

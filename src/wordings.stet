@@ -135,6 +135,12 @@ pub spec fn Wordings.is_shown(self, wording: Tag) -> Bool {
   @usage.commonest_first.has(wording) and @is_commonest(wording)
 }
 
+pub fn Wordings.shows(self, wording: Tag) -> Bool {
+  claim result == @is_shown(wording)
+
+  @usage.authors[wording] > 0 and @commonest(wording) == wording
+}
+
 fn Wordings.commonest(self, tag: Tag) -> Tag {
   claim result < @numbers.size and @numbers[result] == @numbers[tag]
   claim @is_commonest(result)

@@ -362,4 +362,4 @@ for seed in range(200):
             for row in queue
         ])
 
-assert len(seen) == 21 and min(seen.values()) >= 10, seen
+assert len(seen) == 23 and min(seen.values()) >= 10, seen
