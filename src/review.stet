@@ -136,8 +136,8 @@ type Draft {
   merged: Synonyms,
 }
   claim @proposed.links == @decided.approved.links + @links
-  claim @merged.links == @proposed.links and @merged.rejected == @decided.rejected + @members
-  claim keeps_apart(@links, @merged.rejected, @decided)
+  claim @merged.links == @proposed.links and @merged.apart == @decided.rejected + @members
+  claim keeps_apart(@links, @merged.apart, @decided)
   claim every link in @links { not is_rejected(link, @decided) }
   claim every link: Link {
     if link.tag < @meanings.size and link.other < @meanings.size {
@@ -163,8 +163,8 @@ fn Draft.offer(edit self, link: Link) -> Bool {
 
   if @rejected.has(unordered(@meanings[link.tag], @meanings[link.other])) { return false }
   if @decided.approved.leads(link.tag, link.other) { return false }
-  proof one_more_suggestion(@links, link, @merged.rejected, @decided)
-  if @merged.would_join_rejected(link) { return false }
+  proof one_more_suggestion(@links, link, @merged.apart, @decided)
+  if @merged.would_join_rivals(link) { return false }
   if not @proposed.add(link) { return false }
 
   @merged.add(link)
@@ -200,7 +200,7 @@ proof fn one_more_suggestion(links: [Link], link: Link, pairs: [(Tag, Tag)], dec
 
   spec before = decided.approved.links + links
   claim keeps_apart(links + [link], pairs, decided)
-    == not synonyms.joins_rejected(before, link, pairs)
+    == not synonyms.joins_rivals(before, link, pairs)
 
   prove every (a, b) in pairs {
     are_synonyms(decided.approved.links, a, b) == are_synonyms(before, a, b)

@@ -1,4 +1,4 @@
-// The groups of tags that synonyms join, and the rejected pairs between those groups.
+// The groups of tags that synonyms join, and the pairs of tags that have to stay apart.
 part proofs/synonyms
 
 import graph { UnionFind }
@@ -6,24 +6,24 @@ import ./archive { Tag }
 import ./links { Link }
 import ./walks { are_synonyms }
 
-// For each group, under its smallest tag, the tags that were rejected with one of its own.
+// For each group, under its smallest tag, the tags that have to stay apart from one of its own.
 type Rivals = Map<Tag, List<Tag>>
 
 pub type Synonyms {
   groups: UnionFind,
   rivals: Rivals,
   pub readonly links: ProofOnly<List<Link>>,
-  pub readonly rejected: ProofOnly<List<(Tag, Tag)>>,
+  pub readonly apart: ProofOnly<List<(Tag, Tag)>>,
 }
   claim are_groups_of(@groups, @links)
-  claim are_rivals_of(@rivals, @groups, @rejected)
+  claim are_rivals_of(@rivals, @groups, @apart)
 
-pub fn Synonyms.new(links: [Link], rejected: [(Tag, Tag)]) -> Synonyms {
-  claim result.links == links and result.rejected == rejected
+pub fn Synonyms.new(links: [Link], apart: [(Tag, Tag)]) -> Synonyms {
+  claim result.links == links and result.apart == apart
 
   groups = UnionFind()
   var rivals: Rivals = Map()
-  for (a, b) in rejected {
+  for (a, b) in apart {
     add_rival(edit rivals, a, b)
     add_rival(edit rivals, b, a)
   }
@@ -32,9 +32,9 @@ pub fn Synonyms.new(links: [Link], rejected: [(Tag, Tag)]) -> Synonyms {
     walks.leads_to_itself([], a)
   }
 
-  var synonyms = Synonyms { groups, rivals, links: proof_only([]), rejected: proof_only(rejected) }
+  var synonyms = Synonyms { groups, rivals, links: proof_only([]), apart: proof_only(apart) }
   for done, link in links {
-    invariant synonyms.links == links[..done] and synonyms.rejected == rejected
+    invariant synonyms.links == links[..done] and synonyms.apart == apart
 
     synonyms.add(link)
   }
@@ -65,41 +65,41 @@ pub fn Synonyms.labels(self, tag_count: Size) -> List<Size> {
 
 // Returns the smallest of the tag and its synonyms.
 pub fn Synonyms.group_of(edit self, tag: Tag) -> Tag {
-  claim @links == old @links and @rejected == old @rejected
+  claim @links == old @links and @apart == old @apart
 
   @groups.find(tag)
 }
 
 pub fn Synonyms.are_joined(edit self, a: Tag, b: Tag) -> Bool {
-  claim @links == old @links and @rejected == old @rejected
+  claim @links == old @links and @apart == old @apart
   claim result == are_synonyms(@links, a, b)
 
   @groups.find(a) == @groups.find(b)
 }
 
-// Whether adding the link would make a rejected pair synonyms that weren't already.
-pub spec fn joins_rejected(links: [Link], link: Link, rejected: [(Tag, Tag)]) -> Bool {
+// Whether adding the link would make one of the pairs synonyms that weren't already.
+pub spec fn joins_rivals(links: [Link], link: Link, apart: [(Tag, Tag)]) -> Bool {
   opaque
 
-  any (a, b) in rejected {
+  any (a, b) in apart {
     not are_synonyms(links, a, b) and are_synonyms(links + [link], a, b)
   }
 }
 
-pub fn Synonyms.would_join_rejected(edit self, link: Link) -> Bool {
-  claim @links == old @links and @rejected == old @rejected
-  claim result == joins_rejected(@links, link, @rejected)
+pub fn Synonyms.would_join_rivals(edit self, link: Link) -> Bool {
+  claim @links == old @links and @apart == old @apart
+  claim result == joins_rivals(@links, link, @apart)
 
   spec before = @groups
-  proof joins_by_groups(@links, @groups, link, @rejected)
+  proof joins_by_groups(@links, @groups, link, @apart)
   if link.relation is :narrower { return false }
 
   var group = @groups.find(link.tag), other = @groups.find(link.other)
   if group == other { return false }
 
-  // A rejection is listed under both of its groups, so the shorter list will do.
-  proof is_listed(@rivals, before, @rejected, group, other)
-  proof is_listed(@rivals, before, @rejected, other, group)
+  // A pair is listed under both of its groups, so the shorter list will do.
+  proof is_listed(@rivals, before, @apart, group, other)
+  proof is_listed(@rivals, before, @apart, other, group)
   if (@rivals.get(group)?.size else 0) > (@rivals.get(other)?.size else 0) {
     swap(edit group, edit other)
   }
@@ -124,7 +124,7 @@ fn has_any_in(edit groups: UnionFind, tags: [Tag], group: Tag) -> Bool {
 
 // A link to a parent joins no groups.
 pub fn Synonyms.add(edit self, link: Link) {
-  claim @links == old @links + [link] and @rejected == old @rejected
+  claim @links == old @links + [link] and @apart == old @apart
 
   prove every a: Tag, b: Tag {
     are_synonyms(@links + [link], a, b) == are_together_after(@groups, link, a, b)
@@ -142,7 +142,7 @@ pub fn Synonyms.add(edit self, link: Link) {
   (kept, gone) = (min(group, other), max(group, other))
   _ = @groups.union(link.tag, link.other)
   move_rivals(edit @rivals, gone, kept)
-  proof rivals_follow(old @rivals, old @groups, @rivals, @groups, @rejected, gone, kept)
+  proof rivals_follow(old @rivals, old @groups, @rivals, @groups, @apart, gone, kept)
 }
 
 fn move_rivals(edit rivals: Rivals, from: Tag, to: Tag) {

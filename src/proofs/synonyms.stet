@@ -1,4 +1,4 @@
-// Why the groups are those that the links make, and each lists the rejections that involve it.
+// Why the groups are those that the links make, and each lists all of its rivals.
 part of synonyms
 
 import graph { UnionFind }
@@ -25,16 +25,16 @@ spec fn has_rival(rivals: Rivals, group: Tag, rival: Tag) -> Bool {
   rivals.get(group) is some(tags) and tags.has(rival)
 }
 
-spec fn is_rival(groups: UnionFind, rejected: [(Tag, Tag)], group: Tag, rival: Tag) -> Bool {
-  any (a, b) in rejected {
+spec fn is_rival(groups: UnionFind, apart: [(Tag, Tag)], group: Tag, rival: Tag) -> Bool {
+  any (a, b) in apart {
     groups.smallest_in_set(a) == group and b == rival
       or groups.smallest_in_set(b) == group and a == rival
   }
 }
 
-spec fn are_rivals_of(rivals: Rivals, groups: UnionFind, rejected: [(Tag, Tag)]) -> Bool {
+spec fn are_rivals_of(rivals: Rivals, groups: UnionFind, apart: [(Tag, Tag)]) -> Bool {
   every group: Tag, rival: Tag {
-    has_rival(rivals, group, rival) == is_rival(groups, rejected, group, rival)
+    has_rival(rivals, group, rival) == is_rival(groups, apart, group, rival)
   }
 }
 
@@ -51,54 +51,48 @@ proof fn rivals_follow(
   groups: UnionFind,
   moved: Rivals,
   merged: UnionFind,
-  rejected: [(Tag, Tag)],
+  apart: [(Tag, Tag)],
   from: Tag,
   to: Tag,
 ) {
-  require are_rivals_of(rivals, groups, rejected), are_moved(rivals, moved, from, to)
+  require are_rivals_of(rivals, groups, apart), are_moved(rivals, moved, from, to)
   require every tag: Tag {
     merged.smallest_in_set(tag)
       == if groups.smallest_in_set(tag) == from { to } else { groups.smallest_in_set(tag) }
   }
 
-  claim are_rivals_of(moved, merged, rejected)
+  claim are_rivals_of(moved, merged, apart)
 }
 
-// Whether some rejected pair has a tag in each of these groups.
-spec fn are_opposed(groups: UnionFind, rejected: [(Tag, Tag)], group: Int, other: Int) -> Bool {
-  any (a, b) in rejected {
+// Whether one of the pairs has a tag in each of these groups.
+spec fn are_opposed(groups: UnionFind, apart: [(Tag, Tag)], group: Int, other: Int) -> Bool {
+  any (a, b) in apart {
     groups.smallest_in_set(a) == group and groups.smallest_in_set(b) == other
       or groups.smallest_in_set(b) == group and groups.smallest_in_set(a) == other
   }
 }
 
-proof fn is_listed(
-  rivals: Rivals,
-  groups: UnionFind,
-  rejected: [(Tag, Tag)],
-  group: Tag,
-  other: Tag,
-) {
-  require are_rivals_of(rivals, groups, rejected)
-  claim are_opposed(groups, rejected, group, other) == are_opposed(groups, rejected, other, group)
-  claim are_opposed(groups, rejected, group, other)
+proof fn is_listed(rivals: Rivals, groups: UnionFind, apart: [(Tag, Tag)], group: Tag, other: Tag) {
+  require are_rivals_of(rivals, groups, apart)
+  claim are_opposed(groups, apart, group, other) == are_opposed(groups, apart, other, group)
+  claim are_opposed(groups, apart, group, other)
     == (rivals.get(group) is some(tags)
       and any tag in tags { groups.smallest_in_set(tag) == other })
 }
 
-proof fn joins_by_groups(links: [Link], groups: UnionFind, link: Link, rejected: [(Tag, Tag)]) {
+proof fn joins_by_groups(links: [Link], groups: UnionFind, link: Link, apart: [(Tag, Tag)]) {
   require are_groups_of(groups, links)
-  claim joins_rejected(links, link, rejected)
+  claim joins_rivals(links, link, apart)
     == (link.relation is :synonym
       and not are_together(groups, link.tag, link.other)
       and are_opposed(
         groups,
-        rejected,
+        apart,
         groups.smallest_in_set(link.tag),
         groups.smallest_in_set(link.other),
       ))
 
-  prove every (a, b) in rejected {
+  prove every (a, b) in apart {
     are_synonyms(links, a, b) == are_together(groups, a, b)
       and are_synonyms(links + [link], a, b) == are_together_after(groups, link, a, b)
   } by {
