@@ -27,6 +27,11 @@ test "invisible characters don't make a new fandom" {
   expect stories.map(story => story.fandom) == [0, 0]
 }
 
+test "nor do spaces at a slash or an ampersand, or a curly apostrophe" {
+  stories = read(header + "1,Bill & Ted’s / TV,7,a\n2,Bill&Ted's/TV,8,a\n").stories
+  expect stories.map(story => story.fandom) == [0, 0]
+}
+
 test "a separator with spaces isn't taken for part of the first or last tag" {
   expect read(header + "1,Trek,7,\"Fluff, Angst, \"\n", ", ").tags.spellings == ["Fluff", "Angst"]
   expect read(header + "1,Trek,7, | Fluff | Angst\n", " | ").tags.spellings == ["Fluff", "Angst"]

@@ -54,3 +54,39 @@ test "a name is shown with its invisible characters, except those that aren't sa
 test "a joiner makes a new name" {
   expect key_of("a{each("\u{200c}", "\u{200d}")}b") != key_of("ab")
 }
+
+test "a name is the same in any spacing at a / or an &, with either apostrophe, and on a sheet" {
+  // Each piece of a name, and another way to type it.
+  pieces = [
+    ("/", each(" /", "/\t", " \u{200b} /\u{a0}")),
+    ("&", " & "),
+    ("'", "’"),
+    ("’", "'"),
+    (" ", " "),
+    (",", ","),
+    ("=", "="),
+    ("a", "a"),
+  ]
+  for at in 0..pieces.size.pow(4) {
+    chosen = List.filled_by(4, n => pieces[at / pieces.size.pow(n) % pieces.size])
+    var names = Names()
+    number = names.number(chosen.map(piece => piece.1).join(""))
+    expect names.number(chosen.map(piece => piece.0).join("")) == number
+    if number is some(tag) {
+      expect names.number(through_a_sheet(names.spellings[tag])) == tag
+    }
+  }
+}
+
+test "a space counts next to any other character" {
+  for byte in u8('!')..=u8('~') {
+    c = Char(byte)
+    for spaced in ["a {c}b", "a{c} b"] { expect matches(spaced, "a{c}b") == (c is '/' | '&') }
+  }
+}
+
+test "no other mark counts as an apostrophe" {
+  expect not matches("Dean{each("‘ʼ`´′".char_list())}s", "Dean's")
+}
+
+expect not matches("Işık", "IŞIK") and not matches("a \u{ff0f} b", "a\u{ff0f}b")

@@ -17,7 +17,13 @@ test "a member is one whole part" {
 }
 
 test "members are matched as tags are" {
-  part = each("RENÉ PICARD", "Rene\u{301} Picard", "Re\u{200b}né Picard", " 'René Picard")
+  part = each(
+    "RENÉ PICARD",
+    "Rene\u{301} Picard",
+    "Re\u{200b}né Picard",
+    " 'René Picard",
+    "’René Picard",
+  )
   expect has_member("Q/{part}", each("René Picard", "'rené Pi\u{ad}card"))
 }
 

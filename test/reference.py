@@ -245,6 +245,11 @@ def as_text(rows):
     return "\n".join(paragraphs) or "There's nothing to review.\n"
 
 
+def respaced(tag):
+    """Takes the spaces from round each / and &, or adds them if there are none."""
+    return " ".join(re.sub(" ?([/&]) ?", lambda m: f" {m[1]} " if m[0] == m[1] else m[1], tag).split())
+
+
 class Review:
     """The sheets that volunteers have filled in so far, and what they say."""
 
@@ -259,7 +264,7 @@ class Review:
             writer = csv.writer(file)
             writer.writerow(["decision", "tag", "relation", "other"])
             for line, (decision, tag, relation, other) in enumerate(rows, 2):
-                spell = rng.choice([str, str.upper, " {} ".format, "'{}".format])
+                spell = rng.choice([str, str.upper, " {} ".format, "'{}".format, "’{}".format, respaced])
                 writer.writerow([decision, spell(tag), relation, spell(other)])
                 starts = {"synonym": {tag, other}, "narrower": {tag}, "broader": {other}}[relation]
                 for named in (tag, other) if decision else ():
