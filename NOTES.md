@@ -2,28 +2,30 @@
 
 ## Open questions
 - A look-alike can name a wording that its tag isn't shown under. Such a wording doesn't count as a pairing or a member in rule 10. So if "Kirk/Spock" is shown under "Spirk", the queue can still join it to "Spock". Is that what's wanted?
+- An earlier sheet may approve "Kirk / Spock" as narrower than "Kirk/Spock". Those are one tag, so by rule 4 the row is refused as a loop, and has to be removed. Should it only get a warning?
 
 ## Rules that must always hold
 1. However much an author writes, in however many fandoms, at most one of their stories is a use of any pair.
 2. Two tags aren't suggested just because both are common in the same fandom.
 3. The more pairs there are to test, the stronger the evidence that a suggestion needs.
 4. We can approve everything in the queue, look-alikes included, and no tag ends up as its own ancestor, even through synonyms or the links that we approved before.
-5. A pair that we've rejected is never proposed again, and a finding is left out only for a reason that README.md gives.
+5. A pair that we've rejected is never proposed again, in any spelling that counts as the same, and a finding is left out only for a reason that README.md gives.
 6. We can approve the whole queue, look-alikes included, and no rejected pair becomes synonyms that weren't already.
 7. A story that's shown as support has both tags, and a counterexample has one and lacks the other. In a counted suggestion, any of a tag's wordings will do. In a look-alike, each wording stands alone.
 8. With approved synonyms, the counts, chances and example stories of counted suggestions are just as if every author had typed the same wording.
 9. `--wordings` only adds to the end of the queue.
 10. No suggestion names a pairing and one of its members as synonyms. We can approve the whole queue, look-alikes included, and no pairing becomes a synonym of its member, going by the wordings that they're shown under in that run.
 11. A suggestion that's changed to put a pairing under its member has the same counts, chance and supporting stories as before.
+12. Whatever is printed on a sheet reads back as the same tag.
 
 ## Other rules
 - For each pair, the story of an author's that counts is their first with either tag, even if their later ones contradict it.
 - A rejection covers the pair in every relation and direction, and under any approved synonym of either tag.
 - A story has one fandom, so one that's listed twice is refused. Give a crossover a fandom of its own.
 - Stories are in order of their ids, shorter ones first, so numbers are in numeric order. The order of the rows makes no difference.
-- Tags, and fandoms, are the same if they differ only in case, spacing, Unicode composition or apostrophes at the start or straight after a comma, semicolon or double quote, which is where a sheet has them to stop formulas. Control characters count as spaces. A tag is shown as its first story spells it.
+- In matching tags or fandoms, neither `'` nor `’` counts at the start or straight after a comma, semicolon or double quote, which is where a sheet has apostrophes to stop formulas. Control characters count as spaces.
 - In matching tags or fandoms, U+00AD, U+200B, U+200E, U+200F, U+2060, U+FE0E, U+FE0F and U+FEFF count as never typed, and a name with only those and spaces is blank. The joiners U+200C and U+200D do count. This doesn't apply to stories' ids, headings or the tag separator.
-- A tag is shown with those characters, except for the direction marks U+200E and U+200F, which aren't safe to print. Whatever is printed on a sheet reads back as the same tag.
+- A tag is shown with those characters, except for the direction marks U+200E and U+200F, which aren't safe to print.
 - On a printed sheet, a tag gets an apostrophe in front if a spreadsheet could run or change it. That includes any tag with a digit, except a plain whole number, so "October 31" doesn't come back as a date.
 - A story with no tags still makes its author part of the fandom, unless it's set aside for the pair.
 - Whether a tag has enough authors to count in the correction goes by all of the stories, and all of its wordings together.

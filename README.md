@@ -12,7 +12,14 @@ The stories are a UTF-8 CSV file, or `-` for standard input. Each has an id, a f
     story,fandom,author,tags
     103,Starfall,12,"Coffee Shop AU, Alternate Universe"
 
-Tags are the same if they differ only in case, spacing or invisible characters such as a zero-width space, and so are fandoms. NOTES.md has the details.
+Tags are the same, and so are fandoms, if they differ only in:
+- case, or invisible characters such as a zero-width space
+- spaces at either end, or next to a `/` or an `&`
+- how many spaces come in a row. Tabs, line breaks and no-break spaces count as spaces
+- `’` in place of `'`, or the apostrophes that a sheet adds to stop formulas
+- whether an accented letter is typed as one character or two
+
+Any other spelling is a different tag, as with "Slow Burn" and "Slowburn", or "Işık" and "IŞIK". A tag is shown as its first story spells it. NOTES.md has the details.
 
 The queue starts with the strongest evidence. This is one of the sample's suggestions:
 

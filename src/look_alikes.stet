@@ -104,8 +104,7 @@ fn words_of(key: Str) -> List<Str> {
 }
 
 fn is_dropped(c: Char) -> Bool {
-  c is ' ' | '-' | '_' | '.' | ',' | ':' | ';' | '!' | '?' | '\'' | '"' | '(' | ')' | '’' | '–'
-    | '—'
+  c is ' ' | '-' | '_' | '.' | ',' | ':' | ';' | '!' | '?' | '\'' | '"' | '(' | ')' | '–' | '—'
 }
 
 // Returns the runs of digits, with a space between them.

@@ -74,8 +74,15 @@ fn spelling_of(typed: Str) -> Text {
 // Our sheets put an apostrophe wherever a spreadsheet could run or convert what follows, and a
 // spreadsheet may add or drop one. Nothing tells those from a name's own, so none of them count.
 fn key_of(spelling: Str) -> Text {
+  plain = visible(spelling)
+    .replace("’", "'")
+    .replace(" /", "/")
+    .replace("/ ", "/")
+    .replace(" &", "&")
+    .replace("& ", "&")
+
   var unmarked = ""
-  for c in unicode.split_prefix_where(visible(spelling), c => c is '\'' | ' ').1.chars {
+  for c in unicode.split_prefix_where(plain, c => c is '\'' | ' ').1.chars {
     is_mark = c == '\'' and unmarked.bytes.last() is some(',' | ';' | '"')
     if not is_mark { unmarked.push_char(c) }
   }
