@@ -720,6 +720,27 @@ test "decisions from several files all apply" with scenarios {
   })
 }
 
+test "rejecting what an earlier sheet approved gets a warning, and changes nothing" with scenarios {
+  batches = [batch(5, "F", "A, C"), batch(5, "F", "B, C"), batch(20, "F", "Other")]
+  stdout = """
+    1. "A" may be a synonym of "C"
+       together: 10 of 10 uses of "A", and 10 of 10 of "C"
+       different authors: 10
+       corrected chance: 1.0e-7
+       stories with both: 1; 2; 3
+       counterexamples with only "A": none
+       counterexamples with only "C": none
+       "A" includes: "B"
+
+    """
+  stderr = "story-tags: february: line 2: warning: an approval still stands for \"B\" and \"A\"\n"
+  with_tool(() => {
+    write_file("february", "decision,tag,relation,other\nrejected,B,synonym,A\n")
+    expect run_on(batches, "approved,A,synonym,B\n", "-d february")
+      == CommandResult { stdout, stderr }
+  })
+}
+
 test "a sheet's decisions apply when two volunteers have each added a column of notes"
     with scenarios {
   with_tool(() => {
