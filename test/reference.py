@@ -256,6 +256,7 @@ class Review:
     def __init__(self):
         self.sheets, self.approved, self.rejected, self.refusal = [], [], [], None
         self.warnings = {}  # What to say of each tag that's been decided on, if no story has it.
+        self.first_spellings, self.rejected_rows = {}, []
 
     def add_sheet(self, rng, rows):
         name = f"sheet{len(self.sheets)}.csv"
@@ -266,16 +267,37 @@ class Review:
             for line, (decision, tag, relation, other) in enumerate(rows, 2):
                 spell = rng.choice([str, str.upper, " {} ".format, "'{}".format, "’{}".format, respaced])
                 writer.writerow([decision, spell(tag), relation, spell(other)])
-                starts = {"synonym": {tag, other}, "narrower": {tag}, "broader": {other}}[relation]
+                starts = {"synonym": {tag, other}, "narrower": {tag}, "broader": {other}}.get(relation)
                 for named in (tag, other) if decision else ():
                     warning = f'warning: no story has the tag "{spell(named).strip()}"'
                     self.warnings.setdefault(named, f"story-tags: {name}: line {line}: {warning}\n")
+                    self.first_spellings.setdefault(named, spell(named).strip())
                 if decision == "rejected":
                     self.rejected.append((tag, other))
+                    self.rejected_rows.append((f"{name}: line {line}", tag, relation, other))
                 elif decision == "approved":
                     self.approved.append(Link((tag, other), starts))
                     if not self.refusal and has_loop(self.approved):
                         self.refusal = f"story-tags: {name}: line {line}: this link makes a loop"
+
+    def still_standing(self, known):
+        """Yields a warning for each rejected row whose own link the approved ones give."""
+        leads, same = paths(self.approved), synonyms(self.approved)
+        for place, tag, relation, other in self.rejected_rows:
+            if tag == other:
+                given = "one tag"
+            elif (tag, other) in same:
+                given = "synonym"
+            elif (tag, other) in leads:
+                given = "narrower"
+            elif (other, tag) in leads:
+                given = "broader"
+            else:
+                continue
+            seen["rejected as", relation, "but approved as", given] += 1
+            if given == relation:
+                a, b = (t if t in known else self.first_spellings[t] for t in (tag, other))
+                yield f'story-tags: {place}: warning: an approval still stands for "{a}" and "{b}"\n'
 
 
 def check_run(rng, stories, chosen_options, review):
@@ -303,6 +325,7 @@ def check_run(rng, stories, chosen_options, review):
     known = {tag for _, _, tags in stories for tag in tags}
     warnings = "".join(line for tag, line in review.warnings.items() if tag not in known)
     seen["warned"] += bool(warnings)
+    warnings += "".join(review.still_standing(known))
 
     code, printed, errors = run("--csv")
     assert (code, errors) == (0, warnings), (errors, warnings)
@@ -367,4 +390,12 @@ for seed in range(200):
             for row in queue
         ])
 
-assert len(seen) == 23 and min(seen.values()) >= 10, seen
+    # Last, volunteers change their minds about some tags that are linked.
+    linked = sorted(paths(review.approved))
+    review.add_sheet(rng, [
+        ("rejected", tag, rng.choice(["synonym", "narrower", "broader", ""]), other)
+        for tag, other in (rng.sample(pair, 2) for pair in rng.choices(linked, k=10))
+    ])
+    check_run(rng, stories, options, review)
+
+assert len(seen) == 39 and min(seen.values()) >= 10, seen
