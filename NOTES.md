@@ -3,6 +3,7 @@
 ## Open questions
 - A look-alike can name a wording that its tag isn't shown under. Such a wording doesn't count as a pairing or a member in rule 10. So if "Kirk/Spock" is shown under "Spirk", the queue can still join it to "Spock". Is that what's wanted?
 - An earlier sheet may approve "Kirk / Spock" as narrower than "Kirk/Spock". Those are one tag, so by rule 4 the row is refused as a loop, and has to be removed. Should it only get a warning?
+- A rejected row whose relation is blank or misspelled still rejects its pair, but has no link of its own, so it's never warned that an approval still stands. Should it be?
 
 ## Rules that must always hold
 1. However much an author writes, in however many fandoms, at most one of their stories is a use of any pair.
@@ -43,5 +44,6 @@
 - Approved links that make a loop by themselves are refused, with the line that closes it.
 - Decisions may name tags that no story has, and loops through those still count. Their warnings come before the queue, in the order read, with a row's `tag` before its `other`.
 - If a pair is both approved and rejected, perhaps in different relations, the approved link stands and the pair isn't proposed.
+- Warnings that an approval still stands come in the order read, after those about unknown tags, and name the row's `tag` and then its `other`. A row only gets one if approvals give its own relation and direction, and never if it names one tag twice.
 - A missing column is reported on the line where the headings start, or on line 1 if there are none.
 - The first mistake that's found in any file stops the run, and no queue is printed.

@@ -45,6 +45,10 @@ You can write such a file by hand too. The relation says what `tag` is to `other
 
 If an approved or rejected row names a tag that no story has, you get a warning on standard error, with the file and line of the first such row. The decision still counts, but check it for a typo.
 
+**A rejection doesn't undo an approval.** To change your mind, edit the row that approved it. If approved links give a rejected row's own link, through any chain and on any sheet, that row gets a warning:
+
+    story-tags: february.csv: line 2: warning: an approval still stands for "B" and "A"
+
 **Approved synonyms count as one tag** in every run, through any chain of approvals. They're its wordings, and it's shown under the commonest. One wording is commoner than another if more different authors use it, and ties go to the first used. A counted suggestion ends with up to `--examples` of each tag's other wordings, which a sheet has in `tag_includes` and `other_includes`:
 
        "AU" includes: "Alternate Universe"; "A.U."
@@ -128,7 +132,7 @@ A *finding* is a pair that steps 1 to 4 pick. Unless step 6 leaves it out, it be
 - Reading the options and the files, and splitting a story's tags.
 - Which spellings count as the same tag or fandom, or as blank. The proofs take that rule as given, and show that a decision's tags and a pairing's parts are matched by it. They also take as given which marks split a pairing.
 - Printing a suggestion's counts, its chance and its stories' ids, and that a printed sheet reads back with the same tags. No test uses a real spreadsheet.
-- The warnings about tags that no story has.
+- The warnings about tags that no story has, and about approvals that still stand.
 - That valid input is accepted, and the messages and exit codes for the rest.
 
 test/reference.py compares all that's printed with a slow version that uses exact fractions, through rounds of review with random options and decisions. It lets exact ties come in any order. test/large.py tries 100,000 stories with planted links and coincidences, and then with 5,000 approved synonyms and 3,000 look-alikes. To check everything, run `stet prove --thorough` and `stet test --thorough --scripts`, which needs Python 3.

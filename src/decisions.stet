@@ -5,6 +5,7 @@ import ./hierarchy { Hierarchy }
 import ./links { Link }
 import ./names { Names }
 import ./sheet { Mistake }
+import ./synonyms { Synonyms }
 
 pub data Decisions {
   approved: Hierarchy = Hierarchy(),
@@ -118,6 +119,31 @@ fn Decisions.add(edit self, row: Cells, line: Int, edit tags: Names) {
     }
     else => fail Mistake { line, message: "decision: must be approved, rejected or blank" }
   }
+}
+
+// A rejected row whose own link the approved ones give.
+pub data Overruled { tag: Text, other: Text, file: Text, line: Int }
+
+// The rows and tags are those that the decisions were made from.
+pub fn Decisions.overruled(self, rows: [Row], tags: Names) -> List<Overruled> {
+  var joined = Synonyms(@approved.links, []), found = List<Overruled>()
+  for Row { cells, file, line } in rows {
+    if cells.decision.lower_ascii() != "rejected" { continue }
+
+    tag = tags.find(cells.tag) else panic("a rejected row's tags were numbered")
+    other = tags.find(cells.other) else panic("a rejected row's tags were numbered")
+    link = parse_link(tag, cells.relation, other) else continue
+    is_given = match link.relation {
+      :synonym => tag != other and joined.are_joined(tag, other)
+      :narrower => not joined.are_joined(tag, other) and @approved.leads(link.tag, link.other)
+    }
+
+    if is_given {
+      found.push(Overruled { tag: tags.spellings[tag], other: tags.spellings[other], file, line })
+    }
+  }
+
+  found
 }
 
 fn parse_link(tag: Tag, relation: Str, other: Tag) -> Link? {

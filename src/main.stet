@@ -6,11 +6,12 @@ import io
 import system
 import ./archive { Archive }
 import ./counting
-import ./decisions { Decisions, Row, UnknownTag }
+import ./decisions { Decisions, Row }
 import ./entries
 import ./evidence { Catalog }
 import ./findings { Thresholds }
 import ./look_alikes { LookAlikes }
+import ./names { Names }
 import ./report
 import ./sheet { BadInput }
 import ./usage { Usage }
@@ -85,8 +86,18 @@ fn read_sheets(files: [cli.File]) -> List<Row> {
   rows
 }
 
-fn warn(tag: UnknownTag) {
-  message = "{tag.file}: line {tag.line}: warning: no story has the tag \"{tag.spelling}\""
+fn warn_about(decided: Decisions, rows: [Row], tags: Names) {
+  for tag in decided.unknown_tags {
+    warn(tag.file, tag.line, "no story has the tag \"{tag.spelling}\"")
+  }
+
+  for row in decided.overruled(rows, tags) {
+    warn(row.file, row.line, "an approval still stands for \"{row.tag}\" and \"{row.other}\"")
+  }
+}
+
+fn warn(file: Str, line: Int, warning: Str) {
+  message = "{file}: line {line}: warning: {warning}"
   Log.line("story-tags: {system.unquoted_line(message)}")
 }
 
@@ -158,10 +169,11 @@ fn build_report(options: Options) -> Text {
   }
 
   var supplied = read_stories(options.stories, options.tag_separator)
-  decided = Decisions(read_sheets(options.decisions), edit supplied.tags)
+  sheet_rows = read_sheets(options.decisions)
+  decided = Decisions(sheet_rows, edit supplied.tags)
 
   // All the files have been read, so no mistake can stop the run now.
-  for tag in decided.unknown_tags { warn(tag) }
+  warn_about(decided, sheet_rows, supplied.tags)
 
   tag_count = supplied.tags.spellings.size
   wordings = Wordings(decided.approved.links, Usage(supplied.stories, tag_count))

@@ -741,6 +741,31 @@ test "rejecting what an earlier sheet approved gets a warning, and changes nothi
   })
 }
 
+test "a rejected row only gets a warning if its own link is approved, even later on"
+    with scenarios {
+  rows = """
+    Rejected,c,Broader,a
+    rejected,A,narrower,C
+    rejected,A,broader,C
+    rejected,A,synonym,C
+    rejected,A,narrower,B
+    rejected,A,synonym,a
+    rejected,A,,B
+    approved,A,synonym,B
+    approved,B,narrower,X
+    approved,C,broader,X
+    """
+  stderr = """
+    story-tags: sheet: line 10: warning: no story has the tag "X"
+    story-tags: sheet: line 2: warning: an approval still stands for "C" and "A"
+    story-tags: sheet: line 3: warning: an approval still stands for "A" and "C"
+
+    """
+  with_tool(() => {
+    expect run_on([batch(1, "F", "A, B, C")], rows) == CommandResult { ..nothing, stderr }
+  })
+}
+
 test "a sheet's decisions apply when two volunteers have each added a column of notes"
     with scenarios {
   with_tool(() => {
