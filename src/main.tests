@@ -852,6 +852,28 @@ test "a run that stops for a mistake gives no warnings" with scenarios {
   })
 }
 
+test "a row of empty cells among the stories is skipped, but still counts as a line"
+    with scenarios {
+  stories = stories_csv([batch(5, "F", "A, B"), batch(20, "F", "Other")])
+  stdout = """
+    1. "A" may be a synonym of "B"
+       together: 5 of 5 uses of "A", and 5 of 5 of "B"
+       different authors: 5
+       corrected chance: 5.6e-5
+       stories with both: 1; 2; 3
+       counterexamples with only "A": none
+       counterexamples with only "B": none
+
+    """
+  with_tool(() => {
+    write_file("gaps", stories.replace("\n3,", "\n,,,\n3,") + " ,, ,\n,,,\n")
+    expect run_command("gaps") == CommandResult { stdout }
+    write_file("gaps", "story,fandom,author,tags\n1,F,1,A\n,,,\n,,,B\n")
+    expect run_command("gaps")
+      == refusal(1, "gaps: line 4: author: is empty, but must be a whole number, 0 or more")
+  })
+}
+
 test "a missing column is reported on the line that the headings are on" with scenarios {
   with_tool(() => {
     write_file("late", "\n\nstory,fandom,tags\n1,F,Fluff\n")
