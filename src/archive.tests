@@ -72,6 +72,39 @@ expect mistake_in(header + "1,Trek,,a")
 expect mistake_in(header + "1,Trek,1,a,b")
   == "2: a row has a different number of cells than the header"
 
+// The last of these columns is an extra one.
+const with_notes = "story,fandom,author,tags,notes\n"
+
+fn empty_cells(choices: [u8]) -> List<Text> {
+  cells = ["", " ", "\t ", "\u{a0}", "\"\"", "\"  \""]
+  choices.map(choice => "{cells[Int(choice) % cells.size]}")
+}
+
+test "rows of empty cells change nothing but line numbers, wherever they are" (
+  gaps: List<(u8, [u8; 5])>,
+) {
+  stories: List<Text> = ["2,Trek,7,a,", "1,Wars,8,,"]
+  var rows = copy stories
+  for (place, choices) in gaps {
+    rows.insert(Int(place) % (rows.size + 1), empty_cells(choices).join(","))
+  }
+
+  text = with_notes + rows.join(each("\n", "\r\n"))
+  expect read(text).stories == read(with_notes + stories.join("\n")).stories
+  expect mistake_in(text + "\n3,,9,a,") == "{rows.size + 2}: fandom: can't be blank"
+}
+
+test "a row with anything in it isn't skipped" (choices: [u8; 5]) {
+  var cells = empty_cells(choices)
+  cells[each(0..5)] = "7"
+  expect mistake_in(with_notes + cells.join(",")).starts_with("2: ")
+}
+
+test "an empty row with the wrong number of cells is refused" {
+  expect mistake_in(with_notes + each(" ", ",", ",,,", ",,,,,"))
+    == "2: a row has a different number of cells than the header"
+}
+
 test "a damaged file is either read or refused" (position: u16, new_byte: u8?) {
   var bytes = concat([header, "1,Trek,7,\"a, b\"\n2,Wars,8,c\n"])
   at = Int(position) % bytes.size
