@@ -39,6 +39,7 @@
 - Every cell below a printed sheet's headings is in double quotes.
 - The sheet's `tag_includes` and `other_includes` aren't read back, so like its lists of stories, they only get an apostrophe if a spreadsheet could run them or take them for a number.
 - Columns can be in any order and case, and extra ones are ignored. Only the extra ones may share a name.
+- In any file, a row whose cells are all empty or spaces is skipped, though it counts in line numbers. That takes in the extra columns, and tabs and no-break spaces are spaces. A row with the wrong number of cells is refused, even if they're empty.
 - A corrected chance that's exactly at the limit is accepted. To allow for rounding, so is one that's above it by up to a millionth of the limit.
 - Example stories come from all of the stories, and not just the counted ones. Each list has the first few by different authors.
 - Approved links that make a loop by themselves are refused, with the line that closes it.

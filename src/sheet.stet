@@ -1,5 +1,6 @@
 // Reads the CSV files that volunteers supply.
 import csv
+import unicode
 
 pub data Mistake { line: Int, message: Text }
 pub data BadInput { message: Text }
@@ -9,7 +10,7 @@ pub fn Mistake.in_file(self, name: Str) -> BadInput {
 }
 
 // Passes each row to `handle`, with its line number. The header has to name each of Row's fields,
-// in any case and any order, and may have other columns too.
+// in any case and any order, and may have other columns too. A row of empty cells is skipped.
 pub fn each_row<Row: csv.Csv + Owned>(
   text: Str,
   options: csv.RecordOptions,
@@ -69,12 +70,19 @@ fn decode_rest<Row: csv.Csv + Owned>(
   options: csv.RecordOptions,
   handle: fn(Row, Int) fails Mistake,
 ) {
-  // Each row that the reader finds is decoded.
+  // Each row that the reader finds is decoded, unless it's empty.
   claim if succeeds {
-    csv.Reader.decode.calls.size == csv.Reader.next.calls.size - 1
+    is_at_empty_row.calls.size == csv.Reader.next.calls.size - 1
+      and csv.Reader.decode.calls.size == is_at_empty_row.calls.count(call => call.result == false)
   }
 
-  while reader.next() { handle(reader.decode<Row>(options), reader.line) }
+  while reader.next() {
+    if not is_at_empty_row(reader) { handle(reader.decode<Row>(options), reader.line) }
+  }
+}
+
+fn is_at_empty_row(reader: csv.Reader) -> Bool {
+  reader.row.all(cell => unicode.trim(cell).is_empty())
 }
 
 pub fn blank(line: Int, column: Str) -> Mistake {
