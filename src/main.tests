@@ -321,6 +321,30 @@ test "ties fall as if every author had typed the commonest wording" with scenari
   })
 }
 
+test "equal chances go by first use, even if their counts differ" with scenarios {
+  stdout = """
+    1. "A" may be a synonym of "B"
+       together: 4 of 4 uses of "A", and 4 of 4 of "B"
+       different authors: 4
+       corrected chance: 6.2e-4
+       stories with both: 1; 2; 3
+       counterexamples with only "A": none
+       counterexamples with only "B": none
+
+    2. "C" may be a synonym of "D"
+       together: 16 of 16 uses of "C", and 16 of 16 of "D"
+       different authors: 16
+       corrected chance: 6.2e-4
+       stories with both: 5; 6; 7
+       counterexamples with only "C": none
+       counterexamples with only "D": none
+
+    """
+  with_tool(() => {
+    expect run_on([batch(4, "F", "A, B"), batch(16, "F", "C, D")]) == CommandResult { stdout }
+  })
+}
+
 // Returns the queue for these look-alikes, given each one's tags, authors and stories.
 fn worded_alike(pairs: [(Str, Str, Str, Str)]) -> Text {
   List
