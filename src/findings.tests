@@ -146,3 +146,35 @@ test "the correction matches one worked by hand" {
   expect corrected(candidates, 10).map(finding => finding.log_chance.exp().to_fixed(4))
     == ["0.0100", "0.0400", "0.0400", "1.0000"]
 }
+
+test "equal chances go by first use, whatever counts they come from" (sizes: List<(u8, u8)>) {
+  // There are as many ways to choose a fandom's authors of one pair as to choose the rest.
+  fandoms = List.filled_by(sizes.size, at => "G{at}")
+  var batches: List<Batch> = [batch(9, "F", "a,b"), batch(9, "F", "c,d")]
+  for at, (first, second) in sizes.first_items(5) {
+    batches.extend([batch(first, fandoms[at], "a,b"), batch(second, fandoms[at], "c,d")])
+  }
+
+  expect found(batches) == "a synonym b; c synonym d"
+}
+
+type Step = Int where 0 <= it < 40
+
+test "among close chances, ties go by first use, and any over a millionth apart go by size" (
+  drawn: List<(Step, Few)>,
+) {
+  // The true chances are steps of a ten-millionth apart, and each is a little off.
+  candidates = List.filled_by(drawn.size, tag => Finding {
+    link: Link { tag, relation: :synonym, other: drawn.size },
+    overlap: Overlap { both: 3, only_first: 0, only_second: 0 },
+    log_chance: -9.0 + 1e-7 * F64(drawn[tag].0) + 1e-8 * F64(drawn[tag].1),
+  })
+
+  order = corrected(candidates, drawn.size).map(finding => finding.link.tag)
+  for at, later in order {
+    for earlier in order[..at] {
+      expect drawn[earlier].0 <= drawn[later].0 + 10
+      if drawn[earlier].0 == drawn[later].0 { expect earlier < later }
+    }
+  }
+}

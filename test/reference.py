@@ -74,8 +74,8 @@ def has_loop(links):
     return any(len(starts) == 1 and {pair, pair[::-1]} <= leads for pair, starts in links)
 
 
-def find(stories, options, printed_pairs):
-    """Returns the findings, strongest first. Exact ties may be printed in any order."""
+def find(stories, options, used):
+    """Returns the findings, strongest first. Ties go by where their tags first come in `used`."""
     least, share = options["min-authors"], Fraction(options["min-overlap"], 100)
     testable = [t for t in TAGS if len({author for _, author, tags in stories if t in tags}) >= least]
     candidates = []
@@ -87,7 +87,18 @@ def find(stories, options, printed_pairs):
         if link.starts and len(set(supporters)) >= least:
             candidates.append(Finding(link, uses, len(supporters), len(set(supporters)), chance))
 
-    candidates.sort(key=lambda c: (c.chance, (printed_pairs + [c.link.pair]).index(c.link.pair)))
+    authors = commonest_first(stories)
+
+    def first_uses(link):
+        named = sorted(link.pair, key=lambda t: (t not in link.starts, authors[t], used.index(t)))
+        return [used.index(tag) for tag in named]
+
+    def least_within_a_millionth(chance):
+        return min(c.chance for c in candidates if chance - c.chance <= chance / 10**6)
+
+    candidates = sorted(
+        candidates, key=lambda c: (least_within_a_millionth(c.chance), first_uses(c.link))
+    )
     scaled = [c.chance * comb(len(testable), 2) / rank for rank, c in enumerate(candidates, 1)]
     corrected = [c._replace(chance=min(scaled[at:] + [1])) for at, c in enumerate(candidates)]
     return [c for c in corrected if c.chance <= Fraction(options["false-discovery-rate"])]
@@ -334,7 +345,8 @@ def check_run(rng, stories, chosen_options, review):
     options = DEFAULTS | chosen_options
     wordings = wordings_of(stories, review.approved)
     merged = [(fandom, author, {wordings[t][0] for t in tags}) for fandom, author, tags in stories]
-    found = [put_under_member(finding) for finding in find(merged, options, pairs)]
+    used = [wordings[tag][0] for _, _, tags in stories for tag in sorted(tags)]
+    found = [put_under_member(finding) for finding in find(merged, options, used)]
     found += find_look_alikes(stories, options["min-authors"])
     shown = {each[0] for each in wordings.values()}
     pairings = {(tag, member) for tag in shown for member in members(tag) if member in shown}
