@@ -31,7 +31,7 @@
 - A story with no tags still makes its author part of the fandom, unless it's set aside for the pair.
 - Whether a tag has enough authors to count in the correction goes by all of the stories, and all of its wordings together.
 - Which wording is commoner goes by all of the stories too.
-- Counted suggestions with equal chances go by when their tags were first used, in any wording. A counted synonym names the tag with fewer authors first, or if they have as many, the one that was used first.
+- Counted suggestions with equal chances go by when their tags were first used, in any wording. To allow for rounding, chances within a millionth of each other's size may count as equal. A counted synonym names the tag with fewer authors first, or if they have as many, the one that was used first.
 - Each part of a pairing is read as if it were a tag by itself. So a part with only spaces and invisible characters is blank, and an apostrophe at its start doesn't count in matching it. The parts needn't differ, so "Spock/Spock" is a pairing.
 - The queue's checks go by the link that puts a pairing under its member, and not the synonym that it replaces. So if "Kirk" and "Spock" are a rejected pair, "Kirk/Spock" can be suggested under each.
 - Look-alikes are compared without case and the rest that matching ignores. Only the listed marks split words, so "C++" isn't like "C". Runs of digits end at a mark too, so "1,000" isn't like "1000".

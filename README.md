@@ -124,7 +124,7 @@ A *finding* is a pair that steps 1 to 4 pick. Unless step 6 leaves it out, it be
 
 ## What's only tested
 - That a counted suggestion has the right relation and direction, as with a pairing under its member. Step 2's rules are each proved, but not that their answer reaches the queue unchanged.
-- The chances, their correction, the cut at `--false-discovery-rate`, that the strongest evidence comes first, and that no pair is listed twice. The C library's answers are trusted.
+- The chances, their correction, the cut at `--false-discovery-rate`, that the strongest evidence comes first, the order of ties, and that no pair is listed twice. The C library's answers are trusted.
 - Which tags look alike, their order, and that none is left out except for step 6's reasons.
 - That a pairing never looks like its member, so that the check above never stops a run.
 - The lists of a tag's other wordings, and that a tie between wordings goes to the first used.
@@ -135,4 +135,4 @@ A *finding* is a pair that steps 1 to 4 pick. Unless step 6 leaves it out, it be
 - The warnings about tags that no story has, and about approvals that still stand.
 - That valid input is accepted, and the messages and exit codes for the rest.
 
-test/reference.py compares all that's printed with a slow version that uses exact fractions, through rounds of review with random options and decisions. It lets exact ties come in any order. test/large.py tries 100,000 stories with planted links and coincidences, and then with 5,000 approved synonyms and 3,000 look-alikes. To check everything, run `stet prove --thorough` and `stet test --thorough --scripts`, which needs Python 3.
+test/reference.py compares all that's printed with a slow version that uses exact fractions, through rounds of review with random options and decisions. test/large.py tries 100,000 stories with planted links and coincidences, and then with 5,000 approved synonyms and 3,000 look-alikes. To check everything, run `stet prove --thorough` and `stet test --thorough --scripts`, which needs Python 3.

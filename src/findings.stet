@@ -32,7 +32,8 @@ spec fn Finding.meets(self, thresholds: Thresholds) -> Bool {
 }
 
 // Without this, a chance that's exactly at the limit, such as 1 in 20, could come out just above
-// it. The error grows with the number of authors, and is nearly 1e-8 for a million.
+// it, and equal chances could come in either order. The error grows with the number of authors, and
+// is nearly 1e-8 for a million.
 const rounding_error = 1e-6
 
 fn Finding.is_unlikely(self, thresholds: Thresholds) -> Bool {
@@ -209,12 +210,35 @@ fn corrected(take candidates: List<Finding>, pair_count: Int) -> List<Finding> {
     any finding in result { finding.link == given.link }
   }
 
+  candidates.sort_by(finding => finding.log_chance)
+  logs = candidates.map(finding => finding.log_chance)
+  for at, log in with_ties_equal(logs) { candidates[at].log_chance = log }
   candidates.sort_by(finding => (finding.log_chance, finding.link.tag, finding.link.other))
+
   var least = 0.0
   for at in reverse 0..candidates.size {
-    least = min(least, candidates[at].log_chance + (F64(pair_count) / F64(at + 1)).ln())
+    least = min(least, logs[at] + (F64(pair_count) / F64(at + 1)).ln())
     candidates[at].log_chance = least
   }
 
   candidates
+}
+
+// Returns the sorted logs of chances, with one value for those that may only differ by rounding.
+fn with_ties_equal(logs: [F64]) -> List<F64> {
+  var evened = List<F64>()
+  while evened.size < logs.size {
+    rest = logs[evened.size..]
+    evened.grow_by(tie_size(rest), rest[0])
+  }
+
+  evened
+}
+
+// Returns how many of the sorted logs count as equal to the first. They end at the widest gap
+// that's in reach, since a cut at a fixed distance could fall between two chances that are equal.
+fn tie_size(logs: [F64]) -> Size {
+  near = logs.find_where(log => log - logs[0] > rounding_error) else return logs.size
+  gaps = List.filled_by(near, at => logs[at + 1] - logs[at])
+  1 + (gaps.find_max_by(gap => gap) else panic("the first is near itself"))
 }
