@@ -8,7 +8,7 @@
 ## Rules that must always hold
 1. However much an author writes, in however many fandoms, at most one of their stories is a use of any pair.
 2. Two tags aren't suggested just because both are common in the same fandom.
-3. The more pairs there are to test, the stronger the evidence that a suggestion needs.
+3. The more pairs there are to test, the stronger the evidence that a suggestion needs, other things being equal.
 4. We can approve everything in the queue, look-alikes included, and no tag ends up as its own ancestor, even through synonyms or the links that we approved before.
 5. A pair that we've rejected is never proposed again, in any spelling that counts as the same, and a finding is left out only for a reason that README.md gives.
 6. We can approve the whole queue, look-alikes included, and no rejected pair becomes synonyms that weren't already.
@@ -23,7 +23,7 @@
 - For each pair, the story of an author's that counts is their first with either tag, even if their later ones contradict it.
 - A rejection covers the pair in every relation and direction, and under any approved synonym of either tag.
 - A story has one fandom, so one that's listed twice is refused. Give a crossover a fandom of its own.
-- Stories are in order of their ids, shorter ones first, so numbers are in numeric order. The order of the rows makes no difference.
+- Stories are in order of their ids, shorter ones first, so numbers without leading zeros are in numeric order. The order of the rows makes no difference.
 - In matching tags or fandoms, neither `'` nor `’` counts at the start or straight after a comma, semicolon or double quote, which is where a sheet has apostrophes to stop formulas. Control characters count as spaces.
 - In matching tags or fandoms, U+00AD, U+200B, U+200E, U+200F, U+2060, U+FE0E, U+FE0F and U+FEFF count as never typed, and a name with only those and spaces is blank. The joiners U+200C and U+200D do count. This doesn't apply to stories' ids, headings or the tag separator.
 - A tag is shown with those characters, except for the direction marks U+200E and U+200F, which aren't safe to print.

@@ -88,7 +88,13 @@ A million stories with 50,000 tags take about 6 seconds and 700 MB, even with `-
    - a synonym that, in the same way, would join a pairing to one of its members. That covers all the stories' tags, even two that never come together
    - a look-alike whose tags are already joined by approved synonyms and those above it in the queue
 
-It can't find synonyms that authors only ever use in place of each other, unless they look alike.
+## Limits
+- It can't find synonyms that authors only ever use in place of each other, unless they look alike.
+- Strong pairs, even rejected ones, let weaker ones pass. The correction asks less of a pair the more pairs rank above it.
+- Heavily tagged stories can look like a link, since the chance doesn't allow for how many tags a story has.
+- One or two stories can undo the discount for tags that a whole fandom shares. If 50 stories all have two tags, then two more with neither are enough to suggest a link.
+- A thousand tags that always come together are slow, since they make half a million suggestions.
+- The wrong tag separator can give an empty queue, with no warning. If your tags aren't separated by commas, use `--tag-separator`.
 
 ## What's proved
 The proofs start from the stories and the sheets' rows as they were read, and cover any run that prints a queue. They don't show that a run always gets that far. They take the stories' order as given, so that "first" means the lowest id is only tested.
