@@ -126,16 +126,27 @@ pub data Overruled { tag: Text, other: Text, file: Text, line: Int }
 
 // The rows and tags are those that the decisions were made from.
 pub fn Decisions.overruled(self, rows: [Row], tags: Names) -> List<Overruled> {
-  var joined = Synonyms(@approved.links, []), found = List<Overruled>()
+  if @rejected.is_empty() { return [] }
+
+  // Synonyms are one tag here, or each row could go through thousands of them.
+  meanings = Synonyms(@approved.links, []).labels(tags.spellings.size)
+  var parents = Hierarchy()
+  for link in @approved.links {
+    if link.relation is :narrower {
+      _ = parents.add(Link { ..link, tag: meanings[link.tag], other: meanings[link.other] })
+    }
+  }
+
+  var found = List<Overruled>()
   for Row { cells, file, line } in rows {
     if cells.decision.lower_ascii() != "rejected" { continue }
 
     tag = tags.find(cells.tag) else panic("a rejected row's tags were numbered")
     other = tags.find(cells.other) else panic("a rejected row's tags were numbered")
-    link = parse_link(tag, cells.relation, other) else continue
+    link = parse_link(meanings[tag], cells.relation, meanings[other]) else continue
     is_given = match link.relation {
-      :synonym => tag != other and joined.are_joined(tag, other)
-      :narrower => not joined.are_joined(tag, other) and @approved.leads(link.tag, link.other)
+      :synonym => tag != other and link.tag == link.other
+      :narrower => link.tag != link.other and parents.leads(link.tag, link.other)
     }
 
     if is_given {

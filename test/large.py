@@ -71,3 +71,13 @@ assert [row | {"tag_includes": "", "other_includes": ""} for row in longer[: len
 # The sheet may mark a sign after a semicolon with an apostrophe.
 alike = [(row["tag"].replace("'", ""), row["other"]) for row in longer[len(rows) :]]
 assert alike == [(way, ways[0]) for way in ways[1:]], alike[:10]
+
+# One tag has 20,000 approved synonyms and a parent, which is then rejected for each of them.
+with open("overruled.csv", "w") as file:
+    file.write("decision,tag,relation,other\napproved,tag 0,narrower,tag 1\n")
+    file.writelines(f"approved,way {n},synonym,tag 0\n" for n in range(20_000))
+    file.writelines(f"rejected,way {n},narrower,tag 1\n" for n in range(20_000))
+
+command = [os.environ["PROGRAM"], "stories.csv", "--decisions", "overruled.csv"]
+warnings = subprocess.run(command, capture_output=True, check=True).stderr
+assert warnings.count(b"an approval still stands") == 20_000
