@@ -110,6 +110,7 @@ pub fn queue(
 
   var draft = Draft(decided, members, tag_count), queued = List<Finding>()
   for at, finding in found {
+    // The loop follows `still_open`, one finding at a time.
     invariant identical(queued, still_open(found[..at], decided, members))
     invariant draft.links == queued.map(each => each.link)
 
