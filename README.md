@@ -43,17 +43,21 @@ You can write such a file by hand too. The relation says what `tag` is to `other
     approved,Alternate Universe,broader,Coffee Shop AU
     rejected,H/C,synonym,Hurt/Comfort
 
+Approved links that make a loop are refused, with the line that closes it. That includes a row that approves a tag as narrower than itself, in any spelling that counts as the same, such as "Kirk / Spock" under "Kirk/Spock".
+
 If an approved or rejected row names a tag that no story has, you get a warning on standard error, with the file and line of the first such row. The decision still counts, but check it for a typo.
 
-**A rejection doesn't undo an approval.** To change your mind, edit the row that approved it. If approved links give a rejected row's own link, through any chain and on any sheet, that row gets a warning:
+**A rejection doesn't undo an approval.** To change your mind, edit the row that approved it. If approved links give a rejected row's own relation and direction, through any chain and on any sheet, that row gets a warning:
 
     story-tags: february.csv: line 2: warning: an approval still stands for "B" and "A"
+
+A rejected row with a blank or misspelled relation still rejects its pair, and gets no such warning.
 
 **Approved synonyms count as one tag** in every run, through any chain of approvals. They're its wordings, and it's shown under the commonest. One wording is commoner than another if more different authors use it, and ties go to the first used. A counted suggestion ends with up to `--examples` of each tag's other wordings, which a sheet has in `tag_includes` and `other_includes`:
 
        "AU" includes: "Alternate Universe"; "A.U."
 
-**A pairing goes under its members.** Split a tag at each `/` and `&`. If at least two of the parts aren't blank, it's a *pairing*, and a tag that's the same as one whole part is a *member*. Only the wordings that the tags are shown under count. Where the two would be suggested as synonyms, the pairing is suggested as narrower, whichever has more authors:
+**A pairing goes under its members.** Split a tag at each `/` and `&`. If at least two of the parts aren't blank, it's a *pairing*, and a tag that's the same as one whole part is a *member*. A wording that a tag isn't shown under is neither a pairing nor a member. Where the two would be suggested as synonyms, the pairing is suggested as narrower, whichever has more authors:
 
     1. "Kirk/Spock" may be narrower than "Spock"
 
