@@ -919,3 +919,96 @@ test "bad input is refused, and no queue is printed" with scenarios {
       == refusal(2, "--false-discovery-rate: must be above 0 and at most 1 (see --help)")
   })
 }
+
+test "a spreadsheet's export is read, with its own columns, order and separator" with scenarios {
+  var input = "Tags,Title,AUTHOR,Fandom,Story\r\n"
+  for author in reverse 1..21 {
+    tags = if author <= 5 { "Oh, No|Angst" } else if author <= 8 { "Angst" } else { "" }
+    input.add("\"{tags}\",Title {author},{author},Trek,{author + 7}\r\n")
+  }
+
+  stdout = """
+    1. "Oh, No" may be narrower than "Angst"
+       together: 5 of 5 uses of "Oh, No", and 5 of 8 of "Angst"
+       different authors: 5
+       corrected chance: 3.6e-3
+       stories with both: 8; 9; 10
+       counterexamples with only "Oh, No": none
+
+    """
+  with_tool(() => {
+    expect run_command("- --tag-separator '|'", input: input) == CommandResult { stdout }
+  })
+}
+
+test "two tags that a whole fandom shares aren't suggested" with scenarios {
+  batches = [batch(12, "Trek", "Space, Starship"), batch(30, "Regency", "")]
+  with_tool(() => { expect run_on(batches) == nothing })
+}
+
+test "looser options let a weak link through" with scenarios {
+  batches = [
+    batch(2, "F", "Coffee, AU"),
+    batch(1, "F", "Coffee"),
+    batch(3, "F", "AU"),
+    batch(14, "F", ""),
+  ]
+  options = "--min-authors 2 --min-overlap 60 --false-discovery-rate 0.2"
+  stdout = """
+    1. "Coffee" may be narrower than "AU"
+       together: 2 of 3 uses of "Coffee", and 2 of 5 of "AU"
+       different authors: 2
+       corrected chance: 1.4e-1
+       stories with both: 1; 2
+       counterexamples with only "Coffee": 3
+
+    """
+  with_tool(() => {
+    expect run_on(batches, options: options) == CommandResult { stdout }
+  })
+}
+
+test "a sheet marks both a date and a formula with an apostrophe" with scenarios {
+  batches = [batch(5, "F", "October 31, =Spooky="), batch(9, "F", "")]
+  stdout = "\u{feff}decision,tag,relation,other,together,tag_uses,other_uses,authors,"
+    + "corrected_chance,stories_with_both,only_tag,only_other,tag_includes,other_includes\r\n"
+    + `"","'October 31","synonym","'=Spooky=","5","5","5","5","5.0e-4",`
+    + `"1; 2; 3","none","none","",""`
+    + "\r\n"
+  with_tool(() => {
+    expect run_on(batches, options: "--csv") == CommandResult { stdout }
+  })
+}
+
+const coffee_and_modern: List<Batch> = [
+  batch(6, "F", "Coffee, AU"),
+  batch(3, "F", "AU"),
+  batch(1, "F", "Modern"),
+  batch(10, "F", ""),
+]
+
+test "a link that would close a loop with approved ones is left out" with scenarios {
+  rows = "approved,AU,narrower,Modern\napproved,Coffee,broader,Modern\n"
+  with_tool(() => {
+    expect run_on(coffee_and_modern) == CommandResult { stdout: coffee_queue }
+    expect run_on(coffee_and_modern, rows) == nothing
+  })
+}
+
+test "a rejection with a blank or misspelled relation holds, and gets no warning" with scenarios {
+  rejection = "rejected,AU,{each("", "braoder")},Coffee\n"
+  with_tool(() => {
+    expect run_on(coffee_and_modern, rejection) == nothing
+    expect run_on(coffee_and_modern, "approved,AU,broader,Coffee\n{rejection}") == nothing
+  })
+}
+
+test "a tag that's approved as narrower than itself, in any spelling, is a loop" with scenarios {
+  batches = [batch(5, "F", "Kirk/Spock, Spirk"), batch(9, "F", "")]
+  spelling = each("Kirk / Spock", "Kirk/Spock", "KIRK/SPOCK")
+  rows = ",Kirk/Spock,synonym,Spirk\napproved,{spelling},narrower,Kirk/Spock\n"
+  with_tool(() => {
+    expect run_on(batches, rows)
+      == refusal(1, "sheet: line 3: this link makes a loop with those approved before it")
+  })
+}
