@@ -3,12 +3,12 @@ import ./decisions { Decisions, Row, rejections }
 import ./evidence { Catalog }
 import ./findings { Finding }
 import ./links { Link }
-import ./look_alikes { LookAlikes }
-import ./names { Names, is_spelling_of }
+import ./names { is_spelling_of }
 import ./observations { Overlap }
 import ./pairings { has_member, is_member }
 import ./report { Counted, Entry, Grounds, WordedAlike }
 import ./review
+import ./survey { Survey }
 import ./walks { are_synonyms, has_loop }
 import ./wordings { Wordings }
 
@@ -42,30 +42,41 @@ fn as_suggested(found: [Finding], wordings: Wordings, spellings: [Text]) -> List
   })
 }
 
+// Where entries get their names and example stories.
+pub type Sources {
+  pub readonly survey: read Survey,
+  for_findings: Catalog,
+  for_look_alikes: Catalog,
+}
+  claim @for_findings.stories == @survey.merged.stories
+  claim @for_look_alikes.stories == @survey.alike.stories
+
+pub fn Sources.new(survey: Survey) -> Sources {
+  claim identical(result.survey, survey)
+
+  tag_count = survey.merged.tags.spellings.size
+  Sources {
+    survey,
+    for_findings: Catalog(survey.merged.stories, tag_count),
+    for_look_alikes: Catalog(survey.alike.stories, tag_count),
+  }
+}
+
 // Returns an entry for each open finding and then each open look-alike, with up to `limit` stories
-// of each kind. The findings go with the `merged` stories, and the look-alikes with the `typed`.
-pub fn build(
-  found: [Finding],
-  alike: LookAlikes,
-  decided: Decisions,
-  tags: Names,
-  wordings: Wordings,
-  merged: Catalog,
-  typed: Catalog,
-  limit: Int,
-) -> List<Entry> {
+// of each kind.
+pub fn Sources.entries(self, decided: Decisions, limit: Int) -> List<Entry> {
   claim not has_loop(decided.approved.links + result.map(entry => entry.link))
   claim review.keeps_apart(result.map(entry => entry.link), decided.rejected, decided)
 
   // The open findings come first, and look-alikes make no difference to them.
   spec open = review.still_open(
-    as_suggested(found, wordings, tags.spellings),
+    as_suggested(@survey.found, @survey.wordings, @survey.merged.tags.spellings),
     decided,
-    pairings.with_members(wordings, tags),
+    pairings.with_members(@survey.wordings, @survey.merged.tags),
   )
   claim result.size >= open.size and every at, finding in open { shows(result[at], finding) }
   claim every entry in result[open.size..] { entry.grounds is :worded_alike(_) }
-  claim if alike.places.is_empty() { result.size == open.size }
+  claim if @survey.alike.places.is_empty() { result.size == open.size }
 
   // The rest are synonyms whose tags weren't joined yet.
   claim review.only_joins(
@@ -75,21 +86,23 @@ pub fn build(
 
   // Each counted suggestion is shown under its tags' commonest wordings.
   claim every entry in result[..open.size] {
-    wordings.is_commonest(entry.link.tag) and wordings.is_commonest(entry.link.other)
+    @survey.wordings.is_commonest(entry.link.tag)
+      and @survey.wordings.is_commonest(entry.link.other)
   }
 
   // The names and stories are those of the link that was checked.
   claim every entry in result {
     link = entry.link
-    tags.spellings.get(link.tag) == entry.tag
-      and tags.spellings.get(link.other) == entry.other
+    @survey.merged.tags.spellings.get(link.tag) == entry.tag
+      and @survey.merged.tags.spellings.get(link.other) == entry.other
       and match entry.grounds {
         :counted(counted) =>
-          counted.evidence.is_for(wordings.as_counted(link), merged.stories, limit)
-        :worded_alike(worded) => alike.rarer.has(link.tag)
-          and wordings.usage.authors.get(link.tag) == worded.tag_authors
-          and wordings.usage.authors.get(link.other) == worded.other_authors
-          and worded.only_tag == evidence.only_with(typed.stories, link.tag, link.other, limit)
+          counted.evidence.is_for(@survey.wordings.as_counted(link), @survey.merged.stories, limit)
+        :worded_alike(worded) => @survey.alike.rarer.has(link.tag)
+          and @survey.wordings.usage.authors.get(link.tag) == worded.tag_authors
+          and @survey.wordings.usage.authors.get(link.other) == worded.other_authors
+          and worded.only_tag
+            == evidence.only_with(@survey.alike.stories, link.tag, link.other, limit)
       }
   }
 
@@ -102,9 +115,11 @@ pub fn build(
 
   // Nor does approving them all make one a synonym of the other, whichever of the stories' tags the
   // two are.
-  claim every pairing, spelling in tags.spellings {
-    every member, part in tags.spellings {
-      if wordings.is_shown(pairing) and wordings.is_shown(member) and is_member(part, spelling) {
+  claim every pairing, spelling in @survey.merged.tags.spellings {
+    every member, part in @survey.merged.tags.spellings {
+      if @survey.wordings.is_shown(pairing)
+          and @survey.wordings.is_shown(member)
+          and is_member(part, spelling) {
         approved = decided.approved.links
         are_synonyms(approved, pairing, member)
           or not are_synonyms(approved + result.map(entry => entry.link), pairing, member)
@@ -116,54 +131,59 @@ pub fn build(
   // round.
   claim every entry in result {
     if entry.grounds is :counted(counted) {
-      any finding in found {
-        given = wordings.as_counted(finding.link)
-        has_same_counts(given, finding.overlap, wordings.as_counted(entry.link), counted.overlap)
+      any finding in @survey.found {
+        given = @survey.wordings.as_counted(finding.link)
+        has_same_counts(
+          given,
+          finding.overlap,
+          @survey.wordings.as_counted(entry.link),
+          counted.overlap,
+        )
           and identical(counted.log_chance, finding.log_chance)
           and counted.evidence.supporting
-            == evidence.with_both(merged.stories, given.tag, given.other, limit)
+            == evidence.with_both(@survey.merged.stories, given.tag, given.other, limit)
       }
     }
   } by {
-    link = wordings.as_counted(entry.link)
-    evidence.support_has_no_direction(merged.stories, link.tag, link.other, limit)
+    link = @survey.wordings.as_counted(entry.link)
+    evidence.support_has_no_direction(@survey.merged.stories, link.tag, link.other, limit)
   }
 
   // No entry has the names on a rejected row.
   claim every rows: List<Row> {
-    if decided.are_from(rows, tags) {
+    if decided.are_from(rows, @survey.merged.tags) {
       every row in rejections(rows) {
         every entry in result { not is_about(entry, row.cells.tag, row.cells.other) }
       }
     }
   }
 
-  spellings = tags.spellings
-  suggested = as_suggested(found, wordings, spellings)
-  members = pairings.with_members(wordings, tags)
-  queue = review.queue(suggested, alike.places, decided, members, spellings.size)
+  spellings = @survey.merged.tags.spellings
+  suggested = as_suggested(@survey.found, @survey.wordings, spellings)
+  members = pairings.with_members(@survey.wordings, @survey.merged.tags)
+  queue = review.queue(suggested, @survey.alike.places, decided, members, spellings.size)
   counted = queue.findings.map(finding => {
     link = finding.link
     named(link, spellings, :counted(Counted {
       overlap: finding.overlap,
       log_chance: finding.log_chance,
-      evidence: merged.evidence(wordings.as_counted(link), limit),
-      tag_includes: wordings.others(link.tag, limit).map(tag => spellings[tag][..]),
-      other_includes: wordings.others(link.other, limit).map(tag => spellings[tag][..]),
+      evidence: @for_findings.evidence(@survey.wordings.as_counted(link), limit),
+      tag_includes: @survey.wordings.others(link.tag, limit).map(tag => spellings[tag][..]),
+      other_includes: @survey.wordings.others(link.other, limit).map(tag => spellings[tag][..]),
     }))
   })
 
   counted + queue.look_alikes.map(link => {
-    if not alike.rarer.has(link.tag) { panic("a look-alike's stories were kept") }
+    if not @survey.alike.rarer.has(link.tag) { panic("a look-alike's stories were kept") }
     (tag, other) = (spellings[link.tag][..], spellings[link.other][..])
     if has_member(tag, other) or has_member(other, tag) {
       panic("a pairing has a / or an & that its member lacks, so they never look alike")
     }
 
     named(link, spellings, :worded_alike(WordedAlike {
-      tag_authors: wordings.usage.authors[link.tag],
-      other_authors: wordings.usage.authors[link.other],
-      only_tag: typed.counterexamples(link.tag, link.other, limit),
+      tag_authors: @survey.wordings.usage.authors[link.tag],
+      other_authors: @survey.wordings.usage.authors[link.other],
+      only_tag: @for_look_alikes.counterexamples(link.tag, link.other, limit),
     }))
   })
 }

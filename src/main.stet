@@ -5,17 +5,13 @@ import cli
 import io
 import system
 import ./archive { Archive }
-import ./counting
 import ./decisions { Decisions, Row }
-import ./entries
-import ./evidence { Catalog }
+import ./entries { Sources }
 import ./findings { Thresholds }
-import ./look_alikes { LookAlikes }
 import ./names { Names }
 import ./report
 import ./sheet { BadInput }
-import ./usage { Usage }
-import ./wordings { Wordings, is_counted_as_itself }
+import ./survey { Survey }
 
 type ExampleCount = Int where it >= 1
 type Separator = Text where not it.is_empty(), "can't be empty"
@@ -39,6 +35,9 @@ Options is cli.Cli {
   min_overlap as "--min-overlap PERCENT",
   false_discovery_rate as "--false-discovery-rate RATE"
 }
+
+// All that the files say.
+data Inputs { typed: Archive, rows: List<Row>, decided: Decisions }
 
 fn read_text(name: Str, path: Path?) -> Text {
   bytes = io.reader_or_stdin(path).read_all() catch e { fail BadInput { message: e.unquoted() } }
@@ -86,6 +85,28 @@ fn read_sheets(files: [cli.File]) -> List<Row> {
   rows
 }
 
+fn read_inputs(options: Options) -> Inputs {
+  // The stories are as they were read, though the sheets may add tags.
+  claim if succeeds {
+    any read_stories returned given {
+      identical(given.stories, result.typed.stories)
+        and given.tags.spellings.is_prefix_of(result.typed.tags.spellings)
+    }
+  }
+
+  // The decisions are those on all the sheets that were passed.
+  claim if succeeds {
+    any read_sheets(files) returned rows {
+      identical(files, options.decisions) and result.decided.are_from(rows, result.typed.tags)
+    }
+  }
+
+  var typed = read_stories(options.stories, options.tag_separator)
+  rows = read_sheets(options.decisions)
+  decided = Decisions(rows, edit typed.tags)
+  Inputs { typed, rows, decided }
+}
+
 fn warn_about(decided: Decisions, rows: [Row], tags: Names) {
   for tag in decided.unknown_tags {
     warn(tag.file, tag.line, "no story has the tag \"{tag.spelling}\"")
@@ -101,105 +122,39 @@ fn warn(file: Str, line: Int, warning: Str) {
   Log.line("story-tags: {system.unquoted_line(message)}")
 }
 
-fn build_report(options: Options) -> Text {
-  // The queue is checked against the rows of all the sheets that were passed.
-  claim before entries.build(decided: decided, tags: tags) {
-    any read_sheets(files) returned rows {
-      identical(files, options.decisions) and decided.are_from(rows, tags)
-    }
-  }
-
-  // Its names and examples come from the stories that were read, with approved synonyms as one tag.
-  claim before entries.build(tags: tags, merged: examples, wordings: wordings) {
-    any read_stories returned given {
-      wordings.are_merged(given.stories, examples.stories)
-        and given.tags.spellings.is_prefix_of(tags.spellings)
-    }
-  }
-
-  // Those synonyms are the ones on the sheets, and their authors are counted as they were typed.
-  claim before entries.build(decided: decided, wordings: wordings) {
-    wordings.approved == decided.approved.links
-      and any read_stories returned given { wordings.usage.is_of(given.stories) }
-  }
-
-  // Look-alikes have to be asked for, and their examples are as they were typed too.
-  claim before entries.build(alike: alike, typed: examples) {
-    (options.wordings or alike.places.is_empty())
-      and examples.stories == alike.stories
-      and any read_stories returned given { alike.are_from(given.stories) }
-  }
-
-  // All of those stories are searched.
-  claim before findings.find(searched, _) {
-    any read_stories returned given {
-      (any Wordings.new returned wordings { wordings.are_merged(given.stories, searched.stories) })
-        and given.tags.spellings.is_prefix_of(searched.tags.spellings)
-    }
-  }
-
-  // The limits are those that were asked for.
-  claim before findings.find(_, thresholds) {
-    thresholds.min_authors == options.min_authors
+fn build_report(take typed: Archive, decided: Decisions, options: Options) -> Text {
+  // The survey is of these stories and approvals, with the options that were asked for.
+  claim before Survey.new(surveyed, approved, thresholds, wants_look_alikes) {
+    identical(surveyed, old typed)
+      and approved == decided.approved.links
+      and thresholds.min_authors == options.min_authors
       and thresholds.min_overlap == options.min_overlap
       and identical(thresholds.false_discovery_rate, options.false_discovery_rate)
+      and wants_look_alikes == options.wordings
   }
 
-  claim before entries.build(limit: limit) { limit == options.examples }
-
-  // The queue is built from all that was found.
-  claim before entries.build(found: checked) {
-    any findings.find returned all { identical(checked, all) }
-  }
-
-  // Every suggestion counts each of those stories' authors once.
-  claim before entries.build(found: checked, merged: examples, wordings: wordings) {
-    every finding in checked {
-      finding.counts_authors_once(examples.stories)
-        and wordings.as_counted(finding.link) == finding.link
-    }
+  // The queue is built from that survey, and checked against these decisions.
+  claim before Sources.entries(used, checked, limit) {
+    identical(checked, decided)
+      and limit == options.examples
+      and any Survey.new returned made { identical(used.survey, made) }
   }
 
   // The report is written from that queue.
-  claim if succeeds {
-    any entries.build returned queue {
-      (any report.as_csv(shown) returned text { identical(shown, queue) and text == result })
-        or (any report.as_text(shown) returned text { identical(shown, queue) and text == result })
-    }
+  claim any Sources.entries returned queue {
+    (any report.as_csv(shown) returned text { identical(shown, queue) and text == result })
+      or (any report.as_text(shown) returned text { identical(shown, queue) and text == result })
   }
 
-  var supplied = read_stories(options.stories, options.tag_separator)
-  sheet_rows = read_sheets(options.decisions)
-  decided = Decisions(sheet_rows, edit supplied.tags)
-
-  // All the files have been read, so no mistake can stop the run now.
-  warn_about(decided, sheet_rows, supplied.tags)
-
-  tag_count = supplied.tags.spellings.size
-  wordings = Wordings(decided.approved.links, Usage(supplied.stories, tag_count))
-  alike = if options.wordings {
-    look_alikes.find(supplied, wordings.usage, options.min_authors)
-  } else {
-    LookAlikes {}
-  }
-
-  spec as_typed = supplied.stories
-  wordings.merge(edit supplied.stories)
-  found = findings.find(supplied, Thresholds {
+  thresholds = Thresholds {
     min_authors: options.min_authors,
     min_overlap: options.min_overlap,
     false_discovery_rate: options.false_discovery_rate,
-  })
-
-  prove every finding in found { wordings.as_counted(finding.link) == finding.link } by {
-    counting.has_a_story(supplied.stories, finding.link.tag, finding.link.other)
-    is_counted_as_itself(wordings, as_typed, supplied.stories, finding.link)
   }
 
-  merged = Catalog(supplied.stories, tag_count)
-  typed = Catalog(alike.stories, tag_count)
-  queue =
-    entries.build(found, alike, decided, supplied.tags, wordings, merged, typed, options.examples)
+  survey = Survey(typed, decided.approved.links, thresholds, options.wordings)
+  sources = Sources(survey)
+  queue = sources.entries(decided, options.examples)
   if options.csv { report.as_csv(queue) } else { report.as_text(queue) }
 }
 
@@ -209,11 +164,24 @@ fn main() -> u8 {
     cli.read failed _ or any build_report returned output { io.printed() == output }
   }
 
+  // The report is on the files that the options name.
+  claim before build_report(typed, decided, asked) {
+    any read_inputs(used) returned inputs {
+      identical(used, asked)
+        and identical(typed, inputs.typed)
+        and identical(decided, inputs.decided)
+    }
+  }
+
   options = cli.read<Options>("story-tags") catch e { return cli.report(e) }
-  output = build_report(options) catch e {
+  Inputs { typed, rows, decided } = read_inputs(options) catch e {
     return io.report(1, "story-tags: {system.unquoted_line(e.message)}")
   }
 
+  // All the files have been read, so no mistake can stop the run now.
+  warn_about(decided, rows, typed.tags)
+
+  output = build_report(typed, decided, options)
   io.with_stdout(add => add(output)) catch e {
     return io.report(3, "story-tags: the output is incomplete: {e}")
   }

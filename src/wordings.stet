@@ -2,7 +2,7 @@
 //
 // The tag is shown under its commonest wording. It's counted under the number of the one that was
 // used first, so that ties in the queue fall as they would if every author had typed the same.
-import ./archive { Story, Tag }
+import ./archive { Archive, Story, Tag }
 import ./links { Link }
 import ./synonyms { Synonyms }
 import ./usage { Usage, is_commoner }
@@ -94,10 +94,14 @@ pub proof fn is_counted_as_itself(wordings: Wordings, typed: [Story], merged: [S
   claim wordings.as_counted(link) == link
 }
 
-pub fn Wordings.merge(self, edit stories: [Story]) {
-  claim @are_merged(old stories, stories)
+// Returns the archive with approved synonyms as one tag. It's taken, since a copy would be large.
+pub fn Wordings.merge(self, take typed: Archive) -> Archive {
+  claim @are_merged((old typed).stories, result.stories)
+  claim identical(result.tags, (old typed).tags)
 
-  for at in 0..stories.size { @merge_one(edit stories[at]) }
+  var merged = typed
+  for at in 0..merged.stories.size { @merge_one(edit merged.stories[at]) }
+  merged
 }
 
 fn Wordings.merge_one(self, edit story: Story) {
