@@ -30,7 +30,7 @@ pub spec fn rejections(rows: [Row]) -> List<Row> {
   rows.filter(row => row.cells.decision.lower_ascii() == "rejected")
 }
 
-spec fn Cells.name(self, tag: Tag, other: Tag, tags: Names) -> Bool {
+pub spec fn Cells.name(self, tag: Tag, other: Tag, tags: Names) -> Bool {
   tags.means(@tag, tag) and tags.means(@other, other)
 }
 

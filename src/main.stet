@@ -11,6 +11,7 @@ import ./findings { Thresholds }
 import ./names { Names }
 import ./report
 import ./sheet { BadInput }
+import ./suggestions
 import ./survey { Survey }
 
 type ExampleCount = Int where it >= 1
@@ -133,17 +134,22 @@ fn build_report(take typed: Archive, decided: Decisions, options: Options) -> Te
       and wants_look_alikes == options.wordings
   }
 
-  // The queue is built from that survey, and checked against these decisions.
-  claim before Sources.entries(used, checked, limit) {
-    identical(checked, decided)
-      and limit == options.examples
-      and any Survey.new returned made { identical(used.survey, made) }
+  // The queue is chosen from that survey, and checked against these decisions.
+  claim before suggestions.choose(used, checked) {
+    identical(checked, decided) and any Survey.new returned made { identical(used, made) }
   }
 
-  // The report is written from that queue.
-  claim any Sources.entries returned queue {
-    (any report.as_csv(shown) returned text { identical(shown, queue) and text == result })
-      or (any report.as_text(shown) returned text { identical(shown, queue) and text == result })
+  // The entries are that queue's, with names and stories from the same survey.
+  claim before Sources.entries(given, shown, limit) {
+    limit == options.examples and any suggestions.choose(used, _) returned chosen {
+      identical(given.survey, used) and identical(shown, chosen)
+    }
+  }
+
+  // The report is written from those entries.
+  claim any Sources.entries returned all {
+    (any report.as_csv(shown) returned text { identical(shown, all) and text == result })
+      or (any report.as_text(shown) returned text { identical(shown, all) and text == result })
   }
 
   thresholds = Thresholds {
@@ -153,9 +159,10 @@ fn build_report(take typed: Archive, decided: Decisions, options: Options) -> Te
   }
 
   survey = Survey(typed, decided.approved.links, thresholds, options.wordings)
+  queue = suggestions.choose(survey, decided)
   sources = Sources(survey)
-  queue = sources.entries(decided, options.examples)
-  if options.csv { report.as_csv(queue) } else { report.as_text(queue) }
+  entries = sources.entries(queue, options.examples)
+  if options.csv { report.as_csv(entries) } else { report.as_text(entries) }
 }
 
 fn main() -> u8 {
