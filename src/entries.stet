@@ -3,6 +3,7 @@ import ./archive { Tag }
 import ./evidence { Catalog }
 import ./findings { Finding }
 import ./links { Link }
+import ./look_alikes { is_rarer_in }
 import ./report { Counted, Entry, Grounds, WordedAlike }
 import ./review { Queue }
 import ./survey { Survey }
@@ -30,6 +31,7 @@ pub fn Sources.new(survey: Survey) -> Sources {
 // Returns an entry for each finding and then each look-alike, with up to `limit` stories of each
 // kind.
 pub fn Sources.entries(self, queue: Queue, limit: Int) -> List<Entry> {
+  proved require every link in queue.look_alikes { is_rarer_in(@survey.alike.places, link.tag) }
   claim result.map(entry => entry.link) == queue.links()
   claim every at, finding in queue.findings { shows_finding(result[at], finding, @survey, limit) }
   claim every entry in result[queue.findings.size..] { shows_look_alike(entry, @survey, limit) }
@@ -56,7 +58,8 @@ fn Sources.counted(self, finding: Finding, limit: Int) -> Entry {
 }
 
 fn Sources.worded_alike(self, link: Link, limit: Int) -> Entry {
-  require @survey.alike.rarer.has(link.tag)
+  // The survey only keeps the typed stories of these tags.
+  proved require is_rarer_in(@survey.alike.places, link.tag)
   claim result.link == link and shows_look_alike(result, @survey, limit)
 
   authors = @survey.wordings.usage.authors
@@ -100,7 +103,7 @@ spec fn shows_finding(entry: Entry, finding: Finding, survey: Survey, limit: Int
 spec fn shows_look_alike(entry: Entry, survey: Survey, limit: Int) -> Bool {
   link = entry.link
   names_its_link(entry, survey)
-    and survey.alike.rarer.has(link.tag)
+    and is_rarer_in(survey.alike.places, link.tag)
     and entry.grounds is :worded_alike(worded)
     and survey.wordings.usage.authors.get(link.tag) == worded.tag_authors
     and survey.wordings.usage.authors.get(link.other) == worded.other_authors

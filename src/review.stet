@@ -4,7 +4,7 @@ import ./decisions { Decisions }
 import ./findings { Finding }
 import ./hierarchy { Hierarchy }
 import ./links { Link }
-import ./look_alikes { Place }
+import ./look_alikes { Place, is_rarer_in }
 import ./synonyms { Synonyms }
 import ./walks { Walk, are_synonyms, has_loop, is_loop, leads }
 
@@ -106,7 +106,9 @@ pub fn queue(
 
   // A look-alike is a synonym whose tags aren't joined by approvals and the links above it.
   claim only_joins(decided.approved.links + result.links(), result.look_alikes.size)
-  claim if alike.is_empty() { result.look_alikes.is_empty() }
+
+  // Each comes from `alike`, so there are none if that's empty.
+  claim every link in result.look_alikes { is_rarer_in(alike, link.tag) }
 
   var draft = Draft(decided, members, tag_count), queued = List<Finding>()
   for at, finding in found {
@@ -178,6 +180,7 @@ fn Draft.offer_look_alikes(edit self, place: Place) {
   claim identical(@decided, old @decided) and @members == old @members
   claim (old @links).is_prefix_of(@links)
   claim only_joins(@proposed.links, @links.size - (old @links).size)
+  claim every link in @links[(old @links).size..] { place.rarer().has(link.tag) }
 
   // A commoner tag has been offered all of these. If it's joined to this one, each of them is too,
   // or can't be. So a large group takes one pass, and not one for each of its tags.

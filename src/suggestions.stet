@@ -2,6 +2,7 @@
 import ./decisions { Decisions, Row, rejections }
 import ./findings { Finding }
 import ./links { Link }
+import ./look_alikes { is_rarer_in }
 import ./names { Names }
 import ./pairings { has_member, is_member }
 import ./review { Queue }
@@ -35,9 +36,9 @@ pub fn choose(survey: Survey, decided: Decisions) -> Queue {
     any finding in survey.found { is_reworded(finding, suggested, survey.wordings) }
   }
 
-  // The look-alikes are synonyms whose tags weren't joined yet.
+  // The look-alikes are synonyms whose tags weren't joined yet, and come from the survey.
   claim review.only_joins(approved + result.links(), result.look_alikes.size)
-  claim if survey.alike.places.is_empty() { result.look_alikes.is_empty() }
+  claim every link in result.look_alikes { is_rarer_in(survey.alike.places, link.tag) }
 
   tags = survey.merged.tags
   reworded = as_suggested(survey.found, survey.wordings, tags.spellings)
