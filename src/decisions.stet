@@ -10,17 +10,28 @@ import ./synonyms { Synonyms }
 pub data Decisions {
   approved: Hierarchy = Hierarchy(),
   rejected: List<(Tag, Tag)> = [],
-  unknown_tags: List<UnknownTag> = [],
+  warnings: List<Warning> = [],  // In the order that they're printed.
 }
 
-// A tag that no story has, and the first approved or rejected row that names it.
-pub data UnknownTag { spelling: Text, file: Text, line: Int }
+pub data Warning { file: Text, line: Int, message: Text }
 
 pub data Cells { decision: Text, tag: Text, relation: Text, other: Text }
 Cells is csv.Csv
 
 // A row of a sheet, and where to find it.
 pub data Row { cells: Cells, file: Text, line: Int }
+
+fn Row.mistake(self, message: Str) -> Mistake { Mistake { line: @line, message } }
+
+fn Row.warning(self, take message: Text) -> Warning {
+  Warning { file: @file, line: @line, message }
+}
+
+// What a row says, with its tags as numbers.
+type Verdict = undecided | approved(Link) | rejected(Rejection)
+
+// It has no link if its relation is blank or misspelled, but it still rejects the pair.
+data Rejection { tag: Tag, other: Tag, link: Link?, row: read Row }
 
 pub spec fn approvals(rows: [Row]) -> List<Row> {
   rows.filter(row => row.cells.decision.lower_ascii() == "approved")
@@ -45,12 +56,17 @@ spec fn Cells.describe(self, link: Link, tags: Names) -> Bool {
 
 // Whether there's a link for each approved row, a pair for each rejected one, and nothing else.
 pub spec fn Decisions.are_from(self, rows: [Row], tags: Names) -> Bool {
-  @approved.links.size == approvals(rows).size
-    and @rejected.size == rejections(rows).size
-    and (every at, row in approvals(rows) { row.cells.describe(@approved.links[at], tags) })
-    and (every at, row in rejections(rows) {
-      row.cells.name(@rejected[at].0, @rejected[at].1, tags)
-    })
+  are_links_of(@approved.links, approvals(rows), tags)
+    and are_pairs_of(@rejected, rejections(rows), tags)
+}
+
+spec fn are_links_of(links: [Link], rows: [Row], tags: Names) -> Bool {
+  links.size == rows.size and every at, row in rows { row.cells.describe(links[at], tags) }
+}
+
+spec fn are_pairs_of(pairs: [(Tag, Tag)], rows: [Row], tags: Names) -> Bool {
+  pairs.size == rows.size
+    and every at, row in rows { row.cells.name(pairs[at].0, pairs[at].1, tags) }
 }
 
 pub fn read_rows(file: Str, text: Str) -> List<Row> {
@@ -89,72 +105,44 @@ pub fn Decisions.new(rows: [Row], edit tags: Names) -> Decisions {
 
   claim (old tags).spellings.is_prefix_of(tags.spellings)
 
-  var decided = Decisions {}
+  var approved = Hierarchy(), rejected = List<Rejection>(), warnings = List<Warning>()
   for at, row in rows {
-    invariant decided.are_from(rows[..at], tags)
+    invariant are_links_of(approved.links, approvals(rows[..at]), tags)
+    invariant are_pairs_of(
+      rejected.map(each => (each.tag, each.other)),
+      rejections(rows[..at]),
+      tags,
+    )
 
     known = tags.spellings.size
-    decided.add(row.cells, row.line, edit tags) catch e { fail e.in_file(row.file) }
-    for spelling in tags.spellings[known..] {
-      decided.unknown_tags.push(UnknownTag { spelling, file: row.file, line: row.line })
-    }
-  }
-
-  decided
-}
-
-fn Decisions.add(edit self, row: Cells, line: Int, edit tags: Names) {
-  if row.decision.is_empty() { return }
-
-  tag = tags.number(row.tag) else fail sheet.blank(line, "tag")
-  other = tags.number(row.other) else fail sheet.blank(line, "other")
-  match row.decision.lower_ascii() {
-    "rejected" => @rejected.push((tag, other))
-    "approved" => {
-      link = parse_link(tag, row.relation, other)
-        else fail Mistake { line, message: "relation: must be synonym, narrower or broader" }
-      if not @approved.add(link) {
-        fail Mistake { line, message: "this link makes a loop with those approved before it" }
+    verdict = row.verdict(edit tags) catch e { fail e.in_file(row.file) }
+    match verdict {
+      :undecided => {}
+      :approved(link) => if not approved.add(link) {
+        fail row.mistake("this link makes a loop with those approved before it").in_file(row.file)
       }
+      :rejected(rejection) => rejected.push(rejection)
     }
-    else => fail Mistake { line, message: "decision: must be approved, rejected or blank" }
+
+    warnings.append(unknown_tag_warnings(row, tags.spellings[known..]))
   }
+
+  warnings.append(overruled_warnings(rejected, approved.links, tags.spellings))
+  Decisions { approved, rejected: rejected.map(each => (each.tag, each.other)), warnings }
 }
 
-// A rejected row whose own link the approved ones give.
-pub data Overruled { tag: Text, other: Text, file: Text, line: Int }
+fn Row.verdict(self, edit tags: Names) -> Verdict {
+  if @cells.decision.is_empty() { return :undecided }
 
-// The rows and tags are those that the decisions were made from.
-pub fn Decisions.overruled(self, rows: [Row], tags: Names) -> List<Overruled> {
-  if @rejected.is_empty() { return [] }
-
-  // Synonyms are one tag here, or each row could go through thousands of them.
-  meanings = Synonyms(@approved.links, []).labels(tags.spellings.size)
-  var parents = Hierarchy()
-  for link in @approved.links {
-    if link.relation is :narrower {
-      _ = parents.add(Link { ..link, tag: meanings[link.tag], other: meanings[link.other] })
-    }
+  tag = tags.number(@cells.tag) else fail sheet.blank(@line, "tag")
+  other = tags.number(@cells.other) else fail sheet.blank(@line, "other")
+  link = parse_link(tag, @cells.relation, other)
+  match @cells.decision.lower_ascii() {
+    "approved" =>
+      :approved(link else fail @mistake("relation: must be synonym, narrower or broader"))
+    "rejected" => :rejected(Rejection { tag, other, link, row: self })
+    else => fail @mistake("decision: must be approved, rejected or blank")
   }
-
-  var found = List<Overruled>()
-  for Row { cells, file, line } in rows {
-    if cells.decision.lower_ascii() != "rejected" { continue }
-
-    tag = tags.find(cells.tag) else panic("a rejected row's tags were numbered")
-    other = tags.find(cells.other) else panic("a rejected row's tags were numbered")
-    link = parse_link(meanings[tag], cells.relation, meanings[other]) else continue
-    is_given = match link.relation {
-      :synonym => tag != other and link.tag == link.other
-      :narrower => link.tag != link.other and parents.leads(link.tag, link.other)
-    }
-
-    if is_given {
-      found.push(Overruled { tag: tags.spellings[tag], other: tags.spellings[other], file, line })
-    }
-  }
-
-  found
 }
 
 fn parse_link(tag: Tag, relation: Str, other: Tag) -> Link? {
@@ -163,5 +151,41 @@ fn parse_link(tag: Tag, relation: Str, other: Tag) -> Link? {
     "narrower" => Link { tag, relation: :narrower, other }
     "broader" => Link { tag: other, relation: :narrower, other: tag }
     else => none
+  }
+}
+
+// Returns a warning for each tag that no story or earlier row has.
+fn unknown_tag_warnings(row: Row, new_spellings: [Text]) -> List<Warning> {
+  new_spellings.map(spelling => row.warning("no story has the tag \"{spelling}\""))
+}
+
+// Returns a warning for each rejection whose own link the approved ones give.
+fn overruled_warnings(rejected: [Rejection], approved: [Link], spellings: [Text]) -> List<Warning> {
+  if rejected.is_empty() { return [] }
+
+  // Synonyms are one tag here, or each row could go through thousands of them.
+  meanings = Synonyms(approved, []).labels(spellings.size)
+  var parents = Hierarchy()
+  for link in approved {
+    if link.relation is :narrower
+        and not parents.add(Link { ..link, tag: meanings[link.tag], other: meanings[link.other] }) {
+      panic("approved links have no loop, even through synonyms")
+    }
+  }
+
+  rejected
+    .filter(each => each.link is some(link) and is_given(link, meanings, parents))
+    .map(each => {
+      (tag, other) = (spellings[each.tag][..], spellings[each.other][..])
+      each.row.warning("an approval still stands for \"{tag}\" and \"{other}\"")
+    })
+}
+
+// Whether the approvals give this very relation and direction, between two different tags.
+fn is_given(link: Link, meanings: [Tag], parents: Hierarchy) -> Bool {
+  (group, other_group) = (meanings[link.tag], meanings[link.other])
+  match link.relation {
+    :synonym => link.tag != link.other and group == other_group
+    :narrower => group != other_group and parents.leads(group, other_group)
   }
 }

@@ -5,10 +5,9 @@ import cli
 import io
 import system
 import ./archive { Archive }
-import ./decisions { Decisions, Row }
+import ./decisions { Decisions, Row, Warning }
 import ./entries { Sources }
 import ./findings { Thresholds }
-import ./names { Names }
 import ./report
 import ./sheet { BadInput }
 import ./suggestions
@@ -38,7 +37,7 @@ Options is cli.Cli {
 }
 
 // All that the files say.
-data Inputs { typed: Archive, rows: List<Row>, decided: Decisions }
+data Inputs { typed: Archive, decided: Decisions }
 
 fn read_text(name: Str, path: Path?) -> Text {
   bytes = io.reader_or_stdin(path).read_all() catch e { fail BadInput { message: e.unquoted() } }
@@ -105,21 +104,11 @@ fn read_inputs(options: Options) -> Inputs {
   var typed = read_stories(options.stories, options.tag_separator)
   rows = read_sheets(options.decisions)
   decided = Decisions(rows, edit typed.tags)
-  Inputs { typed, rows, decided }
+  Inputs { typed, decided }
 }
 
-fn warn_about(decided: Decisions, rows: [Row], tags: Names) {
-  for tag in decided.unknown_tags {
-    warn(tag.file, tag.line, "no story has the tag \"{tag.spelling}\"")
-  }
-
-  for row in decided.overruled(rows, tags) {
-    warn(row.file, row.line, "an approval still stands for \"{row.tag}\" and \"{row.other}\"")
-  }
-}
-
-fn warn(file: Str, line: Int, warning: Str) {
-  message = "{file}: line {line}: warning: {warning}"
+fn warn(warning: Warning) {
+  message = "{warning.file}: line {warning.line}: warning: {warning.message}"
   Log.line("story-tags: {system.unquoted_line(message)}")
 }
 
@@ -181,12 +170,12 @@ fn main() -> u8 {
   }
 
   options = cli.read<Options>("story-tags") catch e { return cli.report(e) }
-  Inputs { typed, rows, decided } = read_inputs(options) catch e {
+  Inputs { typed, decided } = read_inputs(options) catch e {
     return io.report(1, "story-tags: {system.unquoted_line(e.message)}")
   }
 
   // All the files have been read, so no mistake can stop the run now.
-  warn_about(decided, rows, typed.tags)
+  for warning in decided.warnings { warn(warning) }
 
   output = build_report(typed, decided, options)
   io.with_stdout(add => add(output)) catch e {
