@@ -5,13 +5,15 @@ import ./hierarchy { Hierarchy }
 import ./links { Link }
 import ./names { Names }
 import ./sheet { Mistake }
-import ./synonyms { Synonyms }
+import ./synonyms { SynonymGroups }
 
-pub data Decisions {
-  approved: Hierarchy = Hierarchy(),
-  rejected: List<(Tag, Tag)> = [],
-  warnings: List<Warning> = [],  // In the order that they're printed.
+pub type Decisions {
+  pub readonly approved: Hierarchy,
+  pub readonly rejected: List<(Tag, Tag)>,
+  pub readonly groups: SynonymGroups,
+  pub readonly warnings: List<Warning>,  // In the order that they're printed.
 }
+  claim @groups.links == @approved.links
 
 pub data Warning { file: Text, line: Int, message: Text }
 
@@ -31,7 +33,7 @@ fn Row.warning(self, take message: Text) -> Warning {
 type Verdict = undecided | approved(Link) | rejected(Rejection)
 
 // It has no link if its relation is blank or misspelled, but it still rejects the pair.
-data Rejection { tag: Tag, other: Tag, link: Link?, row: read Row }
+data Rejection { pair: (Tag, Tag), link: Link?, row: read Row }
 
 pub spec fn approvals(rows: [Row]) -> List<Row> {
   rows.filter(row => row.cells.decision.lower_ascii() == "approved")
@@ -108,11 +110,7 @@ pub fn Decisions.new(rows: [Row], edit tags: Names) -> Decisions {
   var approved = Hierarchy(), rejected = List<Rejection>(), warnings = List<Warning>()
   for at, row in rows {
     invariant are_links_of(approved.links, approvals(rows[..at]), tags)
-    invariant are_pairs_of(
-      rejected.map(each => (each.tag, each.other)),
-      rejections(rows[..at]),
-      tags,
-    )
+    invariant are_pairs_of(rejected.map(each => each.pair), rejections(rows[..at]), tags)
 
     known = tags.spellings.size
     verdict = row.verdict(edit tags) catch e { fail e.in_file(row.file) }
@@ -127,8 +125,9 @@ pub fn Decisions.new(rows: [Row], edit tags: Names) -> Decisions {
     warnings.append(unknown_tag_warnings(row, tags.spellings[known..]))
   }
 
-  warnings.append(overruled_warnings(rejected, approved.links, tags.spellings))
-  Decisions { approved, rejected: rejected.map(each => (each.tag, each.other)), warnings }
+  groups = SynonymGroups(approved.links, tags.spellings.size)
+  warnings.append(overruled_warnings(rejected, approved.links, groups, tags.spellings))
+  Decisions { approved, rejected: rejected.map(each => each.pair), groups, warnings }
 }
 
 fn Row.verdict(self, edit tags: Names) -> Verdict {
@@ -140,7 +139,7 @@ fn Row.verdict(self, edit tags: Names) -> Verdict {
   match @cells.decision.lower_ascii() {
     "approved" =>
       :approved(link else fail @mistake("relation: must be synonym, narrower or broader"))
-    "rejected" => :rejected(Rejection { tag, other, link, row: self })
+    "rejected" => :rejected(Rejection { pair: (tag, other), link, row: self })
     else => fail @mistake("decision: must be approved, rejected or blank")
   }
 }
@@ -160,32 +159,39 @@ fn unknown_tag_warnings(row: Row, new_spellings: [Text]) -> List<Warning> {
 }
 
 // Returns a warning for each rejection whose own link the approved ones give.
-fn overruled_warnings(rejected: [Rejection], approved: [Link], spellings: [Text]) -> List<Warning> {
+fn overruled_warnings(
+  rejected: [Rejection],
+  approved: [Link],
+  groups: SynonymGroups,
+  spellings: [Text],
+) -> List<Warning> {
   if rejected.is_empty() { return [] }
 
-  // Synonyms are one tag here, or each row could go through thousands of them.
-  meanings = Synonyms(approved, []).labels(spellings.size)
+  parents = parents_of_groups(approved, groups)
+  overruled = rejected.filter(each => each.link is some(link) and is_given(link, groups, parents))
+  overruled.map(each => {
+    (tag, other) = each.pair
+    each.row.warning("an approval still stands for \"{spellings[tag]}\" and \"{spellings[other]}\"")
+  })
+}
+
+// Synonyms are one tag here, or each rejection could go through thousands of them.
+fn parents_of_groups(approved: [Link], groups: SynonymGroups) -> Hierarchy {
   var parents = Hierarchy()
   for link in approved {
-    if link.relation is :narrower
-        and not parents.add(Link { ..link, tag: meanings[link.tag], other: meanings[link.other] }) {
+    if link.relation is :narrower and not parents.add(groups.between(link)) {
       panic("approved links have no loop, even through synonyms")
     }
   }
 
-  rejected
-    .filter(each => each.link is some(link) and is_given(link, meanings, parents))
-    .map(each => {
-      (tag, other) = (spellings[each.tag][..], spellings[each.other][..])
-      each.row.warning("an approval still stands for \"{tag}\" and \"{other}\"")
-    })
+  parents
 }
 
 // Whether the approvals give this very relation and direction, between two different tags.
-fn is_given(link: Link, meanings: [Tag], parents: Hierarchy) -> Bool {
-  (group, other_group) = (meanings[link.tag], meanings[link.other])
+fn is_given(link: Link, groups: SynonymGroups, parents: Hierarchy) -> Bool {
+  grouped = groups.between(link)
   match link.relation {
-    :synonym => link.tag != link.other and group == other_group
-    :narrower => group != other_group and parents.leads(group, other_group)
+    :synonym => link.tag != link.other and grouped.tag == grouped.other
+    :narrower => grouped.tag != grouped.other and parents.leads(grouped.tag, grouped.other)
   }
 }

@@ -1,3 +1,13 @@
+// Makes decisions without a sheet, for other modules' tests.
+pub fn decisions_of(
+  take approved: Hierarchy,
+  take rejected: List<(Tag, Tag)>,
+  tag_count: Size,
+) -> Decisions {
+  groups = SynonymGroups(approved.links, tag_count)
+  Decisions { approved, rejected, groups, warnings: [] }
+}
+
 fn decide(rows: [Str]) -> Decisions {
   var tags = Names()
   text = "decision,tag,relation,other\n" + rows.join("\n")

@@ -44,14 +44,12 @@ fn Sources.counted(self, finding: Finding, limit: Int) -> Entry {
   claim shows_finding(result, finding, @survey, limit)
 
   link = finding.link
-  as_counted = @survey.wordings.as_counted(link)
-  proof evidence.support_has_no_direction(
-    @survey.merged.stories, as_counted.tag, as_counted.other, limit,
-  )
+  grouped = @survey.wordings.groups.between(link)
+  proof evidence.support_has_no_direction(@survey.merged.stories, grouped.tag, grouped.other, limit)
   @named(link, :counted(Counted {
     overlap: finding.overlap,
     log_chance: finding.log_chance,
-    evidence: @for_findings.evidence(as_counted, limit),
+    evidence: @for_findings.evidence(grouped, limit),
     tag_includes: @other_wordings(link.tag, limit),
     other_includes: @other_wordings(link.other, limit),
   }))
@@ -88,7 +86,7 @@ spec fn names_its_link(entry: Entry, survey: Survey) -> Bool {
 // Whether it has the finding's link, counts and chance, and that link's names and merged stories.
 // Its supporting stories would be the same if the link were turned round.
 spec fn shows_finding(entry: Entry, finding: Finding, survey: Survey, limit: Int) -> Bool {
-  link = survey.wordings.as_counted(finding.link)
+  link = survey.wordings.groups.between(finding.link)
   stories = survey.merged.stories
   entry.link == finding.link
     and names_its_link(entry, survey)

@@ -114,9 +114,9 @@ fn warn(warning: Warning) {
 
 fn build_report(take typed: Archive, decided: Decisions, options: Options) -> Text {
   // The survey is of these stories and approvals, with the options that were asked for.
-  claim before Survey.new(surveyed, approved, thresholds, wants_look_alikes) {
+  claim before Survey.new(surveyed, groups, thresholds, wants_look_alikes) {
     identical(surveyed, old typed)
-      and approved == decided.approved.links
+      and groups.links == decided.approved.links
       and thresholds.min_authors == options.min_authors
       and thresholds.min_overlap == options.min_overlap
       and identical(thresholds.false_discovery_rate, options.false_discovery_rate)
@@ -147,7 +147,7 @@ fn build_report(take typed: Archive, decided: Decisions, options: Options) -> Te
     false_discovery_rate: options.false_discovery_rate,
   }
 
-  survey = Survey(typed, decided.approved.links, thresholds, options.wordings)
+  survey = Survey(typed, decided.groups, thresholds, options.wordings)
   queue = suggestions.choose(survey, decided)
   sources = Sources(survey)
   entries = sources.entries(queue, options.examples)

@@ -76,13 +76,7 @@ pub spec fn Queue.links(self) -> List<Link> {
 // Returns the findings that are still open, in the same order, and then the look-alikes. `members`
 // has each pairing with each of its members. Where some links would join one of those pairs or a
 // rejected one, or form a loop, the last of them is left out, so pass the strongest first.
-pub fn queue(
-  found: [Finding],
-  alike: [Place],
-  decided: Decisions,
-  members: [(Tag, Tag)],
-  tag_count: Size,
-) -> Queue {
+pub fn queue(found: [Finding], alike: [Place], decided: Decisions, members: [(Tag, Tag)]) -> Queue {
   // Volunteers can approve the whole queue, and no tag becomes its own ancestor.
   claim every walk: List<Tag> { not is_loop(decided.approved.links + result.links(), walk) }
   claim not has_loop(decided.approved.links + result.links())
@@ -110,7 +104,7 @@ pub fn queue(
   // Each comes from `alike`, so there are none if that's empty.
   claim every link in result.look_alikes { is_rarer_in(alike, link.tag) }
 
-  var draft = Draft(decided, members, tag_count), queued = List<Finding>()
+  var draft = Draft(decided, members), queued = List<Finding>()
   for at, finding in found {
     // The loop follows `still_open`, one finding at a time.
     invariant identical(queued, still_open(found[..at], decided, members))
@@ -132,8 +126,7 @@ pub fn queue(
 type Draft {
   decided: read Decisions,
   members: [(Tag, Tag)],
-  meanings: List<Size>,         // Approved synonyms have the same one.
-  rejected: Set<(Size, Size)>,  // The rejected pairs of meanings.
+  rejected: Set<(Tag, Tag)>,  // The rejected pairs of groups.
   links: List<Link>,
   proposed: Hierarchy,
   merged: Synonyms,
@@ -143,19 +136,19 @@ type Draft {
   claim keeps_apart(@links, @merged.apart, @decided)
   claim every link in @links { not is_rejected(link, @decided) }
   claim every link: Link {
-    if link.tag < @meanings.size and link.other < @meanings.size {
-      @rejected.has(unordered(@meanings[link.tag], @meanings[link.other]))
-        == is_rejected(link, @decided)
+    groups = @decided.groups.by_tag
+    if link.tag < groups.size and link.other < groups.size {
+      @rejected.has(unordered(groups[link.tag], groups[link.other])) == is_rejected(link, @decided)
     }
   }
 
-fn Draft.new(decided: Decisions, members: [(Tag, Tag)], tag_count: Size) -> Draft {
+fn Draft.new(decided: Decisions, members: [(Tag, Tag)]) -> Draft {
   claim identical(result.decided, decided) and result.members == members and result.links == []
 
   merged = Synonyms(decided.approved.links, decided.rejected + members)
-  meanings = merged.labels(tag_count)
-  rejected = Set.of(decided.rejected.map(((a, b)) => unordered(meanings[a], meanings[b])))
-  Draft { decided, members, meanings, rejected, links: [], proposed: decided.approved, merged }
+  groups = decided.groups.by_tag
+  rejected = Set.of(decided.rejected.map(((a, b)) => unordered(groups[a], groups[b])))
+  Draft { decided, members, rejected, links: [], proposed: decided.approved, merged }
 }
 
 // Adds the link and returns true, unless it's left out.
@@ -164,7 +157,8 @@ fn Draft.offer(edit self, link: Link) -> Bool {
   claim result == not is_left_out(link, old @links, @decided, @members)
   claim @links == if result { old @links + [link] } else { old @links }
 
-  if @rejected.has(unordered(@meanings[link.tag], @meanings[link.other])) { return false }
+  groups = @decided.groups.by_tag
+  if @rejected.has(unordered(groups[link.tag], groups[link.other])) { return false }
   if @decided.approved.leads(link.tag, link.other) { return false }
   proof one_more_suggestion(@links, link, @merged.apart, @decided)
   if @merged.would_join_rivals(link) { return false }
@@ -197,7 +191,7 @@ fn Draft.offer_look_alikes(edit self, place: Place) {
   }
 }
 
-fn unordered(a: Size, b: Size) -> (Size, Size) { (min(a, b), max(a, b)) }
+fn unordered(a: Tag, b: Tag) -> (Tag, Tag) { (min(a, b), max(a, b)) }
 
 proof fn one_more_suggestion(links: [Link], link: Link, pairs: [(Tag, Tag)], decided: Decisions) {
   require keeps_apart(links, pairs, decided)

@@ -1,6 +1,10 @@
+import ./decisions { decisions_of }
 import ./observations { Overlap }
 
-// Tags are letters here. In "a<b", a is narrower than b, and in "a=b" they're synonyms.
+// Tags are letters here, and their numbers are their ASCII codes.
+const tag_count = 128
+
+// In "a<b", a is narrower than b, and in "a=b" they're synonyms.
 fn parse(text: Str) -> List<Link> {
   text.words().map(word => Link {
     tag: word[0],
@@ -26,11 +30,12 @@ fn queued(
   alike: Str = "",
   members: Str = "",
 ) -> List<Link> {
-  var decided = Decisions { rejected: pairs(rejected) }
-  for link in parse(approved) { expect decided.approved.add(link) }
+  var hierarchy = Hierarchy()
+  for link in parse(approved) { expect hierarchy.add(link) }
+  decided = decisions_of(hierarchy, pairs(rejected), tag_count)
   overlap = Overlap { both: 3, only_first: 0, only_second: 0 }
   findings = parse(found).map(link => Finding { link, overlap, log_chance: -9.0 })
-  open = queue(findings, places(alike), decided, pairs(members), 128)
+  open = queue(findings, places(alike), decided, pairs(members))
   open.findings.map(finding => finding.link) + open.look_alikes
 }
 
@@ -120,18 +125,19 @@ test "passing over a look-alike's pairs changes nothing" (
   given: List<(Letter, Letter, Letter)>,
   groups: List<Set<Letter>>,
 ) {
-  var decided = Decisions {}, members = List<(Tag, Tag)>()
+  var approved = Hierarchy(), rejected = List<(Tag, Tag)>(), members = List<(Tag, Tag)>()
   for (kind, tag, other) in given.first_items(each(2, 4, 8)) {
     match kind {
-      'a' | 'b' => _ = decided.approved.add(Link { tag, relation: :narrower, other })
-      'c' => _ = decided.approved.add(Link { tag, relation: :synonym, other })
+      'a' | 'b' => _ = approved.add(Link { tag, relation: :narrower, other })
+      'c' => _ = approved.add(Link { tag, relation: :synonym, other })
       'd' => members.push((tag, other))
-      else => decided.rejected.push((tag, other))
+      else => rejected.push((tag, other))
     }
   }
 
   alike = places(groups.map(group => group.map(tag => "{Char(tag)}").join("")).join(" "))
-  var plain = Draft(decided, members, 128)
+  decided = decisions_of(approved, rejected, tag_count)
+  var plain = Draft(decided, members)
   for place in alike {
     for tag in place.rarer() {
       if plain.merged.are_joined(tag, place.tag()) { continue }
@@ -139,5 +145,5 @@ test "passing over a look-alike's pairs changes nothing" (
     }
   }
 
-  expect queue([], alike, decided, members, 128).look_alikes == plain.links
+  expect queue([], alike, decided, members).look_alikes == plain.links
 }

@@ -43,7 +43,7 @@ pub fn choose(survey: Survey, decided: Decisions) -> Queue {
   tags = survey.merged.tags
   reworded = as_suggested(survey.found, survey.wordings, tags.spellings)
   members = pairings.with_members(survey.wordings, tags)
-  queue = review.queue(reworded, survey.alike.places, decided, members, tags.spellings.size)
+  queue = review.queue(reworded, survey.alike.places, decided, members)
   check_look_alikes(queue.look_alikes, tags.spellings)
   queue
 }
@@ -78,11 +78,11 @@ fn check_look_alikes(links: [Link], spellings: [Text]) {
 // counts for each and the same chance.
 spec fn is_reworded(finding: Finding, suggested: Finding, wordings: Wordings) -> Bool {
   (given, shown) = (finding.link, suggested.link)
-  is_same_way = are_synonyms(wordings.approved, shown.tag, given.tag)
-    and are_synonyms(wordings.approved, shown.other, given.other)
+  is_same_way = are_synonyms(wordings.groups.links, shown.tag, given.tag)
+    and are_synonyms(wordings.groups.links, shown.other, given.other)
     and suggested.overlap == finding.overlap
-  is_turned_round = are_synonyms(wordings.approved, shown.tag, given.other)
-    and are_synonyms(wordings.approved, shown.other, given.tag)
+  is_turned_round = are_synonyms(wordings.groups.links, shown.tag, given.other)
+    and are_synonyms(wordings.groups.links, shown.other, given.tag)
     and suggested.overlap == finding.overlap.swapped()
   (is_same_way or is_turned_round)
     and wordings.is_commonest(shown.tag)

@@ -2,8 +2,8 @@
 import ./archive { Archive }
 import ./counting
 import ./findings { Finding, Thresholds }
-import ./links { Link }
 import ./look_alikes { LookAlikes }
+import ./synonyms { SynonymGroups }
 import ./usage { Usage }
 import ./wordings { Wordings, is_counted_as_itself }
 
@@ -16,14 +16,14 @@ pub data Survey {
 
 pub fn Survey.new(
   take typed: Archive,
-  approved: [Link],
+  groups: SynonymGroups,
   thresholds: Thresholds,
   wants_look_alikes: Bool,
 ) -> Survey {
   // The names and stories are those that were typed, with approved synonyms as one tag.
   claim identical(result.merged.tags, (old typed).tags)
   claim result.wordings.are_merged((old typed).stories, result.merged.stories)
-  claim result.wordings.approved == approved
+  claim identical(result.wordings.groups, groups)
 
   // Each wording's authors are counted as they were typed.
   claim result.wordings.usage.is_of((old typed).stories)
@@ -42,10 +42,10 @@ pub fn Survey.new(
   // Every finding counts each of those stories' authors once.
   claim every finding in result.found {
     finding.counts_authors_once(result.merged.stories)
-      and result.wordings.as_counted(finding.link) == finding.link
+      and result.wordings.groups.between(finding.link) == finding.link
   }
 
-  wordings = Wordings(approved, Usage(typed.stories, typed.tags.spellings.size))
+  wordings = Wordings(groups, Usage(typed.stories, typed.tags.spellings.size))
   alike = if wants_look_alikes {
     look_alikes.find(typed, wordings.usage, thresholds.min_authors)
   } else {
@@ -55,7 +55,7 @@ pub fn Survey.new(
   spec typed_stories = typed.stories
   merged = wordings.merge(typed)
   found = findings.find(merged, thresholds)
-  prove every finding in found { wordings.as_counted(finding.link) == finding.link } by {
+  prove every finding in found { wordings.groups.between(finding.link) == finding.link } by {
     counting.has_a_story(merged.stories, finding.link.tag, finding.link.other)
     is_counted_as_itself(wordings, typed_stories, merged.stories, finding.link)
   }

@@ -6,9 +6,28 @@ import ./archive { Tag }
 import ./links { Link }
 import ./walks { are_synonyms }
 
+// Each tag's group, for links that won't change. A group goes by the number of its smallest tag.
+pub type SynonymGroups { pub readonly by_tag: List<Tag>, pub readonly links: ProofOnly<List<Link>> }
+  claim every tag, group in @by_tag { group <= tag and @by_tag[group] == group }
+  claim every a, first in @by_tag {
+    every b, second in @by_tag { (first == second) == are_synonyms(@links, a, b) }
+  }
+
+pub fn SynonymGroups.new(links: [Link], tag_count: Size) -> SynonymGroups {
+  claim result.links == links and result.by_tag.size == tag_count
+
+  SynonymGroups { by_tag: Synonyms(links, []).groups.labels(tag_count), links: proof_only(links) }
+}
+
+// Returns the same link, between its tags' groups.
+pub fn SynonymGroups.between(self, link: Link) -> Link {
+  Link { ..link, tag: @by_tag[link.tag], other: @by_tag[link.other] }
+}
+
 // For each group, under its smallest tag, the tags that have to stay apart from one of its own.
 type Rivals = Map<Tag, List<Tag>>
 
+// The groups as they grow, a link at a time.
 pub type Synonyms {
   groups: UnionFind,
   rivals: Rivals,
@@ -48,19 +67,6 @@ fn add_rival(edit rivals: Rivals, group: Tag, rival: Tag) {
   }
 
   rivals.get_or_insert(group, []).push(rival)
-}
-
-// Returns a number for each tag, which it shares with just its synonyms.
-pub fn Synonyms.labels(self, tag_count: Size) -> List<Size> {
-  claim result.size == tag_count
-  claim every a in 0..tag_count {
-    every b in 0..tag_count { (result[a] == result[b]) == are_synonyms(@links, a, b) }
-  }
-
-  // The number is the smallest of those tags.
-  claim every tag, label in result { label <= tag and result[label] == label }
-
-  @groups.labels(tag_count)
 }
 
 // Returns the smallest of the tag and its synonyms.

@@ -4,66 +4,62 @@
 // used first, so that ties in the queue fall as they would if every author had typed the same.
 import ./archive { Archive, Story, Tag }
 import ./links { Link }
-import ./synonyms { Synonyms }
+import ./synonyms { SynonymGroups }
 import ./usage { Usage, is_commoner }
 import ./walks { are_synonyms }
 
 pub type Wordings {
   pub readonly usage: Usage,
-  pub readonly approved: ProofOnly<List<Link>>,
-  numbers: List<Tag>,              // What each wording is counted under.
-  by_number: Map<Tag, List<Tag>>,  // Those in the stories, commonest first, if a tag has synonyms.
+  pub readonly groups: SynonymGroups,
+  by_group: Map<Tag, List<Tag>>,  // Those in the stories, commonest first, if a tag has synonyms.
 }
-  claim @numbers.size == @usage.authors.size
-  claim every wording, number in @numbers { number <= wording and @numbers[number] == number }
-  claim every a, first in @numbers {
-    every b, second in @numbers { (first == second) == are_synonyms(@approved, a, b) }
-  }
-  claim every number, all in @by_number { all == in_stories(@usage, @numbers, number) }
+  claim @groups.by_tag.size == @usage.authors.size
+  claim every group, all in @by_group { all == in_stories(@usage, @groups, group) }
   claim every wording in @usage.commonest_first {
-    @by_number.has(@numbers[wording]) or is_alone(@numbers, wording)
+    @by_group.has(@groups.by_tag[wording]) or is_alone(@groups, wording)
   }
 
-spec fn in_stories(usage: Usage, numbers: [Tag], number: Tag) -> List<Tag> {
-  usage.commonest_first.filter(wording => numbers.get(wording) == number)
+spec fn in_stories(usage: Usage, groups: SynonymGroups, group: Tag) -> List<Tag> {
+  usage.commonest_first.filter(wording => groups.by_tag.get(wording) == group)
 }
 
-spec fn is_alone(numbers: [Tag], wording: Tag) -> Bool {
-  every other, number in numbers { number != numbers.get(wording) or other == wording }
+spec fn is_alone(groups: SynonymGroups, wording: Tag) -> Bool {
+  every other, group in groups.by_tag { group != groups.by_tag.get(wording) or other == wording }
 }
 
-pub fn Wordings.new(approved: [Link], take usage: Usage) -> Wordings {
-  claim result.approved == approved and identical(result.usage, old usage)
+pub fn Wordings.new(groups: SynonymGroups, take usage: Usage) -> Wordings {
+  require groups.by_tag.size == usage.authors.size
+  claim identical(result.groups, groups) and identical(result.usage, old usage)
 
-  numbers = Synonyms(approved, []).labels(usage.authors.size)
   var shared = Set<Tag>()
-  for wording, number in numbers {
+  for wording, group in groups.by_tag {
     invariant every earlier in 0..wording {
-      numbers[earlier] == earlier or shared.has(numbers[earlier])
+      groups.by_tag[earlier] == earlier or shared.has(groups.by_tag[earlier])
     }
 
-    if number != wording { shared.add(number) }
+    if group != wording { shared.add(group) }
   }
 
-  var by_number = Map<Tag, List<Tag>>()
+  var by_group = Map<Tag, List<Tag>>()
   for done, wording in usage.commonest_first {
-    invariant every number in shared {
-      (by_number.get(number) else [])
-        == usage.commonest_first[..done].filter(each => numbers.get(each) == number)
+    invariant every group in shared {
+      (by_group.get(group) else [])
+        == usage.commonest_first[..done].filter(each => groups.by_tag.get(each) == group)
     }
 
-    invariant every number, _ in by_number { shared.has(number) }
+    invariant every group, _ in by_group { shared.has(group) }
     invariant every each in usage.commonest_first[..done] {
-      by_number.has(numbers[each]) or not shared.has(numbers[each])
+      by_group.has(groups.by_tag[each]) or not shared.has(groups.by_tag[each])
     }
 
-    if shared.has(numbers[wording]) { by_number.get_or_insert(numbers[wording], []).push(wording) }
+    group = groups.by_tag[wording]
+    if shared.has(group) { by_group.get_or_insert(group, []).push(wording) }
   }
 
-  Wordings { usage, approved: proof_only(approved), numbers, by_number }
+  Wordings { usage, groups, by_group }
 }
 
-// Whether these are the same stories, with each tag's number in place of any of its wordings.
+// Whether these are the same stories, with each tag's group in place of any of its wordings.
 pub spec fn Wordings.are_merged(self, typed: [Story], merged: [Story]) -> Bool {
   merged.size == typed.size and every at, story in typed { @is_merged(story, merged[at]) }
 }
@@ -73,25 +69,25 @@ spec fn Wordings.is_merged(self, typed: Story, merged: Story) -> Bool {
     and merged.fandom == typed.fandom
     and merged.author == typed.author
     and (every wording in typed.tags {
-      wording < @numbers.size and merged.tags.has(@numbers[wording])
+      wording < @groups.by_tag.size and merged.tags.has(@groups.by_tag[wording])
     })
     and (every tag in merged.tags {
-      any wording in typed.tags { @numbers.get(wording) == tag }
+      any wording in typed.tags { @groups.by_tag.get(wording) == tag }
     })
 }
 
 // A merged story has a tag just if it had any of its wordings, through any chain of approvals.
 pub proof fn any_wording_counts(wordings: Wordings, typed: Story, merged: Story, tag: Tag) {
-  require wordings.is_merged(typed, merged), tag < wordings.numbers.size
-  claim merged.tags.has(wordings.numbers[tag])
-    == any wording in typed.tags { are_synonyms(wordings.approved, wording, tag) }
+  require wordings.is_merged(typed, merged), tag < wordings.groups.by_tag.size
+  claim merged.tags.has(wordings.groups.by_tag[tag])
+    == any wording in typed.tags { are_synonyms(wordings.groups.links, wording, tag) }
 }
 
 // A tag that a merged story has is counted under its own number.
 pub proof fn is_counted_as_itself(wordings: Wordings, typed: [Story], merged: [Story], link: Link) {
   require wordings.are_merged(typed, merged)
   require any story in merged { story.tags.has(link.tag) and story.tags.has(link.other) }
-  claim wordings.as_counted(link) == link
+  claim wordings.groups.between(link) == link
 }
 
 // Returns the archive with approved synonyms as one tag. It's taken, since a copy would be large.
@@ -107,19 +103,14 @@ pub fn Wordings.merge(self, take typed: Archive) -> Archive {
 fn Wordings.merge_one(self, edit story: Story) {
   claim @is_merged(old story, story)
 
-  for edit tag in story.tags { tag = @numbers[tag] }
+  for edit tag in story.tags { tag = @groups.by_tag[tag] }
   story.tags.sort()
   story.tags.dedup()
 }
 
-// Returns the link between the same tags, under the numbers that they have in merged stories.
-pub fn Wordings.as_counted(self, link: Link) -> Link {
-  Link { ..link, tag: @numbers[link.tag], other: @numbers[link.other] }
-}
-
 // Returns the link between the same tags, under their commonest wordings.
 pub fn Wordings.as_shown(self, link: Link) -> Link {
-  claim @as_counted(result) == @as_counted(link)
+  claim @groups.between(result) == @groups.between(link)
   claim @is_commonest(result.tag) and @is_commonest(result.other)
 
   Link { ..link, tag: @commonest(link.tag), other: @commonest(link.other) }
@@ -129,7 +120,7 @@ pub fn Wordings.as_shown(self, link: Link) -> Link {
 pub spec fn Wordings.is_commonest(self, wording: Tag) -> Bool {
   every other in @usage.commonest_first {
     other == wording
-      or not are_synonyms(@approved, wording, other)
+      or not are_synonyms(@groups.links, wording, other)
       or is_commoner(@usage.authors, wording, other)
   }
 }
@@ -146,14 +137,14 @@ pub fn Wordings.shows(self, wording: Tag) -> Bool {
 }
 
 fn Wordings.commonest(self, tag: Tag) -> Tag {
-  claim result < @numbers.size and @numbers[result] == @numbers[tag]
+  claim result < @groups.by_tag.size and @groups.by_tag[result] == @groups.by_tag[tag]
   claim @is_commonest(result)
 
-  if @by_number.get(@numbers[tag]) is some(all) { all[0] } else { tag }
+  if @by_group.get(@groups.by_tag[tag]) is some(all) { all[0] } else { tag }
 }
 
 // Returns up to `limit` of the tag's wordings besides the one that it's shown under.
 pub fn Wordings.others(self, tag: Tag, limit: Int) -> [Tag] {
-  all = @by_number.get(@numbers[tag]) else return []
+  all = @by_group.get(@groups.by_tag[tag]) else return []
   all[1..].first_items(limit)
 }
