@@ -7,8 +7,8 @@ import ./wordings { Wordings }
 
 const separators = ascii_set("/&")
 
-// Whether the tag is the same as one of at least two parts that aren't blank.
-pub spec fn is_member(tag: Str, pairing: Str) -> Bool {
+// Whether the first has at least two parts that aren't blank, and the second is one of them.
+pub spec fn is_pairing_of(pairing: Str, tag: Str) -> Bool {
   parts = pairing.split_in(separators)
   parts.count(part => not names.is_blank(part)) >= 2
     and any part in parts { not names.is_blank(part) and names.is_spelling_of(part, tag) }
@@ -16,48 +16,50 @@ pub spec fn is_member(tag: Str, pairing: Str) -> Bool {
 
 // Whether the first tag is a pairing, and the second is one of its members.
 pub fn has_member(pairing: Str, tag: Str) -> Bool {
-  claim result == is_member(tag, pairing)
+  claim result == is_pairing_of(pairing, tag)
 
-  members(pairing).any(member => names.matches(member, tag))
+  parts_of(pairing).any(part => names.matches(part, tag))
 }
 
-// A tag that isn't a pairing has none.
-fn members(tag: Str) -> List<Str> {
+// Returns the parts that aren't blank. A tag that isn't a pairing has none.
+fn parts_of(tag: Str) -> List<Str> {
   parts = tag.split_in(separators).filter(part => not names.is_blank(part))
   if parts.size >= 2 { parts } else { [] }
 }
 
 // Returns each pairing with each of its members, going by the wordings that tags are shown under.
-pub fn with_members(wordings: Wordings, tags: Names) -> List<(Tag, Tag)> {
-  claim every a: Tag, b: Tag { result.has((a, b)) == is_shown_member(b, a, wordings, tags) }
+pub fn member_pairs(wordings: Wordings, tags: Names) -> List<(Tag, Tag)> {
+  claim every a: Tag, b: Tag {
+    result.has((a, b)) == is_shown_pairing_of(a, b, wordings, tags)
+  }
 
   var pairs = List<(Tag, Tag)>()
   for pairing, spelling in tags.spellings {
     invariant every a: Tag, b: Tag {
-      pairs.has((a, b)) == (a < pairing and is_shown_member(b, a, wordings, tags))
+      pairs.has((a, b)) == (a < pairing and is_shown_pairing_of(a, b, wordings, tags))
     }
 
     if not wordings.shows(pairing) { continue }
-    found = member_tags(spelling, tags).filter(member => wordings.shows(member))
+    found = members_of(spelling, tags).filter(member => wordings.shows(member))
     pairs.append(found.map(member => (pairing, member)))
   }
 
   pairs
 }
 
-fn member_tags(pairing: Str, tags: Names) -> List<Tag> {
+fn members_of(pairing: Str, tags: Names) -> List<Tag> {
   claim every tag: Tag {
-    result.has(tag) == (tag < tags.spellings.size and is_member(tags.spellings[tag], pairing))
+    result.has(tag) == (tag < tags.spellings.size and is_pairing_of(pairing, tags.spellings[tag]))
   }
 
-  members(pairing).filter_map(member => tags.find(member))
+  parts_of(pairing).filter_map(part => tags.find(part))
 }
 
-spec fn is_shown_member(member: Tag, pairing: Tag, wordings: Wordings, tags: Names) -> Bool {
+spec fn is_shown_pairing_of(pairing: Tag, member: Tag, wordings: Wordings, tags: Names) -> Bool {
   wordings.is_shown(member)
     and wordings.is_shown(pairing)
     and max(member, pairing) < tags.spellings.size
-    and is_member(tags.spellings[member], tags.spellings[pairing])
+    and is_pairing_of(tags.spellings[pairing], tags.spellings[member])
 }
 
 // If the finding has a pairing and its member as synonyms, returns it with the pairing as the
@@ -68,9 +70,9 @@ pub fn put_under_member(finding: Finding, spellings: [Text]) -> Finding {
   spec first = spellings[finding.link.tag]
   spec second = spellings[finding.link.other]
   claim if finding.link.relation is :synonym
-      and (is_member(first, second) or is_member(second, first)) {
+      and (is_pairing_of(first, second) or is_pairing_of(second, first)) {
     result.link.relation is :narrower
-      and is_member(spellings[result.link.other], spellings[result.link.tag])
+      and is_pairing_of(spellings[result.link.tag], spellings[result.link.other])
   } else {
     identical(result, finding)
   }

@@ -33,12 +33,12 @@ pub spec fn is_left_out(
   link: Link,
   above: [Link],
   decided: Decisions,
-  members: [(Tag, Tag)],
+  member_pairs: [(Tag, Tag)],
 ) -> Bool {
   approved = decided.approved.links
   is_rejected(link, decided)
     or leads(approved, link.tag, link.other)
-    or not keeps_apart(above + [link], decided.rejected + members, decided)
+    or not keeps_apart(above + [link], decided.rejected + member_pairs, decided)
     or has_loop(approved + above + [link])
 }
 
@@ -46,7 +46,7 @@ pub spec fn is_left_out(
 pub spec fn still_open(
   found: [Finding],
   decided: Decisions,
-  members: [(Tag, Tag)],
+  member_pairs: [(Tag, Tag)],
 ) -> List<Finding> {
   claim every finding in result { not is_rejected(finding.link, decided) }
   claim every finding in result {
@@ -54,9 +54,9 @@ pub spec fn still_open(
   }
 
   last = found.last() else return []
-  stronger = still_open(found[..found.size - 1], decided, members)
+  stronger = still_open(found[..found.size - 1], decided, member_pairs)
   above = stronger.map(finding => finding.link)
-  if is_left_out(last.link, above, decided, members) { stronger } else { stronger + [last] }
+  if is_left_out(last.link, above, decided, member_pairs) { stronger } else { stronger + [last] }
 }
 
 // Whether each of the last `count` links makes two tags synonyms that those before it didn't.
@@ -73,10 +73,15 @@ pub spec fn Queue.links(self) -> List<Link> {
   @findings.map(finding => finding.link) + @look_alikes
 }
 
-// Returns the findings that are still open, in the same order, and then the look-alikes. `members`
-// has each pairing with each of its members. Where some links would join one of those pairs or a
-// rejected one, or form a loop, the last of them is left out, so pass the strongest first.
-pub fn queue(found: [Finding], alike: [Place], decided: Decisions, members: [(Tag, Tag)]) -> Queue {
+// Returns the findings that are still open, in the same order, and then the look-alikes.
+// `member_pairs` has each pairing with each of its members. Where some links would join one of
+// those pairs or a rejected one, or form a loop, the last is left out, so pass the strongest first.
+pub fn queue(
+  found: [Finding],
+  alike: [Place],
+  decided: Decisions,
+  member_pairs: [(Tag, Tag)],
+) -> Queue {
   // Volunteers can approve the whole queue, and no tag becomes its own ancestor.
   claim every walk: List<Tag> { not is_loop(decided.approved.links + result.links(), walk) }
   claim not has_loop(decided.approved.links + result.links())
@@ -93,10 +98,10 @@ pub fn queue(found: [Finding], alike: [Place], decided: Decisions, members: [(Ta
   claim keeps_apart(result.links(), decided.rejected, decided)
 
   // Nor does a pairing become a synonym of its member.
-  claim keeps_apart(result.links(), members, decided)
+  claim keeps_apart(result.links(), member_pairs, decided)
 
   // No other finding is left out, and none is added or changed, whatever look-alikes there are.
-  claim identical(result.findings, still_open(found, decided, members))
+  claim identical(result.findings, still_open(found, decided, member_pairs))
 
   // A look-alike is a synonym whose tags aren't joined by approvals and the links above it.
   claim only_joins(decided.approved.links + result.links(), result.look_alikes.size)
@@ -104,10 +109,10 @@ pub fn queue(found: [Finding], alike: [Place], decided: Decisions, members: [(Ta
   // Each comes from `alike`, so there are none if that's empty.
   claim every link in result.look_alikes { is_rarer_in(alike, link.tag) }
 
-  var draft = Draft(decided, members), queued = List<Finding>()
+  var draft = Draft(decided, member_pairs), queued = List<Finding>()
   for at, finding in found {
     // The loop follows `still_open`, one finding at a time.
-    invariant identical(queued, still_open(found[..at], decided, members))
+    invariant identical(queued, still_open(found[..at], decided, member_pairs))
     invariant draft.links == queued.map(each => each.link)
 
     if draft.offer(finding.link) { queued.push(finding) }
@@ -125,15 +130,15 @@ pub fn queue(found: [Finding], alike: [Place], decided: Decisions, members: [(Ta
 // The queue so far, and what would follow from approving it.
 type Draft {
   decided: read Decisions,
-  members: [(Tag, Tag)],
+  member_pairs: [(Tag, Tag)],
   rejected: Set<(Tag, Tag)>,  // The rejected pairs of groups.
   links: List<Link>,
   proposed: Hierarchy,
-  merged: Synonyms,
+  joined: Synonyms,
 }
   claim @proposed.links == @decided.approved.links + @links
-  claim @merged.links == @proposed.links and @merged.apart == @decided.rejected + @members
-  claim keeps_apart(@links, @merged.apart, @decided)
+  claim @joined.links == @proposed.links and @joined.apart == @decided.rejected + @member_pairs
+  claim keeps_apart(@links, @joined.apart, @decided)
   claim every link in @links { not is_rejected(link, @decided) }
   claim every link: Link {
     groups = @decided.groups.by_tag
@@ -142,36 +147,38 @@ type Draft {
     }
   }
 
-fn Draft.new(decided: Decisions, members: [(Tag, Tag)]) -> Draft {
-  claim identical(result.decided, decided) and result.members == members and result.links == []
+fn Draft.new(decided: Decisions, member_pairs: [(Tag, Tag)]) -> Draft {
+  claim identical(result.decided, decided)
+    and result.member_pairs == member_pairs
+    and result.links == []
 
-  merged = Synonyms(decided.approved.links, decided.rejected + members)
+  joined = Synonyms(decided.approved.links, decided.rejected + member_pairs)
   groups = decided.groups.by_tag
   rejected = Set.of(decided.rejected.map(((a, b)) => unordered(groups[a], groups[b])))
-  Draft { decided, members, rejected, links: [], proposed: decided.approved, merged }
+  Draft { decided, member_pairs, rejected, links: [], proposed: decided.approved, joined }
 }
 
 // Adds the link and returns true, unless it's left out.
 fn Draft.offer(edit self, link: Link) -> Bool {
-  claim identical(@decided, old @decided) and @members == old @members
-  claim result == not is_left_out(link, old @links, @decided, @members)
+  claim identical(@decided, old @decided) and @member_pairs == old @member_pairs
+  claim result == not is_left_out(link, old @links, @decided, @member_pairs)
   claim @links == if result { old @links + [link] } else { old @links }
 
   groups = @decided.groups.by_tag
   if @rejected.has(unordered(groups[link.tag], groups[link.other])) { return false }
   if @decided.approved.leads(link.tag, link.other) { return false }
-  proof one_more_suggestion(@links, link, @merged.apart, @decided)
-  if @merged.would_join_rivals(link) { return false }
+  proof one_more_suggestion(@links, link, @joined.apart, @decided)
+  if @joined.would_join_rivals(link) { return false }
   if not @proposed.add(link) { return false }
 
-  @merged.add(link)
+  @joined.add(link)
   @links.push(link)
   true
 }
 
 // Offers each rarer look-alike as a synonym of this tag, unless the two are joined already.
 fn Draft.offer_look_alikes(edit self, place: Place) {
-  claim identical(@decided, old @decided) and @members == old @members
+  claim identical(@decided, old @decided) and @member_pairs == old @member_pairs
   claim (old @links).is_prefix_of(@links)
   claim only_joins(@proposed.links, @links.size - (old @links).size)
   claim every link in @links[(old @links).size..] { place.rarer().has(link.tag) }
@@ -180,13 +187,13 @@ fn Draft.offer_look_alikes(edit self, place: Place) {
   // or can't be. So a large group takes one pass, and not one for each of its tags.
   other = place.tag()
   for commoner in place.commoner() {
-    if @merged.are_joined(commoner, other) { return }
+    if @joined.are_joined(commoner, other) { return }
   }
 
   // Likewise, if one tag can't be joined to this one, then nor can its synonyms.
   var tried = Set<Tag>()
   for tag in place.rarer() {
-    if @merged.are_joined(tag, other) or not tried.add(@merged.group_of(tag)) { continue }
+    if @joined.are_joined(tag, other) or not tried.add(@joined.group_of(tag)) { continue }
     _ = @offer(Link { tag, relation: :synonym, other })
   }
 }

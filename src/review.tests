@@ -28,14 +28,14 @@ fn queued(
   approved: Str = "",
   rejected: Str = "",
   alike: Str = "",
-  members: Str = "",
+  member_pairs: Str = "",
 ) -> List<Link> {
   var hierarchy = Hierarchy()
   for link in parse(approved) { expect hierarchy.add(link) }
   decided = decisions_of(hierarchy, pairs(rejected), tag_count)
   overlap = Overlap { both: 3, only_first: 0, only_second: 0 }
   findings = parse(found).map(link => Finding { link, overlap, log_chance: -9.0 })
-  open = queue(findings, places(alike), decided, pairs(members))
+  open = queue(findings, places(alike), decided, pairs(member_pairs))
   open.findings.map(finding => finding.link) + open.look_alikes
 }
 
@@ -93,14 +93,14 @@ test "a synonym that's left out doesn't block another" {
 }
 
 test "the last synonym that would join a pairing to its member is left out" {
-  expect queued("x=p x=m p<m m=y", members: "p/m") == parse("x=p p<m m=y")
-  expect queued("p=x m=y x=y", members: "p/m") == parse("p=x m=y")
-  expect queued("x=y x<y", approved: "p=x m=y", members: "p/m") == parse("x<y")
-  expect queued("b=p", alike: "mbc", members: "p/m") == parse("b=p c=m")
+  expect queued("x=p x=m p<m m=y", member_pairs: "p/m") == parse("x=p p<m m=y")
+  expect queued("p=x m=y x=y", member_pairs: "p/m") == parse("p=x m=y")
+  expect queued("x=y x<y", approved: "p=x m=y", member_pairs: "p/m") == parse("x<y")
+  expect queued("b=p", alike: "mbc", member_pairs: "p/m") == parse("b=p c=m")
 }
 
 test "a pairing's members may be joined to each other, and so may a member's pairings" {
-  expect queued("m=n p=q", members: "p/m p/n q/m") == parse("m=n p=q")
+  expect queued("m=n p=q", member_pairs: "p/m p/n q/m") == parse("m=n p=q")
 }
 
 test "look-alikes follow the findings, and aren't joined twice" {
@@ -125,25 +125,25 @@ test "passing over a look-alike's pairs changes nothing" (
   given: List<(Letter, Letter, Letter)>,
   groups: List<Set<Letter>>,
 ) {
-  var approved = Hierarchy(), rejected = List<(Tag, Tag)>(), members = List<(Tag, Tag)>()
+  var approved = Hierarchy(), rejected = List<(Tag, Tag)>(), member_pairs = List<(Tag, Tag)>()
   for (kind, tag, other) in given.first_items(each(2, 4, 8)) {
     match kind {
       'a' | 'b' => _ = approved.add(Link { tag, relation: :narrower, other })
       'c' => _ = approved.add(Link { tag, relation: :synonym, other })
-      'd' => members.push((tag, other))
+      'd' => member_pairs.push((tag, other))
       else => rejected.push((tag, other))
     }
   }
 
   alike = places(groups.map(group => group.map(tag => "{Char(tag)}").join("")).join(" "))
   decided = decisions_of(approved, rejected, tag_count)
-  var plain = Draft(decided, members)
+  var plain = Draft(decided, member_pairs)
   for place in alike {
     for tag in place.rarer() {
-      if plain.merged.are_joined(tag, place.tag()) { continue }
+      if plain.joined.are_joined(tag, place.tag()) { continue }
       _ = plain.offer(Link { tag, relation: :synonym, other: place.tag() })
     }
   }
 
-  expect queue([], alike, decided, members).look_alikes == plain.links
+  expect queue([], alike, decided, member_pairs).look_alikes == plain.links
 }

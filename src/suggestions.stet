@@ -4,7 +4,7 @@ import ./findings { Finding }
 import ./links { Link }
 import ./look_alikes { is_rarer_in }
 import ./names { Names }
-import ./pairings { has_member, is_member }
+import ./pairings { has_member, is_pairing_of }
 import ./review { Queue }
 import ./survey { Survey }
 import ./walks { are_synonyms, has_loop }
@@ -28,7 +28,7 @@ pub fn choose(survey: Survey, decided: Decisions) -> Queue {
     review.still_open(
       as_suggested(survey.found, survey.wordings, survey.merged.tags.spellings),
       decided,
-      pairings.with_members(survey.wordings, survey.merged.tags),
+      pairings.member_pairs(survey.wordings, survey.merged.tags),
     ),
   )
 
@@ -42,8 +42,8 @@ pub fn choose(survey: Survey, decided: Decisions) -> Queue {
 
   tags = survey.merged.tags
   reworded = as_suggested(survey.found, survey.wordings, tags.spellings)
-  members = pairings.with_members(survey.wordings, tags)
-  queue = review.queue(reworded, survey.alike.places, decided, members)
+  member_pairs = pairings.member_pairs(survey.wordings, tags)
+  queue = review.queue(reworded, survey.alike.places, decided, member_pairs)
   check_look_alikes(queue.look_alikes, tags.spellings)
   queue
 }
@@ -95,7 +95,7 @@ spec fn equates_pairing(link: Link, spellings: [Text]) -> Bool {
   link.relation is :synonym
     and spellings.get(link.tag) is some(tag)
     and spellings.get(link.other) is some(other)
-    and (is_member(tag, other) or is_member(other, tag))
+    and (is_pairing_of(tag, other) or is_pairing_of(other, tag))
 }
 
 // Whether approving the links would make no pairing a synonym of its member that wasn't already,
@@ -108,7 +108,9 @@ spec fn keeps_pairings_apart(
 ) -> Bool {
   every pairing, spelling in tags.spellings {
     every member, part in tags.spellings {
-      if wordings.is_shown(pairing) and wordings.is_shown(member) and is_member(part, spelling) {
+      if wordings.is_shown(pairing)
+          and wordings.is_shown(member)
+          and is_pairing_of(spelling, part) {
         are_synonyms(approved, pairing, member)
           or not are_synonyms(approved + links, pairing, member)
       }

@@ -50,18 +50,18 @@ proof fn rivals_follow(
   rivals: Rivals,
   groups: UnionFind,
   moved: Rivals,
-  merged: UnionFind,
+  new_groups: UnionFind,
   apart: [(Tag, Tag)],
   from: Tag,
   to: Tag,
 ) {
   require are_rivals_of(rivals, groups, apart), are_moved(rivals, moved, from, to)
   require every tag: Tag {
-    merged.smallest_in_set(tag)
+    new_groups.smallest_in_set(tag)
       == if groups.smallest_in_set(tag) == from { to } else { groups.smallest_in_set(tag) }
   }
 
-  claim are_rivals_of(moved, merged, apart)
+  claim are_rivals_of(moved, new_groups, apart)
 }
 
 // Whether one of the pairs has a tag in each of these groups.
