@@ -6,7 +6,7 @@ import ./hierarchy { Hierarchy }
 import ./links { Link }
 import ./look_alikes { Place, is_rarer_in }
 import ./synonyms { Synonyms }
-import ./walks { Walk, are_synonyms, has_loop, is_loop, leads }
+import ./walks { are_synonyms, has_loop, leads }
 
 // Whether the link's tags are a rejected pair, or approved synonyms of one.
 pub spec fn is_rejected(link: Link, decided: Decisions) -> Bool {
@@ -83,15 +83,9 @@ pub fn queue(
   member_pairs: [(Tag, Tag)],
 ) -> Queue {
   // Volunteers can approve the whole queue, and no tag becomes its own ancestor.
-  claim every walk: List<Tag> { not is_loop(decided.approved.links + result.links(), walk) }
   claim not has_loop(decided.approved.links + result.links())
 
-  // No rejected pair comes back, in any relation or direction.
-  claim every link in result.links() {
-    every (a, b) in decided.rejected { not link.joins(a, b) }
-  }
-
-  // Nor does it come back under an approved synonym of either tag.
+  // No rejected pair comes back, in any relation or direction, or under an approved synonym.
   claim every link in result.links() { not is_rejected(link, decided) }
 
   // Volunteers can approve the whole queue, and no rejected pair becomes synonyms.
@@ -119,10 +113,6 @@ pub fn queue(
   }
 
   for place in alike { draft.offer_look_alikes(place) }
-
-  prove every walk: List<Tag> { not is_loop(draft.proposed.links, walk) } by {
-    walks.loop_is_found(draft.proposed.links, Walk { tags: walk })
-  }
 
   Queue { look_alikes: draft.links[queued.size..], findings: queued }
 }

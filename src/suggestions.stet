@@ -18,8 +18,15 @@ pub fn choose(survey: Survey, decided: Decisions) -> Queue {
   claim review.keeps_apart(result.links(), decided.rejected, decided)
   claim keeps_pairings_apart(result.links(), approved, survey.wordings, survey.merged.tags)
 
-  // It never asks about a rejected row again, or names a pairing as a synonym of its member.
-  claim every link in result.links() { is_on_no_rejected_row(link, decided, survey.merged.tags) }
+  // It never asks about a rejected row again.
+  claim every link in result.links() {
+    is_on_no_rejected_row(link, decided, survey.merged.tags)
+  } by {
+    walks.is_own_synonym(approved, link.tag)
+    walks.is_own_synonym(approved, link.other)
+  }
+
+  // It never names a pairing and one of its members as synonyms.
   claim every link in result.links() { not equates_pairing(link, survey.merged.tags.spellings) }
 
   // It has just the open findings, and look-alikes make no difference to them.

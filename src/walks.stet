@@ -75,6 +75,12 @@ proof fn still_leads(links: [Link], added: [Link], from: Tag, to: Tag) {
   claim leads(links + added, from, to)
 }
 
+pub proof fn is_own_synonym(links: [Link], tag: Tag) {
+  claim are_synonyms(links, tag, tag)
+
+  leads_to_itself(links.filter(link => link.relation is :synonym), tag)
+}
+
 pub proof fn stay_synonyms(links: [Link], added: [Link], a: Tag, b: Tag) {
   claim if are_synonyms(links, a, b) { are_synonyms(links + added, a, b) }
 
@@ -104,7 +110,7 @@ proof fn leads_along(links: [Link], from: Tag, walk: [Tag], end: Int) {
   }
 }
 
-pub proof fn loop_is_found(links: [Link], walk: Walk) {
+proof fn loop_is_found(links: [Link], walk: Walk) {
   claim if is_loop(links, walk.tags) { has_loop(links) }
 }
 
