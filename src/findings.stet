@@ -212,27 +212,36 @@ fn corrected(take candidates: List<Finding>, pair_count: Int) -> List<Finding> {
 
   candidates.sort_by(finding => finding.log_chance)
   logs = candidates.map(finding => finding.log_chance)
-  for at, log in with_ties_equal(logs) { candidates[at].log_chance = log }
-  candidates.sort_by(finding => (finding.log_chance, finding.link.tag, finding.link.other))
+  order_ties(edit candidates, logs)
 
-  var least = 0.0
-  for at in reverse 0..candidates.size {
-    least = min(least, logs[at] + (F64(pair_count) / F64(at + 1)).ln())
-    candidates[at].log_chance = least
-  }
-
+  // A corrected chance belongs to a rank, whichever of some tied candidates takes it. So breaking
+  // a tie never changes how many of them pass.
+  for at, log in corrected_by_rank(logs, pair_count) { candidates[at].log_chance = log }
   candidates
 }
 
-// Returns the sorted logs of chances, with one value for those that may only differ by rounding.
-fn with_ties_equal(logs: [F64]) -> List<F64> {
-  var evened = List<F64>()
-  while evened.size < logs.size {
-    rest = logs[evened.size..]
-    evened.grow_by(tie_size(rest), rest[0])
+// Returns the corrected log of each rank's chance, given the sorted logs.
+fn corrected_by_rank(take logs: List<F64>, pair_count: Int) -> List<F64> {
+  var least = 0.0
+  for at in reverse 0..logs.size {
+    least = min(least, logs[at] + (F64(pair_count) / F64(at + 1)).ln())
+    logs[at] = least
   }
 
-  evened
+  logs
+}
+
+// Puts each run of chances that may only differ by rounding in order of its tags' first use. `logs`
+// has the candidates' chances, which are sorted.
+fn order_ties(edit candidates: [Finding], logs: [F64]) {
+  claim is_permutation(candidates, old candidates)
+
+  var start = 0
+  while start < logs.size {
+    end = start + tie_size(logs[start..])
+    candidates[start..end].sort_by(finding => (finding.link.tag, finding.link.other))
+    start = end
+  }
 }
 
 // Returns how many of the sorted logs count as equal to the first. They end at the widest gap
