@@ -1,3 +1,5 @@
+import ./samples { decisions_csv }
+
 // Makes decisions without a sheet, for other modules' tests.
 pub fn decisions_of(
   take approved: Hierarchy,
@@ -10,7 +12,7 @@ pub fn decisions_of(
 
 fn decide(rows: [Str]) -> Decisions {
   var tags = Names()
-  text = "decision,tag,relation,other\n" + rows.join("\n")
+  text = decisions_csv(rows.join("\n"))
   Decisions(read_rows("sheet", text) catch e { fail e.in_file("sheet") }, edit tags)
 }
 

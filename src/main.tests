@@ -1,7 +1,7 @@
 // These tests run the real main on a simulated machine.
 import csv
 import server/scenarios { CommandResult, run_command, write_file }
-import ./samples { Batch, batch, stories_csv }
+import ./samples { Batch, batch, decisions_csv, stories_csv }
 
 const sample: Str = embed "../sample/stories.csv"
 
@@ -9,19 +9,36 @@ const sample: Str = embed "../sample/stories.csv"
 // second is 28/2 * (10/1140 * 135/3060 + 150/1140 * 5/3060).
 const sample_queue: Str = embed "../sample/queue.txt"
 
+// Runs the scene on a machine that has the sample in a file named stories.
 fn with_tool(scene: fn()) {
   scenarios.run(main, autostart: false, files: [("stories", sample)], scene)
 }
 
-// Returns the first line of each suggestion.
-fn headlines(arguments: Str) -> List<Text> {
-  ran = run_command(arguments)
+fn write_sheet(name: Str, rows: Str) { write_file(name, decisions_csv(rows)) }
+
+// Runs the tool on these stories, and a sheet with these rows.
+fn run_on(batches: [Batch], rows: Str = "", options: Str = "") -> CommandResult {
+  write_sheet("sheet", rows)
+  run_command("- -d sheet {options}", input: stories_csv(batches))
+}
+
+// Returns the printed sheet with this decision on every row.
+fn filled_in(printed: Str, decision: Str) -> Text { printed.replace("\n\"\",", "\n{decision},") }
+
+// Expects a run with no warnings, and returns the first line of each suggestion.
+fn headlines(ran: CommandResult) -> List<Text> {
   expect ran.exit_code == 0 and ran.stderr == ""
   ran.stdout.lines().filter(line => line.contains(" may be ")).map(line => "{line}")
 }
 
-const synonym = `1. "H/C" may be a synonym of "Hurt/Comfort"`
-const narrower = `1. "Coffee Shop AU" may be narrower than "Alternate Universe"`
+const nothing = CommandResult { stdout: "There's nothing to review.\n" }
+
+fn refusal(exit_code: u8, message: Str) -> CommandResult {
+  CommandResult { exit_code, stderr: "story-tags: {message}\n" }
+}
+
+const hurt_comfort_first = `1. "H/C" may be a synonym of "Hurt/Comfort"`
+const coffee_shop_first = `1. "Coffee Shop AU" may be narrower than "Alternate Universe"`
 
 test "the sample's queue, whatever the order of its rows" with scenarios {
   lines = sample.lines()
@@ -34,22 +51,15 @@ test "the sample's queue, whatever the order of its rows" with scenarios {
 
 test "each option takes effect" with scenarios {
   with_tool(() => {
-    expect headlines("stories --min-authors 6") == [narrower]
-    expect headlines("stories --false-discovery-rate 0.001") == [synonym]
-    expect headlines("stories --min-overlap 90") == [`1. "H/C" may be narrower than "Hurt/Comfort"`]
+    expect headlines(run_command("stories --min-authors 6")) == [coffee_shop_first]
+    expect headlines(run_command("stories --false-discovery-rate 0.001")) == [hurt_comfort_first]
+    expect headlines(run_command("stories --min-overlap 90"))
+      == [`1. "H/C" may be narrower than "Hurt/Comfort"`]
     expect run_command("stories --examples 1").stdout.contains("stories with both: 101\n")
     expect run_command("- --tag-separator +", input: sample.replace(", ", "+")).stdout
       == sample_queue
   })
 }
-
-// Runs the tool on these stories, and a sheet with these rows.
-fn run_on(batches: [Batch], rows: Str = "", options: Str = "") -> CommandResult {
-  write_file("sheet", "decision,tag,relation,other\n{rows}")
-  run_command("- -d sheet {options}", input: stories_csv(batches))
-}
-
-const nothing = CommandResult { stdout: "There's nothing to review.\n" }
 
 test "an author of many fandoms can't outvote everyone else" with scenarios {
   fandoms = List.filled_by(12, n => "F{n}")
@@ -242,7 +252,7 @@ test "a sheet lists a tag's other wordings without quotes, and still reads back"
   with_tool(() => {
     printed = run_on(split_link, au_synonyms, "--csv").stdout
     expect csv.rows(printed, ',')[1][12..] == ["", "Alternate Universe; A.U."]
-    write_file("filled", printed.replace("\n\"\",", "\nrejected,"))
+    write_file("filled", filled_in(printed, "rejected"))
     expect run_on(split_link, au_synonyms, "-d filled") == nothing
   })
 }
@@ -516,7 +526,7 @@ test "a pairing goes under its member on a sheet, and any decision there settles
         + `"1; 2; 3","9; 10","","",""`,
     ]
 
-    filled = printed.replace("\n\"\",", "\n{each("approved", "rejected")},")
+    filled = filled_in(printed, each("approved", "rejected"))
     write_file("filled", filled.replace("narrower", each("narrower", "broader", "synonym")))
     expect run_on(batches, options: "-d filled") == nothing
   })
@@ -638,20 +648,16 @@ test "blank parts neither make a pairing nor spoil one" with scenarios {
   with_tool(() => { expect run_on(batches) == CommandResult { stdout } })
 }
 
-// Returns the headlines for tags that always come together. They tie, so they go by first use.
-fn headlines_among(tags: Str, rows: Str = "") -> List<Text> {
-  write_file("together", stories_csv([batch(8, "F", tags), batch(12, "F", "")]))
-  write_file("sheet", "decision,tag,relation,other\n{rows}")
-  headlines("together -d sheet")
-}
+// Returns stories in which these tags always come together. They tie, so they go by first use.
+fn always_together(tags: Str) -> List<Batch> { [batch(8, "F", tags), batch(12, "F", "")] }
 
 test "a pairing goes under its member, wherever a synonym of both comes in the queue"
     with scenarios {
   with_tool(() => {
-    expect headlines_among("Spock, Kirk/Spock, Spirk")
+    expect headlines(run_on(always_together("Spock, Kirk/Spock, Spirk")))
       == [`1. "Kirk/Spock" may be narrower than "Spock"`, `2. "Spock" may be a synonym of "Spirk"`]
 
-    expect headlines_among("Spirk, Spock, Kirk/Spock")
+    expect headlines(run_on(always_together("Spirk, Spock, Kirk/Spock")))
       == [`1. "Spirk" may be a synonym of "Spock"`, `2. "Kirk/Spock" may be narrower than "Spock"`]
   })
 }
@@ -702,7 +708,8 @@ test "no look-alike joins a pairing to its member, even if they never come toget
 
 test "a pairing can go under both tags of a rejected pair" with scenarios {
   with_tool(() => {
-    expect headlines_among("Kirk, Spock, Kirk/Spock", "rejected,Kirk,synonym,Spock\n") == [
+    rows = "rejected,Kirk,synonym,Spock\n"
+    expect headlines(run_on(always_together("Kirk, Spock, Kirk/Spock"), rows)) == [
       `1. "Kirk/Spock" may be narrower than "Kirk"`,
       `2. "Kirk/Spock" may be narrower than "Spock"`,
     ]
@@ -711,7 +718,8 @@ test "a pairing can go under both tags of a rejected pair" with scenarios {
 
 test "a pairing and its member count as one tag if they're approved as synonyms" with scenarios {
   with_tool(() => {
-    expect headlines_among("Spock, Kirk/Spock, Vulcan", "approved,Kirk/Spock,synonym,Spock\n")
+    rows = "approved,Kirk/Spock,synonym,Spock\n"
+    expect headlines(run_on(always_together("Spock, Kirk/Spock, Vulcan"), rows))
       == [`1. "Spock" may be a synonym of "Vulcan"`]
   })
 }
@@ -730,13 +738,15 @@ test "a pairing is only kept from a member that a story's tag is shown under" wi
 
 test "decisions from several files all apply" with scenarios {
   with_tool(() => {
-    write_file("one", "decision,tag,relation,other\nrejected,hurt/comfort,narrower,h/c\n")
-    write_file(
+    write_sheet("one", "rejected,hurt/comfort,narrower,h/c\n")
+    write_sheet(
       "two",
-      "decision,tag,relation,other\n"
-        + "approved,Alternate Universe,narrower,Unused\napproved,Coffee Shop AU,broader,Unused\n",
+      """
+        approved,Alternate Universe,narrower,Unused
+        approved,Coffee Shop AU,broader,Unused
+        """,
     )
-    expect headlines("stories -d one") == [narrower]
+    expect headlines(run_command("stories -d one")) == [coffee_shop_first]
     stderr = "story-tags: two: line 2: warning: no story has the tag \"Unused\"\n"
     stdout = sample_queue.cut_text("\n2. ").0
     expect run_command("stories -d two") == CommandResult { stdout, stderr }
@@ -759,7 +769,7 @@ test "rejecting what an earlier sheet approved gets a warning, and changes nothi
     """
   stderr = "story-tags: february: line 2: warning: an approval still stands for \"B\" and \"A\"\n"
   with_tool(() => {
-    write_file("february", "decision,tag,relation,other\nrejected,B,synonym,A\n")
+    write_sheet("february", "rejected,B,synonym,A\n")
     expect run_on(batches, "approved,A,synonym,B\n", "-d february")
       == CommandResult { stdout, stderr }
   })
@@ -794,7 +804,7 @@ test "a sheet's decisions apply when two volunteers have each added a column of 
     with scenarios {
   with_tool(() => {
     write_file("sheet", "decision,tag,relation,other,Notes,Notes\nrejected,H/C,,Hurt/Comfort,a,b\n")
-    expect headlines("stories -d sheet") == [narrower]
+    expect headlines(run_command("stories -d sheet")) == [coffee_shop_first]
   })
 }
 
@@ -826,9 +836,8 @@ test "a pair that's rejected on the sheet stays out, however it's spelled" (piec
   with_tool(() => {
     printed = run_command("- --tag-separator '|' --csv", input: stories).stdout
     expect printed.lines().size == 2
-    write_file("sheet", printed.replace("\n\"\",", "\nrejected,"))
-    expect run_command("- --tag-separator '|' -d sheet", input: stories)
-      == CommandResult { stdout: "There's nothing to review.\n" }
+    write_file("sheet", filled_in(printed, "rejected"))
+    expect run_command("- --tag-separator '|' -d sheet", input: stories) == nothing
   })
 }
 
@@ -837,10 +846,9 @@ test "a rejection that's written by hand holds for a tag that looks marked for a
   tag = each("a;'=b", "a,'-b", `a,""'@b`, "a\t'+b")
   stories = stories_csv([batch(5, "F", "plain|{tag}"), batch(9, "F", "")])
   with_tool(() => {
-    write_file("sheet", "decision,tag,relation,other\nrejected,plain,,\"{tag}\"\n")
+    write_sheet("sheet", "rejected,plain,,\"{tag}\"\n")
     expect run_command("- --tag-separator '|'", input: stories).stdout.starts_with("1. ")
-    expect run_command("- --tag-separator '|' -d sheet", input: stories)
-      == CommandResult { stdout: "There's nothing to review.\n" }
+    expect run_command("- --tag-separator '|' -d sheet", input: stories) == nothing
   })
 }
 
@@ -852,9 +860,8 @@ test "a rejection holds for a tag that a spreadsheet could take for a date or a 
   with_tool(() => {
     row = csv.rows(run_command("- --csv", input: stories).stdout, ',')[1]
     saved = row[1..4].map(cell => if cell == tag { converted } else { cell[..] })
-    write_file("sheet", "decision,tag,relation,other\nrejected,{saved.join(",")}\n")
-    expect run_command("- -d sheet", input: stories)
-      == CommandResult { stdout: "There's nothing to review.\n" }
+    write_sheet("sheet", "rejected,{saved.join(",")}\n")
+    expect run_command("- -d sheet", input: stories) == nothing
   })
 }
 
@@ -863,10 +870,6 @@ test "a tag can't run as a formula" with scenarios {
   with_tool(() => {
     expect run_command("- --csv", input: stories).stdout.contains("'=1+1")
   })
-}
-
-fn refusal(exit_code: u8, message: Str) -> CommandResult {
-  CommandResult { exit_code, stderr: "story-tags: {message}\n" }
 }
 
 test "a run that stops for a mistake gives no warnings" with scenarios {

@@ -1,4 +1,4 @@
-// Builds files of stories for the tests.
+// Builds files of stories and of decisions for the tests.
 
 // Stories that share a fandom and tags. Each has an author of its own, unless one is given.
 pub data Batch { count: Size, fandom: Str, tags: Str, author: Int? }
@@ -19,3 +19,5 @@ pub fn stories_csv(batches: [Batch]) -> Text {
 
   text
 }
+
+pub fn decisions_csv(rows: Str) -> Text { "decision,tag,relation,other\n{rows}" }
