@@ -1,5 +1,20 @@
 import csv
 
+// Returns every list of `count` of these pieces, in which a piece may come more than once.
+fn sequences<T: Copy>(pieces: [T], count: Size) -> List<List<T>> {
+  if count == 0 { return [[]] }
+  sequences(pieces, count - 1).flat_map(start => pieces.map(piece => start + [piece]))
+}
+
+expect sequences([1, 2], 2) == [[1, 1], [1, 2], [2, 1], [2, 2]]
+
+// Returns the cell that's read back once the spelling has been printed on a sheet.
+fn through_a_sheet(spelling: Str, format: csv.ColumnFormat = :codes) -> Text {
+  var writer = csv.Writer.for_people(',', [format])
+  writer.write_row([spelling])
+  csv.rows(writer.take_text(), ',')[0][0]
+}
+
 expect tidy(" Slow\t\n Burn\u{1b}[2J ") == "Slow Burn [2J"
 
 test "case, spacing and a leading apostrophe don't make a new name, but an accent does" {
@@ -14,11 +29,9 @@ test "case, spacing and a leading apostrophe don't make a new name, but an accen
 test "a name is the same when it's marked for a spreadsheet" {
   format = each(csv.ColumnFormat.codes, csv.ColumnFormat.words)
   pieces = ["'", "=", "-", ",", ";", "\"", " ", "7"]
-  for at in 0..pieces.size.pow(4) {
-    spelling = tidy(List.filled_by(4, n => pieces[at / pieces.size.pow(n) % pieces.size]).join(""))
-    var writer = csv.Writer.for_people(',', [format])
-    writer.write_row([spelling])
-    expect key_of(tidy(csv.rows(writer.take_text(), ',')[0][0])) == key_of(spelling)
+  for chosen in sequences(pieces, 4) {
+    spelling = tidy(chosen.join(""))
+    expect key_of(tidy(through_a_sheet(spelling, format))) == key_of(spelling)
   }
 }
 
@@ -26,16 +39,10 @@ expect key_of("We're") != key_of("Were")
 
 const invisible = "\u{ad}\u{200b}\u{200e}\u{200f}\u{2060}\u{fe0e}\u{fe0f}\u{feff}"
 
-fn through_a_sheet(spelling: Str) -> Text {
-  var writer = csv.Writer.for_people(',', [:codes])
-  writer.write_row([spelling])
-  csv.rows(writer.take_text(), ',')[0][0]
-}
-
 test "an invisible character makes no difference anywhere in a name, or once it's on a sheet" {
   pieces = ["{each(invisible.char_list())}", " ", "'", ",", "=", "E", "\u{301}"]
-  for at in 0..pieces.size.pow(4) {
-    typed = List.filled_by(4, n => pieces[at / pieces.size.pow(n) % pieces.size]).join("")
+  for chosen in sequences(pieces, 4) {
+    typed = chosen.join("")
     var names = Names()
     number = names.number(typed)
     expect names.number(typed.replace(pieces[0], "")) == number
@@ -67,8 +74,7 @@ test "a name is the same in any spacing at a / or an &, with either apostrophe, 
     ("=", "="),
     ("a", "a"),
   ]
-  for at in 0..pieces.size.pow(4) {
-    chosen = List.filled_by(4, n => pieces[at / pieces.size.pow(n) % pieces.size])
+  for chosen in sequences(pieces, 4) {
     var names = Names()
     number = names.number(chosen.map(piece => piece.1).join(""))
     expect names.number(chosen.map(piece => piece.0).join("")) == number
