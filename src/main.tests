@@ -1,4 +1,5 @@
-// These tests run the real main on a simulated machine.
+// These tests run the real main on a simulated machine. So do those in end_to_end/, which has a
+// file for each subject, and shares the helpers here.
 import csv
 import server/scenarios { CommandResult, run_command, write_file }
 import ./samples { Batch, batch, decisions_csv, stories_csv }
@@ -7,38 +8,59 @@ const sample: Str = embed "../sample/stories.csv"
 
 // Its chances were checked by hand. Among 28 pairs, the first is 28 * 4/1140 * 1/153, and the
 // second is 28/2 * (10/1140 * 135/3060 + 150/1140 * 5/3060).
-const sample_queue: Str = embed "../sample/queue.txt"
+pub const sample_queue: Str = embed "../sample/queue.txt"
+
+// The sample's two suggestions, each as it reads at the top of a queue.
+const hurt_comfort_first = `1. "H/C" may be a synonym of "Hurt/Comfort"`
+pub const coffee_shop_first = `1. "Coffee Shop AU" may be narrower than "Alternate Universe"`
+
+// With no decisions, these stories give `coffee_queue`.
+pub const coffee_and_modern: List<Batch> = [
+  batch(6, "F", "Coffee, AU"),
+  batch(3, "F", "AU"),
+  batch(1, "F", "Modern"),
+  batch(10, "F", ""),
+]
+
+pub const coffee_queue = """
+  1. "Coffee" may be narrower than "AU"
+     together: 6 of 6 uses of "Coffee", and 6 of 9 of "AU"
+     different authors: 6
+     corrected chance: 2.2e-3
+     stories with both: 1; 2; 3
+     counterexamples with only "Coffee": none
+
+  """
+
+pub const nothing = CommandResult { stdout: "There's nothing to review.\n" }
 
 // Runs the scene on a machine that has the sample in a file named stories.
-fn with_tool(scene: fn()) {
+pub fn with_tool(scene: fn()) {
   scenarios.run(main, autostart: false, files: [("stories", sample)], scene)
 }
 
-fn write_sheet(name: Str, rows: Str) { write_file(name, decisions_csv(rows)) }
+pub fn write_sheet(name: Str, rows: Str) { write_file(name, decisions_csv(rows)) }
 
 // Runs the tool on these stories, and a sheet with these rows.
-fn run_on(batches: [Batch], rows: Str = "", options: Str = "") -> CommandResult {
+pub fn run_on(batches: [Batch], rows: Str = "", options: Str = "") -> CommandResult {
   write_sheet("sheet", rows)
   run_command("- -d sheet {options}", input: stories_csv(batches))
 }
 
 // Returns the printed sheet with this decision on every row.
-fn filled_in(printed: Str, decision: Str) -> Text { printed.replace("\n\"\",", "\n{decision},") }
+pub fn filled_in(printed: Str, decision: Str) -> Text {
+  printed.replace("\n\"\",", "\n{decision},")
+}
 
 // Expects a run with no warnings, and returns the first line of each suggestion.
-fn headlines(ran: CommandResult) -> List<Text> {
+pub fn headlines(ran: CommandResult) -> List<Text> {
   expect ran.exit_code == 0 and ran.stderr == ""
   ran.stdout.lines().filter(line => line.contains(" may be ")).map(line => "{line}")
 }
 
-const nothing = CommandResult { stdout: "There's nothing to review.\n" }
-
-fn refusal(exit_code: u8, message: Str) -> CommandResult {
+pub fn refusal(exit_code: u8, message: Str) -> CommandResult {
   CommandResult { exit_code, stderr: "story-tags: {message}\n" }
 }
-
-const hurt_comfort_first = `1. "H/C" may be a synonym of "Hurt/Comfort"`
-const coffee_shop_first = `1. "Coffee Shop AU" may be narrower than "Alternate Universe"`
 
 test "the sample's queue, whatever the order of its rows" with scenarios {
   lines = sample.lines()
@@ -59,65 +81,6 @@ test "each option takes effect" with scenarios {
     expect run_command("- --tag-separator +", input: sample.replace(", ", "+")).stdout
       == sample_queue
   })
-}
-
-test "an author of many fandoms can't outvote everyone else" with scenarios {
-  fandoms = List.filled_by(12, n => "F{n}")
-  var batches = List<Batch>()
-  for fandom in fandoms {
-    batches.extend([batch(1, fandom, "Tea, Rain", author: 1), batch(2, fandom, "")])
-  }
-
-  batches.extend([batch(2, "F0", "Tea, Rain"), batch(3, "F1", "Tea"), batch(3, "F2", "Rain")])
-  with_tool(() => { expect run_on(batches) == nothing })
-}
-
-test "an author of many fandoms can't hide a link that others agree on" with scenarios {
-  batches = [
-    batch(6, "F", "Coffee, AU"),
-    batch(3, "F", "AU"),
-    batch(11, "F", ""),
-    batch(1, "G0", "Coffee", author: 1),
-    batch(1, "G1", "Coffee", author: 1),
-    batch(1, "G2", "Coffee", author: 1),
-  ]
-
-  stdout = """
-    1. "Coffee" may be narrower than "AU"
-       together: 6 of 7 uses of "Coffee", and 6 of 9 of "AU"
-       different authors: 6
-       corrected chance: 2.2e-3
-       stories with both: 1; 2; 3
-       counterexamples with only "Coffee": 21
-
-    """
-  with_tool(() => { expect run_on(batches) == CommandResult { stdout } })
-}
-
-test "an author only adds to a fandom's size if one of their stories remains there" with scenarios {
-  batches = [
-    batch(1, "G", "", author: 22),
-    batch(1, "F", "Coffee, AU", author: 20),
-    batch(1, "F", "AU", author: 21),
-    batch(1, "F", "AU", author: 22),
-    batch(1, "F", ""),
-    batch(1, "G", "Coffee, AU", author: 20),
-    batch(1, "G", "", author: 21),
-    batch(1, "G", "Coffee, AU", author: 22),
-    batch(3, "G", "Coffee, AU"),
-    batch(7, "G", ""),
-  ]
-
-  stdout = """
-    1. "Coffee" may be narrower than "AU"
-       together: 4 of 4 uses of "Coffee", and 4 of 6 of "AU"
-       different authors: 4
-       corrected chance: 4.5e-3
-       stories with both: 2; 8; 9
-       counterexamples with only "Coffee": none
-
-    """
-  with_tool(() => { expect run_on(batches) == CommandResult { stdout } })
 }
 
 test "the two tags of a rejected pair aren't both proposed as synonyms of a third" with scenarios {
@@ -143,16 +106,6 @@ test "the two tags of a rejected pair aren't both proposed as synonyms of a thir
   })
 }
 
-const coffee_queue = """
-  1. "Coffee" may be narrower than "AU"
-     together: 6 of 6 uses of "Coffee", and 6 of 9 of "AU"
-     different authors: 6
-     corrected chance: 2.2e-3
-     stories with both: 1; 2; 3
-     counterexamples with only "Coffee": none
-
-  """
-
 test "a typo in a decision gets a warning, and the queue is still printed" with scenarios {
   batches = [batch(6, "F", "Coffee, AU"), batch(3, "F", "AU"), batch(11, "F", "")]
   with_tool(() => {
@@ -160,63 +113,6 @@ test "a typo in a decision gets a warning, and the queue is still printed" with 
       stdout: coffee_queue,
       stderr: "story-tags: sheet: line 2: warning: no story has the tag \"Cofee\"\n",
     }
-  })
-}
-
-test "invisible characters don't bring a rejected pair back" with scenarios {
-  tags = "Cof\u{200b}fee ☕\u{fe0f}, AU"
-  batches = [batch(6, "F", tags), batch(3, "F", "AU"), batch(11, "F", "")]
-  with_tool(() => {
-    expect run_on(batches, "rejected,Coffee ☕,narrower,AU\n") == nothing
-  })
-}
-
-test "invisible characters don't split a tag, or make one by themselves" with scenarios {
-  batches = [
-    batch(3, "F", "Coffee, AU"),
-    batch(3, "F", "Cof\u{ad}fee \u{200e}, AU, \u{200b}"),
-    batch(3, "F", "AU"),
-    batch(11, "F", ""),
-  ]
-
-  with_tool(() => {
-    expect run_on(batches) == CommandResult { stdout: coffee_queue }
-  })
-}
-
-test "spaces at a slash, or a curly apostrophe, don't bring a rejected pair back" with scenarios {
-  batches = [
-    batch(5, "F", "Kirk / Spock, Spirk"),
-    batch(1, "F", "Kirk/Spock"),
-    batch(5, "F", "Valentine’s Day, Roses"),
-    batch(1, "F", "Valentine's Day"),
-    batch(20, "F", "Other"),
-  ]
-  rows = "rejected,Kirk/Spock,synonym,Spirk\nrejected,Valentine's Day,synonym,Roses\n"
-  with_tool(() => { expect run_on(batches, rows, "--wordings") == nothing })
-}
-
-test "such spellings count as one tag, which is shown as its first story has it" with scenarios {
-  batches = [
-    batch(2, "F", "Sam & Dean’s Car, Impala"),
-    batch(2, "F", "Sam&Dean's Car, Impala"),
-    batch(2, "F", "sam& dean’s car, Impala"),
-    batch(1, "F", "Impala"),
-    batch(20, "F", "Other"),
-  ]
-  rows = "approved,Sam&Dean's Car,synonym,Sam & Dean’s Car\n"
-  stdout = """
-    1. "Sam & Dean’s Car" may be a synonym of "Impala"
-       together: 6 of 6 uses of "Sam & Dean’s Car", and 6 of 7 of "Impala"
-       different authors: 6
-       corrected chance: 7.1e-5
-       stories with both: 1; 2; 3
-       counterexamples with only "Sam & Dean’s Car": none
-       counterexamples with only "Impala": 7
-
-    """
-  with_tool(() => {
-    expect run_on(batches, rows, "--wordings") == CommandResult { stdout }
   })
 }
 
@@ -328,30 +224,6 @@ test "ties fall as if every author had typed the commonest wording" with scenari
     expect same.stdout.starts_with(`1. "a" may be a synonym of "b"`)
     expect run_on([batch(1, "F", "x, b")] + rest, "approved,a,synonym,x\n").stdout
       == same.stdout.replace("\n\n", "\n   \"a\" includes: \"x\"\n\n")
-  })
-}
-
-test "equal chances go by first use, even if their counts differ" with scenarios {
-  stdout = """
-    1. "A" may be a synonym of "B"
-       together: 4 of 4 uses of "A", and 4 of 4 of "B"
-       different authors: 4
-       corrected chance: 6.2e-4
-       stories with both: 1; 2; 3
-       counterexamples with only "A": none
-       counterexamples with only "B": none
-
-    2. "C" may be a synonym of "D"
-       together: 16 of 16 uses of "C", and 16 of 16 of "D"
-       different authors: 16
-       corrected chance: 6.2e-4
-       stories with both: 5; 6; 7
-       counterexamples with only "C": none
-       counterexamples with only "D": none
-
-    """
-  with_tool(() => {
-    expect run_on([batch(4, "F", "A, B"), batch(16, "F", "C, D")]) == CommandResult { stdout }
   })
 }
 
@@ -944,11 +816,6 @@ test "a spreadsheet's export is read, with its own columns, order and separator"
   })
 }
 
-test "two tags that a whole fandom shares aren't suggested" with scenarios {
-  batches = [batch(12, "Trek", "Space, Starship"), batch(30, "Regency", "")]
-  with_tool(() => { expect run_on(batches) == nothing })
-}
-
 test "looser options let a weak link through" with scenarios {
   batches = [
     batch(2, "F", "Coffee, AU"),
@@ -982,13 +849,6 @@ test "a sheet marks both a date and a formula with an apostrophe" with scenarios
     expect run_on(batches, options: "--csv") == CommandResult { stdout }
   })
 }
-
-const coffee_and_modern: List<Batch> = [
-  batch(6, "F", "Coffee, AU"),
-  batch(3, "F", "AU"),
-  batch(1, "F", "Modern"),
-  batch(10, "F", ""),
-]
 
 test "a link that would close a loop with approved ones is left out" with scenarios {
   rows = "approved,AU,narrower,Modern\napproved,Coffee,broader,Modern\n"
