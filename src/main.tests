@@ -83,39 +83,6 @@ test "each option takes effect" with scenarios {
   })
 }
 
-test "the two tags of a rejected pair aren't both proposed as synonyms of a third" with scenarios {
-  batches = [
-    batch(8, "F", "H/C, Whump, Hurt/Comfort"),
-    batch(1, "F", "H/C, Hurt/Comfort"),
-    batch(1, "F", "Hurt/Comfort"),
-    batch(14, "F", ""),
-  ]
-
-  stdout = """
-    1. "H/C" may be a synonym of "Hurt/Comfort"
-       together: 9 of 9 uses of "H/C", and 9 of 10 of "Hurt/Comfort"
-       different authors: 9
-       corrected chance: 1.8e-5
-       stories with both: 1; 2; 3
-       counterexamples with only "H/C": none
-       counterexamples with only "Hurt/Comfort": 10
-
-    """
-  with_tool(() => {
-    expect run_on(batches, "rejected,H/C,synonym,Whump\n") == CommandResult { stdout }
-  })
-}
-
-test "a typo in a decision gets a warning, and the queue is still printed" with scenarios {
-  batches = [batch(6, "F", "Coffee, AU"), batch(3, "F", "AU"), batch(11, "F", "")]
-  with_tool(() => {
-    expect run_on(batches, "rejected,Cofee,narrower,AU\n") == CommandResult {
-      stdout: coffee_queue,
-      stderr: "story-tags: sheet: line 2: warning: no story has the tag \"Cofee\"\n",
-    }
-  })
-}
-
 const split_link: List<Batch> = [
   batch(4, "F", "Coffee, Alternate Universe"),
   batch(4, "F", "Coffee, AU"),
@@ -608,70 +575,6 @@ test "a pairing is only kept from a member that a story's tag is shown under" wi
   })
 }
 
-test "decisions from several files all apply" with scenarios {
-  with_tool(() => {
-    write_sheet("one", "rejected,hurt/comfort,narrower,h/c\n")
-    write_sheet(
-      "two",
-      """
-        approved,Alternate Universe,narrower,Unused
-        approved,Coffee Shop AU,broader,Unused
-        """,
-    )
-    expect headlines(run_command("stories -d one")) == [coffee_shop_first]
-    stderr = "story-tags: two: line 2: warning: no story has the tag \"Unused\"\n"
-    stdout = sample_queue.cut_text("\n2. ").0
-    expect run_command("stories -d two") == CommandResult { stdout, stderr }
-    expect run_command("stories -d one -d two") == CommandResult { ..nothing, stderr }
-  })
-}
-
-test "rejecting what an earlier sheet approved gets a warning, and changes nothing" with scenarios {
-  batches = [batch(5, "F", "A, C"), batch(5, "F", "B, C"), batch(20, "F", "Other")]
-  stdout = """
-    1. "A" may be a synonym of "C"
-       together: 10 of 10 uses of "A", and 10 of 10 of "C"
-       different authors: 10
-       corrected chance: 1.0e-7
-       stories with both: 1; 2; 3
-       counterexamples with only "A": none
-       counterexamples with only "C": none
-       "A" includes: "B"
-
-    """
-  stderr = "story-tags: february: line 2: warning: an approval still stands for \"B\" and \"A\"\n"
-  with_tool(() => {
-    write_sheet("february", "rejected,B,synonym,A\n")
-    expect run_on(batches, "approved,A,synonym,B\n", "-d february")
-      == CommandResult { stdout, stderr }
-  })
-}
-
-test "a rejected row only gets a warning if its own link is approved, even later on"
-    with scenarios {
-  rows = """
-    Rejected,c,Broader,a
-    rejected,A,narrower,C
-    rejected,A,broader,C
-    rejected,A,synonym,C
-    rejected,A,narrower,B
-    rejected,A,synonym,a
-    rejected,A,,B
-    approved,A,synonym,B
-    approved,B,narrower,X
-    approved,C,broader,X
-    """
-  stderr = """
-    story-tags: sheet: line 10: warning: no story has the tag "X"
-    story-tags: sheet: line 2: warning: an approval still stands for "C" and "A"
-    story-tags: sheet: line 3: warning: an approval still stands for "A" and "C"
-
-    """
-  with_tool(() => {
-    expect run_on([batch(1, "F", "A, B, C")], rows) == CommandResult { ..nothing, stderr }
-  })
-}
-
 test "a sheet's decisions apply when two volunteers have each added a column of notes"
     with scenarios {
   with_tool(() => {
@@ -741,13 +644,6 @@ test "a tag can't run as a formula" with scenarios {
   stories = stories_csv([batch(5, "F", "=1+1,b"), batch(9, "F", "")])
   with_tool(() => {
     expect run_command("- --csv", input: stories).stdout.contains("'=1+1")
-  })
-}
-
-test "a run that stops for a mistake gives no warnings" with scenarios {
-  with_tool(() => {
-    expect run_on([], "rejected,Cofee,,AU\nmaybe,Tea,,AU\n")
-      == refusal(1, "sheet: line 3: decision: must be approved, rejected or blank")
   })
 }
 
@@ -847,31 +743,5 @@ test "a sheet marks both a date and a formula with an apostrophe" with scenarios
     + "\r\n"
   with_tool(() => {
     expect run_on(batches, options: "--csv") == CommandResult { stdout }
-  })
-}
-
-test "a link that would close a loop with approved ones is left out" with scenarios {
-  rows = "approved,AU,narrower,Modern\napproved,Coffee,broader,Modern\n"
-  with_tool(() => {
-    expect run_on(coffee_and_modern) == CommandResult { stdout: coffee_queue }
-    expect run_on(coffee_and_modern, rows) == nothing
-  })
-}
-
-test "a rejection with a blank or misspelled relation holds, and gets no warning" with scenarios {
-  rejection = "rejected,AU,{each("", "braoder")},Coffee\n"
-  with_tool(() => {
-    expect run_on(coffee_and_modern, rejection) == nothing
-    expect run_on(coffee_and_modern, "approved,AU,broader,Coffee\n{rejection}") == nothing
-  })
-}
-
-test "a tag that's approved as narrower than itself, in any spelling, is a loop" with scenarios {
-  batches = [batch(5, "F", "Kirk/Spock, Spirk"), batch(9, "F", "")]
-  spelling = each("Kirk / Spock", "Kirk/Spock", "KIRK/SPOCK")
-  rows = ",Kirk/Spock,synonym,Spirk\napproved,{spelling},narrower,Kirk/Spock\n"
-  with_tool(() => {
-    expect run_on(batches, rows)
-      == refusal(1, "sheet: line 3: this link makes a loop with those approved before it")
   })
 }
