@@ -1,6 +1,5 @@
 // These tests run the real main on a simulated machine. So do those in end_to_end/, which has a
 // file for each subject, and shares the helpers here.
-import csv
 import server/scenarios { CommandResult, run_command, write_file }
 import ./samples { Batch, batch, decisions_csv, stories_csv }
 
@@ -83,143 +82,6 @@ test "each option takes effect" with scenarios {
   })
 }
 
-test "a sheet's decisions apply when two volunteers have each added a column of notes"
-    with scenarios {
-  with_tool(() => {
-    write_file("sheet", "decision,tag,relation,other,Notes,Notes\nrejected,H/C,,Hurt/Comfort,a,b\n")
-    expect headlines(run_command("stories -d sheet")) == [coffee_shop_first]
-  })
-}
-
-test "the sample's queue as a sheet, which decides nothing until it's filled in" with scenarios {
-  with_tool(() => {
-    printed = run_command("stories --csv").stdout
-    expect printed.starts_with("\u{feff}")
-    expect printed.lines() == [
-      "decision,tag,relation,other,together,tag_uses,other_uses,authors,corrected_chance,"
-        + "stories_with_both,only_tag,only_other,tag_includes,other_includes",
-      `"","H/C","synonym","Hurt/Comfort","5","5","6","5","6.4e-4",`
-        + `"101; 113; 137","none","140","",""`,
-      `"","Coffee Shop AU","narrower","Alternate Universe","6","7","10","6","8.4e-3",`
-        + `"103; 119; 121","112","","",""`,
-    ]
-
-    write_file("sheet", printed)
-    expect run_command("stories -d sheet").stdout == sample_queue
-  })
-}
-
-// The pieces of a tag that CSV or a spreadsheet treats specially.
-const awkward: List<Text> = ["'", "=", "+", "-", "@", ",", ";", "\"", " ", "\n", "007", "É", "true"]
-
-test "a pair that's rejected on the sheet stays out, however it's spelled" (pieces: List<u8>)
-    with scenarios {
-  tag = pieces.map(piece => awkward[Int(piece) % awkward.size]).join("") + "1"
-  stories = stories_csv([batch(5, "F", "plain|{tag.replace("\"", "\"\"")}"), batch(9, "F", "")])
-  with_tool(() => {
-    printed = run_command("- --tag-separator '|' --csv", input: stories).stdout
-    expect printed.lines().size == 2
-    write_file("sheet", filled_in(printed, "rejected"))
-    expect run_command("- --tag-separator '|' -d sheet", input: stories) == nothing
-  })
-}
-
-test "a rejection that's written by hand holds for a tag that looks marked for a spreadsheet"
-    with scenarios {
-  tag = each("a;'=b", "a,'-b", `a,""'@b`, "a\t'+b")
-  stories = stories_csv([batch(5, "F", "plain|{tag}"), batch(9, "F", "")])
-  with_tool(() => {
-    write_sheet("sheet", "rejected,plain,,\"{tag}\"\n")
-    expect run_command("- --tag-separator '|'", input: stories).stdout.starts_with("1. ")
-    expect run_command("- --tag-separator '|' -d sheet", input: stories) == nothing
-  })
-}
-
-test "a rejection holds for a tag that a spreadsheet could take for a date or a time"
-    with scenarios {
-  // A spreadsheet saves such a cell in its own format, unless it starts with an apostrophe.
-  (tag, converted) = each(("October 31", "31-Oct"), ("March 2020", "Mar-20"), ("3 AM", "3:00 AM"))
-  stories = stories_csv([batch(5, "F", each("plain,{tag}", "{tag},plain")), batch(9, "F", "")])
-  with_tool(() => {
-    row = csv.rows(run_command("- --csv", input: stories).stdout, ',')[1]
-    saved = row[1..4].map(cell => if cell == tag { converted } else { cell[..] })
-    write_sheet("sheet", "rejected,{saved.join(",")}\n")
-    expect run_command("- -d sheet", input: stories) == nothing
-  })
-}
-
-test "a tag can't run as a formula" with scenarios {
-  stories = stories_csv([batch(5, "F", "=1+1,b"), batch(9, "F", "")])
-  with_tool(() => {
-    expect run_command("- --csv", input: stories).stdout.contains("'=1+1")
-  })
-}
-
-test "a row of empty cells among the stories is skipped, but still counts as a line"
-    with scenarios {
-  stories = stories_csv([batch(5, "F", "A, B"), batch(20, "F", "Other")])
-  stdout = """
-    1. "A" may be a synonym of "B"
-       together: 5 of 5 uses of "A", and 5 of 5 of "B"
-       different authors: 5
-       corrected chance: 5.6e-5
-       stories with both: 1; 2; 3
-       counterexamples with only "A": none
-       counterexamples with only "B": none
-
-    """
-  with_tool(() => {
-    write_file("gaps", stories.replace("\n3,", "\n,,,\n3,") + " ,, ,\n,,,\n")
-    expect run_command("gaps") == CommandResult { stdout }
-    write_file("gaps", "story,fandom,author,tags\n1,F,1,A\n,,,\n,,,B\n")
-    expect run_command("gaps")
-      == refusal(1, "gaps: line 4: author: is empty, but must be a whole number, 0 or more")
-  })
-}
-
-test "a missing column is reported on the line that the headings are on" with scenarios {
-  with_tool(() => {
-    write_file("late", "\n\nstory,fandom,tags\n1,F,Fluff\n")
-    expect run_command("late") == refusal(1, "late: line 3: there's no column named author")
-  })
-}
-
-test "bad input is refused, and no queue is printed" with scenarios {
-  with_tool(() => {
-    write_file("latin", concat(["caf", [0xe9]]))
-    expect run_command("x") == refusal(1, "x: no such file or folder")
-    expect run_command("stories -d x") == refusal(1, "x: no such file or folder")
-    expect run_command("latin") == refusal(1, "latin: the file isn't UTF-8")
-    expect run_command("stories -d stories")
-      == refusal(1, "stories: line 1: there's no column named decision")
-    expect run_command("stories --min-overlap 0")
-      == refusal(2, "--min-overlap must be 1 to 100 (see --help)")
-    expect run_command("stories --false-discovery-rate 0")
-      == refusal(2, "--false-discovery-rate: must be above 0 and at most 1 (see --help)")
-  })
-}
-
-test "a spreadsheet's export is read, with its own columns, order and separator" with scenarios {
-  var input = "Tags,Title,AUTHOR,Fandom,Story\r\n"
-  for author in reverse 1..21 {
-    tags = if author <= 5 { "Oh, No|Angst" } else if author <= 8 { "Angst" } else { "" }
-    input.add("\"{tags}\",Title {author},{author},Trek,{author + 7}\r\n")
-  }
-
-  stdout = """
-    1. "Oh, No" may be narrower than "Angst"
-       together: 5 of 5 uses of "Oh, No", and 5 of 8 of "Angst"
-       different authors: 5
-       corrected chance: 3.6e-3
-       stories with both: 8; 9; 10
-       counterexamples with only "Oh, No": none
-
-    """
-  with_tool(() => {
-    expect run_command("- --tag-separator '|'", input: input) == CommandResult { stdout }
-  })
-}
-
 test "looser options let a weak link through" with scenarios {
   batches = [
     batch(2, "F", "Coffee, AU"),
@@ -239,17 +101,5 @@ test "looser options let a weak link through" with scenarios {
     """
   with_tool(() => {
     expect run_on(batches, options: options) == CommandResult { stdout }
-  })
-}
-
-test "a sheet marks both a date and a formula with an apostrophe" with scenarios {
-  batches = [batch(5, "F", "October 31, =Spooky="), batch(9, "F", "")]
-  stdout = "\u{feff}decision,tag,relation,other,together,tag_uses,other_uses,authors,"
-    + "corrected_chance,stories_with_both,only_tag,only_other,tag_includes,other_includes\r\n"
-    + `"","'October 31","synonym","'=Spooky=","5","5","5","5","5.0e-4",`
-    + `"1; 2; 3","none","none","",""`
-    + "\r\n"
-  with_tool(() => {
-    expect run_on(batches, options: "--csv") == CommandResult { stdout }
   })
 }
