@@ -7,7 +7,7 @@ import re
 import subprocess
 from collections import Counter, namedtuple
 from fractions import Fraction
-from itertools import combinations
+from itertools import combinations, product
 from math import comb
 
 TAGS = sorted(["a b", "a-b", "ab", "b a", "b a!", "a/b", "b / a", "c", "a", "ab&&c", "c/"])
@@ -16,23 +16,43 @@ DEFAULTS = {"min-authors": 3, "min-overlap": 80, "false-discovery-rate": "0.05",
 
 # `starts` has those of the pair's tags that lead to the other: both, for synonyms.
 Link = namedtuple("Link", "pair starts")
-Finding = namedtuple("Finding", "link uses together authors chance")
+Finding = namedtuple("Finding", "link uses together chance")
 
-# How often each case came up, to make sure that the random ones try them all.
+# All that the model says of one run. `merged` has the stories with approved synonyms as one tag.
+Expected = namedtuple("Expected", "warnings counted look_alikes merged wordings")
+
+REASONS_TO_LEAVE_OUT = [
+    "rejected",
+    "rejected as a synonym",
+    "implied",
+    "loop with approvals",
+    "loop with suggestions",
+    "would join a rejected pair",
+    "would join a pairing to its member",
+]
+
+# The random rounds have to try each of these at least 10 times.
+REQUIRED_CASES = {
+    "synonym",
+    "narrower",
+    "look-alike",
+    "has other wordings",
+    "refused",
+    "warned",
+    *product(["counted", "look-alike"], REASONS_TO_LEAVE_OUT),
+    ("look-alike", "joined by those above"),
+    ("pairing has more uses", True),
+    ("pairing has more uses", False),
+    *(
+        ("rejected as", relation, "but approved as", given)
+        for relation in ["synonym", "narrower", "broader", ""]
+        for given in ["synonym", "narrower", "broader", "one tag"]
+    ),
+}
 seen = Counter()
 
 
-def make_stories(rng):
-    """Returns (fandom, author, tags) for each story. Some tags tend to bring another."""
-    brings = [rng.sample(TAGS, 2) for _ in range(3)]
-    stories = []
-    for _ in range(rng.randrange(40, 250)):
-        tags = {tag for tag in TAGS if rng.random() < 0.1}
-        for tag, other in brings + [brings[0][::-1]]:
-            if tag in tags and rng.random() < 0.9:
-                tags.add(other)
-        stories.append((rng.choice("FFFGGH"), rng.randrange(rng.choice([5, 100])), tags))
-    return stories
+# The slow model
 
 
 def observe(stories, a, b):
@@ -84,8 +104,8 @@ def find(stories, options, used):
         supporters = [author for author, tags in chosen.items() if len(tags) == 2]
         uses = {tag: sum(tag in tags for tags in chosen.values()) for tag in pair}
         link = Link(pair, {tag for tag in pair if len(supporters) >= share * uses[tag]})
-        if link.starts and len(set(supporters)) >= least:
-            candidates.append(Finding(link, uses, len(supporters), len(set(supporters)), chance))
+        if link.starts and len(supporters) >= least:
+            candidates.append(Finding(link, uses, len(supporters), chance))
 
     authors = commonest_first(stories)
 
@@ -104,7 +124,7 @@ def find(stories, options, used):
     return [c for c in corrected if c.chance <= Fraction(options["false-discovery-rate"])]
 
 
-def members(tag):
+def parts_of(tag):
     parts = [part.strip() for part in re.split("[/&]", tag) if part.strip()]
     return parts if len(parts) >= 2 else []
 
@@ -112,7 +132,7 @@ def members(tag):
 def put_under_member(finding):
     pair, starts = finding.link
     for pairing, member in (pair, pair[::-1]):
-        if len(starts) == 2 and member in members(pairing):
+        if len(starts) == 2 and member in parts_of(pairing):
             seen["pairing has more uses", finding.uses[pairing] > finding.uses[member]] += 1
             return finding._replace(link=Link(pair, {pairing}))
     return finding
@@ -144,13 +164,13 @@ def find_look_alikes(stories, least):
         if authors[commoner] < least:
             continue
         if "".join(first) == "".join(second):
-            kinds["spacing"].append(Finding(link, authors, None, None, None))
+            kinds["spacing"].append(Finding(link, authors, None, None))
         elif Counter(first) == Counter(second):
-            kinds["order"].append(Finding(link, authors, None, None, None))
+            kinds["order"].append(Finding(link, authors, None, None))
     return kinds["spacing"] + kinds["order"]
 
 
-def expected_queue(found, approved, rejected, pairings):
+def expected_queue(found, approved, rejected, member_pairs):
     implied, same = paths(approved), synonyms(approved)
     queue = []
     for finding in found:
@@ -172,7 +192,7 @@ def expected_queue(found, approved, rejected, pairings):
             seen[kind, "loop with suggestions"] += 1
         elif (synonyms(if_approved) - same) & set(rejected):
             seen[kind, "would join a rejected pair"] += 1
-        elif synonyms(if_approved) & pairings:
+        elif synonyms(if_approved) & member_pairs:
             seen[kind, "would join a pairing to its member"] += 1
         else:
             queue.append(finding)
@@ -185,6 +205,77 @@ def examples(stories, limit, present, absent=None):
         if present <= tags and absent not in tags:
             first_by_author.setdefault(author, str(at))
     return "; ".join(list(first_by_author.values())[:limit]) or "none"
+
+
+def still_standing(review, known):
+    """Yields a warning for each rejected row whose own link the approved ones give."""
+    leads, same = paths(review.approved), synonyms(review.approved)
+    for place, tag, relation, other in review.rejected_rows:
+        if tag == other:
+            given = "one tag"
+        elif (tag, other) in same:
+            given = "synonym"
+        elif (tag, other) in leads:
+            given = "narrower"
+        elif (other, tag) in leads:
+            given = "broader"
+        else:
+            continue
+        seen["rejected as", relation, "but approved as", given] += 1
+        if given == relation:
+            a, b = (t if t in known else review.first_spellings[t] for t in (tag, other))
+            yield f'story-tags: {place}: warning: an approval still stands for "{a}" and "{b}"\n'
+
+
+def expected_warnings(stories, review):
+    known = {tag for _, _, tags in stories for tag in tags}
+    unknown = "".join(line for tag, line in review.warnings.items() if tag not in known)
+    seen["warned"] += bool(unknown)
+    return unknown + "".join(still_standing(review, known))
+
+
+def model(stories, options, review):
+    wordings = wordings_of(stories, review.approved)
+    merged = [(fandom, author, {wordings[t][0] for t in tags}) for fandom, author, tags in stories]
+    used = [wordings[tag][0] for _, _, tags in stories for tag in sorted(tags)]
+    found = [put_under_member(finding) for finding in find(merged, options, used)]
+    found += find_look_alikes(stories, options["min-authors"])
+    shown = {each[0] for each in wordings.values()}
+    member_pairs = {(tag, part) for tag in shown for part in parts_of(tag) if part in shown}
+    queue = expected_queue(found, review.approved, review.rejected, member_pairs)
+    return Expected(
+        warnings=expected_warnings(stories, review),
+        counted=[finding for finding in queue if finding.chance is not None],
+        look_alikes=[finding for finding in queue if finding.chance is None],
+        merged=merged,
+        wordings=wordings,
+    )
+
+
+# Running the program
+
+
+def make_runner(rng, stories, chosen_options, sheets):
+    """Returns a function that runs the program with more flags, for its code, output and errors."""
+    separator = rng.choice([",", "|", " // "])
+    lines = [
+        f'{at},{fandom},{author},"{separator.join(sorted(tags))}"\n'
+        for at, (fandom, author, tags) in enumerate(stories)
+    ]
+    rng.shuffle(lines)
+    text = "story,fandom,author,tags\n" + "".join(lines)
+    command = [os.environ["PROGRAM"], "-", "--tag-separator", separator]
+    command += [f"--{name}={value}" for name, value in chosen_options.items()]
+    command += [f"--decisions={name}" for name in sheets]
+
+    def run(*flags):
+        ran = subprocess.run(command + list(flags), input=text.encode(), capture_output=True)
+        return ran.returncode, ran.stdout.decode("utf-8-sig"), ran.stderr.decode()
+
+    return run
+
+
+# Comparing the two
 
 
 def check_row(row, finding, stories, wordings, limit):
@@ -203,7 +294,7 @@ def check_row(row, finding, stories, wordings, limit):
         "together": str(finding.together),
         "tag_uses": str(finding.uses[tag]),
         "other_uses": str(finding.uses[other]),
-        "authors": str(finding.authors),
+        "authors": str(finding.together),
         "corrected_chance": row["corrected_chance"],
         "stories_with_both": examples(stories, limit, {tag, other}),
         "only_tag": examples(stories, limit, {tag}, other),
@@ -256,6 +347,80 @@ def as_text(rows):
     return "\n".join(paragraphs) or "There's nothing to review.\n"
 
 
+def check_both_formats(run, warnings, *flags):
+    """Checks the warnings, and that the text agrees with the sheet. Returns the sheet and its rows."""
+    code, sheet, errors = run("--csv", *flags)
+    assert (code, errors) == (0, warnings), (errors, warnings)
+    rows = list(csv.DictReader(sheet.splitlines()))
+    assert run(*flags) == (0, as_text(rows), warnings)
+    return sheet, rows
+
+
+def check_queues(run, expected, stories, limit):
+    """Checks the queue without --wordings and then with it, and returns the second's rows."""
+    sheet, rows = check_both_formats(run, expected.warnings)
+    pairs = [tuple(sorted([row["tag"], row["other"]])) for row in rows]
+    assert pairs == [finding.link.pair for finding in expected.counted], (pairs, expected.counted)
+    for row, finding in zip(rows, expected.counted):
+        check_row(row, finding, expected.merged, expected.wordings, limit)
+        seen["has other wordings"] += any(expected.wordings[tag][1:] for tag in finding.link.pair)
+
+    longer, all_rows = check_both_formats(run, expected.warnings, "--wordings")
+    assert longer.startswith(sheet), longer
+    added = all_rows[len(rows):]
+    assert len(added) == len(expected.look_alikes), (added, expected.look_alikes)
+    for row, finding in zip(added, expected.look_alikes):
+        check_look_alike(row, finding, stories, limit)
+
+    for tag, other in [(row["tag"], row["other"]) for row in all_rows if row["relation"] == "synonym"]:
+        assert tag not in parts_of(other) and other not in parts_of(tag), (tag, other)
+    return all_rows
+
+
+def check_run(rng, stories, chosen_options, review):
+    """Returns the rows that --wordings gives, or none if the sheets are refused."""
+    run = make_runner(rng, stories, chosen_options, review.sheets)
+    if review.refusal:
+        assert run() == (1, "", review.refusal + " with those approved before it\n")
+        seen["refused"] += 1
+        return []
+
+    options = DEFAULTS | chosen_options
+    return check_queues(run, model(stories, options, review), stories, options["examples"])
+
+
+# Random rounds of review
+
+
+def make_stories(rng):
+    """Returns (fandom, author, tags) for each story. Some tags tend to bring another."""
+    brings = [rng.sample(TAGS, 2) for _ in range(3)]
+    stories = []
+    for _ in range(rng.randrange(40, 250)):
+        tags = {tag for tag in TAGS if rng.random() < 0.1}
+        for tag, other in brings + [brings[0][::-1]]:
+            if tag in tags and rng.random() < 0.9:
+                tags.add(other)
+        stories.append((rng.choice("FFFGGH"), rng.randrange(rng.choice([5, 100])), tags))
+    return stories
+
+
+def make_options(rng):
+    choices = {
+        "min-authors": [1, 2, 5],
+        "min-overlap": [1, 20, 30, 50, 100],
+        "false-discovery-rate": ["0.001", "0.5", "1", "1"],
+        "examples": [1, 2, 1000],
+    }
+    return {name: rng.choice(values) for name, values in choices.items() if rng.random() < 0.8}
+
+
+def make_decision(rng):
+    tag, other = rng.sample(ALL_TAGS, 2)
+    decision = rng.choice(["approved", "approved", "rejected", ""])
+    return decision, tag, rng.choice(["synonym", "narrower", "broader"]), other
+
+
 def respaced(tag):
     """Takes the spaces from round each / and &, or adds them if there are none."""
     return " ".join(re.sub(" ?([/&]) ?", lambda m: f" {m[1]} " if m[0] == m[1] else m[1], tag).split())
@@ -291,104 +456,8 @@ class Review:
                     if not self.refusal and has_loop(self.approved):
                         self.refusal = f"story-tags: {name}: line {line}: this link makes a loop"
 
-    def still_standing(self, known):
-        """Yields a warning for each rejected row whose own link the approved ones give."""
-        leads, same = paths(self.approved), synonyms(self.approved)
-        for place, tag, relation, other in self.rejected_rows:
-            if tag == other:
-                given = "one tag"
-            elif (tag, other) in same:
-                given = "synonym"
-            elif (tag, other) in leads:
-                given = "narrower"
-            elif (other, tag) in leads:
-                given = "broader"
-            else:
-                continue
-            seen["rejected as", relation, "but approved as", given] += 1
-            if given == relation:
-                a, b = (t if t in known else self.first_spellings[t] for t in (tag, other))
-                yield f'story-tags: {place}: warning: an approval still stands for "{a}" and "{b}"\n'
 
-
-def check_run(rng, stories, chosen_options, review):
-    """Runs the program for sheets and for text, and returns the rows that --wordings gives."""
-    separator = rng.choice([",", "|", " // "])
-    lines = [
-        f'{at},{fandom},{author},"{separator.join(sorted(tags))}"\n'
-        for at, (fandom, author, tags) in enumerate(stories)
-    ]
-    rng.shuffle(lines)
-    command = [os.environ["PROGRAM"], "-", "--tag-separator", separator]
-    command += [f"--{name}={value}" for name, value in chosen_options.items()]
-    command += [f"--decisions={name}" for name in review.sheets]
-
-    def run(*flags):
-        text = "story,fandom,author,tags\n" + "".join(lines)
-        ran = subprocess.run(command + list(flags), input=text.encode(), capture_output=True)
-        return ran.returncode, ran.stdout.decode("utf-8-sig"), ran.stderr.decode()
-
-    if review.refusal:
-        assert run() == (1, "", review.refusal + " with those approved before it\n")
-        seen["refused"] += 1
-        return []
-
-    known = {tag for _, _, tags in stories for tag in tags}
-    warnings = "".join(line for tag, line in review.warnings.items() if tag not in known)
-    seen["warned"] += bool(warnings)
-    warnings += "".join(review.still_standing(known))
-
-    code, printed, errors = run("--csv")
-    assert (code, errors) == (0, warnings), (errors, warnings)
-    rows = list(csv.DictReader(printed.splitlines()))
-    pairs = [tuple(sorted([row["tag"], row["other"]])) for row in rows]
-    options = DEFAULTS | chosen_options
-    wordings = wordings_of(stories, review.approved)
-    merged = [(fandom, author, {wordings[t][0] for t in tags}) for fandom, author, tags in stories]
-    used = [wordings[tag][0] for _, _, tags in stories for tag in sorted(tags)]
-    found = [put_under_member(finding) for finding in find(merged, options, used)]
-    found += find_look_alikes(stories, options["min-authors"])
-    shown = {each[0] for each in wordings.values()}
-    pairings = {(tag, member) for tag in shown for member in members(tag) if member in shown}
-    expected = expected_queue(found, review.approved, review.rejected, pairings)
-    counted = [finding for finding in expected if finding.chance is not None]
-    assert pairs == [finding.link.pair for finding in counted], (pairs, counted)
-    for row, finding in zip(rows, counted):
-        check_row(row, finding, merged, wordings, options["examples"])
-        seen["has other wordings"] += any(wordings[tag][1:] for tag in finding.link.pair)
-    assert run() == (0, as_text(rows), warnings)
-
-    code, longer, errors = run("--csv", "--wordings")
-    assert (code, errors) == (0, warnings) and longer.startswith(printed), (errors, longer)
-    rows = list(csv.DictReader(longer.splitlines()))
-    assert len(rows) == len(expected), (rows, expected)
-    for row, finding in list(zip(rows, expected))[len(counted):]:
-        check_look_alike(row, finding, stories, options["examples"])
-    assert run("--wordings") == (0, as_text(rows), warnings)
-    for tag, other in [(row["tag"], row["other"]) for row in rows if row["relation"] == "synonym"]:
-        assert tag not in members(other) and other not in members(tag), (tag, other)
-    return rows
-
-
-def make_options(rng):
-    choices = {
-        "min-authors": [1, 2, 5],
-        "min-overlap": [1, 20, 30, 50, 100],
-        "false-discovery-rate": ["0.001", "0.5", "1", "1"],
-        "examples": [1, 2, 1000],
-    }
-    return {name: rng.choice(values) for name, values in choices.items() if rng.random() < 0.8}
-
-
-def make_decision(rng):
-    tag, other = rng.sample(ALL_TAGS, 2)
-    decision = rng.choice(["approved", "approved", "rejected", ""])
-    return decision, tag, rng.choice(["synonym", "narrower", "broader"]), other
-
-
-for seed in range(200):
-    print("seed", seed)
-    rng = random.Random(seed)
+def check_rounds(rng):
     stories, review = make_stories(rng), Review()
     check_run(rng, stories, {}, review)
 
@@ -410,4 +479,11 @@ for seed in range(200):
     ])
     check_run(rng, stories, options, review)
 
-assert len(seen) == 39 and min(seen.values()) >= 10, seen
+
+for seed in range(200):
+    print("seed", seed)
+    check_rounds(random.Random(seed))
+
+too_rare = {case: seen[case] for case in REQUIRED_CASES if seen[case] < 10}
+assert not too_rare, too_rare
+assert set(seen) == REQUIRED_CASES, set(seen) - REQUIRED_CASES
